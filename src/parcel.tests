@@ -1,0 +1,22 @@
+test "a split leaves the odd milligram behind" {
+  var water = Parcel { volume: 3, salt: 10, entered: 5.0 }
+  expect water.split_off(1) == Parcel { volume: 1, salt: 3, entered: 5.0 }
+  expect water == Parcel { volume: 2, salt: 7, entered: 5.0 }
+  expect water.split_off(2).salt == 7 and water.salt == 0
+}
+
+test "a merge weighs each age by its volume" {
+  var water = Parcel.empty()
+  water.merge(Parcel(3, 100, 40.0))
+  water.merge(Parcel(1, 500, 80.0))
+  expect water == Parcel(4, 200, 50.0)
+}
+
+test "the largest and saltiest parcel splits and merges again" {
+  whole = Parcel(max_litres, max_salinity, 0.0)
+  var water = copy whole
+  part = water.split_off(max_litres - 1)
+  expect water == Parcel(1, max_salinity, 0.0)
+  water.merge(part)
+  expect water == whole
+}
