@@ -1,0 +1,100 @@
+// Compares how far apart two pairs of parcels are in salinity. A salinity is a fraction, and so is
+// the gap between two of them. Floats would get near ties wrong, so this is exact.
+
+must not panic
+
+import ./parcel { Parcel, max_litres, max_salinity }
+
+const max_pair_volume = 2 * max_litres
+
+// Wide numbers are multiplied as two digits in this base.
+const base: i128 = 1 << 52
+type Digit = Int where 0 <= it < 1 << 52
+type Wide = i128 where 0 <= it < base * base
+
+// How many ranks there are to a milligram per litre.
+const ranks_per_unit = 1 << 26
+
+pub type Rank = Int where 0 <= it <= max_pair_volume + 1 + max_salinity * ranks_per_unit
+
+// The difference in salinity is numerator / denominator, and volume is what the two parcels hold.
+pub type Gap {
+  pub readonly numerator: Wide,
+  pub readonly denominator: Wide,
+  pub readonly volume: Int,
+}
+  claim 0 < @denominator <= max_litres * max_litres
+  claim @numerator <= max_salinity * @denominator
+  claim 0 <= @volume <= max_pair_volume
+
+pub fn Gap.new(a: Parcel, b: Parcel) -> Gap {
+  require a.volume > 0, b.volume > 0
+
+  claim result.numerator == (a.salt * b.volume - b.salt * a.volume).abs()
+  claim result.denominator == a.volume * b.volume
+  claim result.volume == a.volume + b.volume
+
+  Gap {
+    numerator: (i128(a.salt) * b.volume - i128(b.salt) * a.volume).abs(),
+    denominator: i128(a.volume) * b.volume,
+    volume: a.volume + b.volume,
+  }
+}
+
+// The narrower gap merges first. If they tie, the pair with less water does, so that a canal of
+// uniform salinity keeps parcels of even size, and so keeps track of their ages.
+pub fn Gap.merges_before(self, other: Gap) -> Bool {
+  claim result == precedes(self, other)
+
+  (our_high, our_low) = wide_product(@numerator, other.denominator)
+  (their_high, their_low) = wide_product(other.numerator, @denominator)
+  (our_high, our_low, @volume) < (their_high, their_low, other.volume)
+}
+
+pub spec fn precedes(a: Gap, b: Gap) -> Bool {
+  ours = a.numerator * b.denominator
+  theirs = b.numerator * a.denominator
+  ours < theirs or (ours == theirs and a.volume < b.volume)
+}
+
+// A summary that's quick to compare. A gap of lower rank always merges first, so only gaps of the
+// same rank need `merges_before`.
+pub fn Gap.rank(self) -> Rank {
+  if @numerator == 0 { return @volume }
+  max_pair_volume + 1 + Int(@numerator * ranks_per_unit / @denominator)
+}
+
+pub proof fn lower_rank_merges_first(a: Gap, b: Gap) {
+  claim if a.rank() < b.rank() { precedes(a, b) }
+
+  lower_quotient(
+    a.numerator * ranks_per_unit,
+    a.denominator,
+    b.numerator * ranks_per_unit,
+    b.denominator,
+  )
+}
+
+proof fn lower_quotient(a: Int, b: Int, c: Int, d: Int) {
+  require a >= 0, b > 0, c >= 0, d > 0
+  claim if a / b < c / d { a * d < c * b }
+
+  if a / b < c / d {
+    prove a < c / d * b
+    prove a * d < c / d * b * d
+    prove c / d * d * b <= c * b
+  }
+}
+
+// Returns the high and low halves of a product that's too large for an i128.
+fn wide_product(a: Wide, b: Wide) -> (i128, Wide) {
+  claim result.0 * base * base + result.1 == a * b
+
+  (a_high, a_low) = (Digit(a / base), Digit(a % base))
+  (b_high, b_low) = (Digit(b / base), Digit(b % base))
+  middle = times(a_high, b_low) + times(a_low, b_high)
+  low = times(a_low, b_low) + middle % base * base
+  (times(a_high, b_high) + middle / base + low / (base * base), low % (base * base))
+}
+
+fn times(a: Digit, b: Digit) -> Wide { i128(a) * b }
