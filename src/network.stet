@@ -1,0 +1,145 @@
+// The map of the canals, and how it's read. README.md describes the format.
+
+import unicode
+import ./parcel { Litres, Salinity, max_litres }
+import ./syntax { mistake }
+
+const litres_per_cubic_metre = 1000
+
+// Fresh water ends, and brackish water begins, at half a gram to the litre.
+const default_limit = 500
+
+// A place where canals end. Open water gives or takes any amount, and a junction holds none.
+pub data Node { name: Text, kind: NodeKind }
+pub type NodeKind = junction | open_water(Salinity)
+
+pub data Canal {
+  name: Text,
+  from: Size,
+  to: Size,
+  volume: Litres,
+  salinity: Salinity,
+  drive: Drive,
+}
+
+// The schedule sets the flow of a pumped canal. A free one carries what the others need it to.
+pub type Drive = pumped | free
+
+pub data Intake { name: Text, junction: Size, limit: Salinity }
+
+// What a name stands for, as a position in one of the network's lists.
+pub type Part = node(Size) | canal(Size) | intake(Size)
+
+pub type Network {
+  pub readonly nodes: List<Node> = [],
+  pub readonly canals: List<Canal> = [],
+  pub readonly intakes: List<Intake> = [],
+  parts: Map<Text, Part> = Map(),
+}
+
+pub fn Network.new() -> Network { Network {} }
+
+pub fn Network.find(self, name: Str) -> Part {
+  @parts.get(name) else fail mistake("nothing named '{name}' has been declared")
+}
+
+pub fn Network.is_open(self, node: Size) -> Bool { @nodes[node].kind is :open_water(_) }
+
+pub fn Network.read_line(edit self, line: [u8]) {
+  words = syntax.words(line)
+  match words[..] {
+    [] => {}
+    ["water", name, salinity] => @add_node(name, :open_water(syntax.salinity(salinity)))
+    ["junction", name] => @add_node(name, :junction)
+    ["canal", name, from, to, volume, salinity] =>
+      @add_canal(name, from, to, volume, salinity, :free)
+    ["pump", name, from, to, volume, salinity] =>
+      @add_canal(name, from, to, volume, salinity, :pumped)
+    ["intake", name, junction] => @add_intake(name, junction, default_limit)
+    ["intake", name, junction, limit] => @add_intake(name, junction, syntax.salinity(limit))
+    [keyword, ..] => fail mistake("expected {form_of(keyword)}")
+  }
+}
+
+table form_of(keyword: Str) -> Str {
+  "water"    => "water NAME SALINITY"
+  "junction" => "junction NAME"
+  "canal"    => "canal NAME FROM TO VOLUME SALINITY"
+  "pump"     => "pump NAME FROM TO VOLUME SALINITY"
+  "intake"   => "intake NAME JUNCTION [LIMIT]"
+  else       => "water, junction, canal, pump or intake"
+}
+
+// Checks what can only be known after the last line.
+pub fn Network.check_complete(self) {
+  if @canals.is_empty() { fail mistake("the network has no canals") }
+  reached = Set.of(@canals.flat_map(canal => [canal.from, canal.to]))
+  for id, node in @nodes {
+    if node.kind is :junction and not reached.has(id) {
+      fail mistake("no canal reaches junction '{node.name}'")
+    }
+  }
+}
+
+fn Network.add_node(edit self, name: Str, kind: NodeKind) {
+  @declare(name, :node(@nodes.size))
+  @nodes.push(Node { name, kind })
+}
+
+fn Network.add_canal(
+  edit self,
+  name: Str,
+  from: Str,
+  to: Str,
+  volume: Str,
+  salinity: Str,
+  drive: Drive,
+) {
+  cubic_metres =
+    syntax.whole_number(volume, "a volume in m³", 1, max_litres / litres_per_cubic_metre)
+  canal = Canal {
+    name,
+    from: @find_node(from),
+    to: @find_node(to),
+    volume: cubic_metres * litres_per_cubic_metre,
+    salinity: syntax.salinity(salinity),
+    drive,
+  }
+
+  if canal.from == canal.to { fail mistake("'{name}' has to join two different places") }
+  @declare(name, :canal(@canals.size))
+  @canals.push(canal)
+}
+
+fn Network.add_intake(edit self, name: Str, place: Str, limit: Salinity) {
+  junction = @find_node(place)
+  if @is_open(junction) {
+    fail mistake("an intake has to be at a junction, and '{place}' is open water")
+  }
+
+  @declare(name, :intake(@intakes.size))
+  @intakes.push(Intake { name, junction, limit })
+}
+
+fn Network.find_node(self, name: Str) -> Size {
+  :node(id) = @find(name) else fail mistake("'{name}' isn't a junction or open water")
+  id
+}
+
+fn Network.declare(edit self, name: Str, part: Part) {
+  if not is_name(name) {
+    fail mistake(
+      "'{name}' isn't a name, which is a letter and then letters, digits, '-', '_' or '.'"
+    )
+  }
+
+  if @parts.has(name) { fail mistake("'{name}' has already been declared") }
+  @parts[name] = part
+}
+
+// A name goes into the CSV as it is, so it must need no quotes and can't pass for a formula.
+fn is_name(word: Str) -> Bool {
+  [first, ..] = word.char_list() else return false
+  unicode.is_letter(first)
+    and word.chars.all(c => unicode.is_letter(c) or c is '0'..='9' | '-' | '_' | '.')
+}

@@ -1,0 +1,66 @@
+import ./syntax { Mistake }
+
+pub fn network_of(text: Str) -> Network {
+  var network = Network()
+  for line in text.lines() { network.read_line(line) }
+  network.check_complete()
+  network
+}
+
+// Returns what's wrong with a line that follows a small, valid network.
+fn mistake_in(line: Str) -> Text {
+  _ = network_of("water sea 30000\njunction weir\ncanal cut sea weir 5 100\n{line}") catch e {
+    return e.message
+  }
+
+  "nothing"
+}
+
+test "every kind of line is read" {
+  network = network_of("""
+    # A comment, and then a blank line.
+
+    water Tsjûkemar 150
+    junction weir  # Another comment.
+    canal cut Tsjûkemar weir 12 200
+    pump mill weir Tsjûkemar 3 250
+    intake bulbs weir 300
+    intake grass weir
+    """)
+  expect network.nodes
+    == [Node { name: "Tsjûkemar", kind: :open_water(150) }, Node { name: "weir", kind: :junction }]
+  expect network.canals == [
+    Canal { name: "cut", from: 0, to: 1, volume: 12_000, salinity: 200, drive: :free },
+    Canal { name: "mill", from: 1, to: 0, volume: 3000, salinity: 250, drive: :pumped },
+  ]
+  expect network.intakes.map(intake => (intake.junction, intake.limit)) == [(1, 300), (1, 500)]
+  expect network.find("grass") == :intake(1)
+}
+
+test "a mistake is explained" {
+  expect mistake_in("ditch a") == "expected water, junction, canal, pump or intake"
+  expect mistake_in("pump a sea weir 5") == "expected pump NAME FROM TO VOLUME SALINITY"
+  expect mistake_in("junction cut") == "'cut' has already been declared"
+  expect mistake_in("junction lost") == "no canal reaches junction 'lost'"
+  expect mistake_in("canal a sea lake 5 0") == "nothing named 'lake' has been declared"
+  expect mistake_in("canal a sea cut 5 0") == "'cut' isn't a junction or open water"
+  expect mistake_in("canal a weir weir 5 0") == "'a' has to join two different places"
+  expect mistake_in("intake a sea") == "an intake has to be at a junction, and 'sea' is open water"
+  expect network_of("# nothing") fails Mistake { message: "the network has no canals" }
+}
+
+test "a name is safe to put in a CSV" {
+  name = each("a,b", "a\"b", "=a", "-a", "1a")
+  expect mistake_in("water {name} 0").starts_with("'{name}' isn't a name")
+}
+
+test "numbers are checked at the ends of their ranges" {
+  expect mistake_in("canal a sea weir 1000000000 1000000") == "nothing"
+  expect mistake_in("canal a sea weir 1 0") == "nothing"
+  volume = each("0", "1000000001", "1.5", "99999999999999999999")
+  expect mistake_in("canal a sea weir {volume} 0")
+    == "a volume in m³ has to be a whole number from 1 to 1,000,000,000, and not '{volume}'"
+  salinity = each("-1", "1000001")
+  expect mistake_in("water a {salinity}")
+    == "a salinity in mg/L has to be a whole number from 0 to 1,000,000, and not '{salinity}'"
+}
