@@ -1,11 +1,5 @@
+import ./samples { network_of }
 import ./syntax { Mistake }
-
-pub fn network_of(text: Str) -> Network {
-  var network = Network()
-  for line in text.lines() { network.read_line(line) }
-  network.check_complete()
-  network
-}
 
 // Returns what's wrong with a line that follows a small, valid network.
 fn mistake_in(line: Str) -> Text {
