@@ -1,0 +1,60 @@
+// Reads the pumping schedule, a line at a time. README.md describes the format.
+
+import time
+import zone
+import ./network { Network }
+import ./parcel { Salinity }
+import ./syntax { mistake }
+
+// In litres a second. It's five times the Amazon, and low enough that no sum of rates overflows.
+const max_rate = 1_000_000_000
+
+pub data Entry { time: Moment, event: Event }
+
+pub type Event =
+  | pump(canal: Size, rate: Int)
+  | intake(intake: Size, rate: Int)
+  | water(node: Size, salinity: Salinity)
+  | end
+
+// Returns none for a blank line.
+pub fn read_entry(network: Network, line: [u8]) -> Entry? {
+  words = syntax.words(line)
+  when = try words.first()
+  Entry { time: read_time(when), event: read_event(network, words[1..]) }
+}
+
+fn read_event(network: Network, words: [Str]) -> Event {
+  match words {
+    ["pump", name, rate] => {
+      if network.find(name) is :canal(id) and network.canals[id].drive is :pumped {
+        return :pump(id, syntax.whole_number(rate, "a pump's L/s", -max_rate, max_rate))
+      }
+
+      fail mistake("'{name}' isn't a pump")
+    }
+    ["intake", name, rate] => {
+      :intake(id) = network.find(name) else fail mistake("'{name}' isn't an intake")
+      :intake(id, syntax.whole_number(rate, "an intake's L/s", 0, max_rate))
+    }
+    ["water", name, salinity] => {
+      if network.find(name) is :node(id) and network.is_open(id) {
+        return :water(id, syntax.salinity(salinity))
+      }
+
+      fail mistake("'{name}' isn't open water")
+    }
+    ["end"] => :end
+    else => fail mistake(
+      "after the time, expected pump NAME RATE, intake NAME RATE, water NAME SALINITY or end"
+    )
+  }
+}
+
+fn read_time(word: Str) -> Moment {
+  if time.Date.parse(word) is some(date) { return date.start_of_day() }
+  if time.parse(word) is some(moment) and moment.micros() % 1_000_000 == 0 { return moment }
+  fail mistake("expected a time such as 2027-04-01 or 2027-04-01T06:30:00+02:00, and not '{word}'")
+}
+
+pub fn time_text(moment: Moment) -> Text { zone.format("%Y-%m-%dT%H:%M:%SZ", moment) }

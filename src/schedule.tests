@@ -1,0 +1,45 @@
+import ./samples { network_of }
+
+fn entry_in(line: Str) -> Entry? {
+  network = network_of("""
+    water sea 30000
+    junction weir
+    canal cut sea weir 5 100
+    pump mill weir sea 5 100
+    intake farm weir
+    """)
+  read_entry(network, line)
+}
+
+fn mistake_in(line: Str) -> Text {
+  _ = entry_in(line) catch e { return e.message }
+  "nothing"
+}
+
+test "every kind of line is read" {
+  expect entry_in("  # only a comment") is none
+  expect entry_in("2027-04-01 pump mill -1000000000")?.event == :pump(1, -1_000_000_000)
+  expect entry_in("2027-04-01 intake farm 40 # irrigation")?.event == :intake(0, 40)
+  expect entry_in("2027-04-01 water sea 25000")?.event == :water(0, 25_000)
+  expect entry_in("2027-04-01 end")?.event == :end
+}
+
+test "a date is midnight in UTC, and a time has its own offset" {
+  word = each("2027-04-01", "2027-04-01T00:00:00Z", "2027-04-01T02:00:00+02:00")
+  expect entry_in("{word} end") is some(entry) and time_text(entry.time) == "2027-04-01T00:00:00Z"
+}
+
+test "a time has to be real, whole and unambiguous" {
+  word = each("2027-02-29", "2027-04-01T06:00:00", "2027-04-01T06:00:00.5Z", "noon")
+  expect mistake_in("{word} end").starts_with("expected a time")
+}
+
+test "a mistake is explained" {
+  expect mistake_in("2027-04-01 pump cut 5") == "'cut' isn't a pump"
+  expect mistake_in("2027-04-01 intake mill 5") == "'mill' isn't an intake"
+  expect mistake_in("2027-04-01 water weir 5") == "'weir' isn't open water"
+  expect mistake_in("2027-04-01 pump other 5") == "nothing named 'other' has been declared"
+  expect mistake_in("2027-04-01 pump mill 1000000001").starts_with("a pump's L/s has to be")
+  expect mistake_in("2027-04-01 intake farm -1").starts_with("an intake's L/s has to be")
+  expect mistake_in("2027-04-01").starts_with("after the time, expected")
+}
