@@ -1,0 +1,153 @@
+// Follows a schedule through time, and writes what the intakes see as CSV. It keeps nothing of the
+// schedule or the output, so its memory doesn't grow with the length of the season.
+
+import ./flows { Routes, Unbalanced }
+import ./network { Network }
+import ./parcel { Parcel }
+import ./ring { Capacity }
+import ./schedule { Entry, time_text }
+import ./syntax { mistake }
+import ./waterways { TooFast, Waterways }
+
+pub type Seconds = Int where it >= 1
+
+pub data Settings { capacity: Capacity, longest_step: Seconds, row_interval: Seconds }
+
+// The schedule asks for flows that the network can't carry. No one line is at fault.
+pub data ImpossibleFlow { message: Text }
+
+const header = "time,intake,salinity_mg_per_l,peak_mg_per_l,age_hours\n"
+
+type Stage = not_begun | running | ended
+
+pub type Season {
+  network: Network,
+  routes: Routes,
+  settings: Settings,
+  waterways: Waterways,
+  stage: Stage = :not_begun,
+  start: Moment = Moment.epoch(),
+
+  // Seconds since the start.
+  now: Int = 0,
+
+  // The rates that the schedule has set, by canal and by intake, and whether the water has yet to
+  // follow them. They only have to balance once time moves on.
+  pumping: List<Int>,
+  draws: List<Int>,
+  has_new_rates: Bool = false,
+
+  // The highest salinity at each intake since its last row, so that a short pulse isn't missed.
+  peaks: List<F64>,
+}
+
+pub fn Season.new(take network: Network, settings: Settings) -> Season {
+  Season {
+    routes: Routes(network),
+    settings,
+    waterways: Waterways(network, settings.capacity),
+    pumping: List.filled(network.canals.size, 0),
+    draws: List.filled(network.intakes.size, 0),
+    peaks: List.filled(network.intakes.size, 0.0),
+    network,
+  }
+}
+
+// Runs up to the time on a line of the schedule, and then does what the line says.
+pub fn Season.follow<E>(edit self, line: [u8], write: fn([u8]) fails E) {
+  entry = schedule.read_entry(@network, line) else return
+  match @stage {
+    :not_begun => {
+      @stage = :running
+      @start = entry.time
+      write(header)
+      write(@take_rows())
+    }
+    :running => @run_until((entry.time - @start).seconds(), write)
+    :ended => fail mistake("nothing may follow the end of the season")
+  }
+
+  match entry.event {
+    :pump(canal, rate) => {
+      @pumping[canal] = rate
+      @has_new_rates = true
+    }
+    :intake(intake, rate) => {
+      @draws[intake] = rate
+      @has_new_rates = true
+    }
+    :water(node, salinity) => @waterways.set_salinity(node, salinity)
+    :end => {
+      @stage = :ended
+      if @now % @settings.row_interval != 0 { write(@take_rows()) }
+    }
+  }
+}
+
+// A schedule that was cut short mustn't pass for a season in which the salt never came.
+pub fn Season.check_ended(self) {
+  if @stage != :ended {
+    fail mistake("the last line has to be a time and the word 'end'")
+  }
+}
+
+fn Season.run_until<E>(edit self, until: Int, write: fn([u8]) fails E) {
+  if until < @now {
+    fail mistake("the time goes back from {@time_at(@now)} to {@time_at(until)}")
+  }
+
+  if until > @now and @has_new_rates { @apply_rates() }
+  while @now < until {
+    until_row = @settings.row_interval - @now % @settings.row_interval
+    seconds =
+      min(min(@settings.longest_step, @waterways.longest_step), min(until_row, until - @now))
+    @now += seconds
+    @waterways.step(seconds, @now)
+    for intake in 0..@peaks.size {
+      @peaks[intake] = max(@peaks[intake], salinity_of(@waterways.sample(intake)))
+    }
+
+    if seconds == until_row { write(@take_rows()) }
+  }
+}
+
+fn Season.apply_rates(edit self) {
+  @waterways.set_flows(@network, @routes.flows(@network, @pumping, @draws), @draws) catch e {
+    reason = match e {
+      Unbalanced(unbalanced) => @explain_unbalanced(unbalanced)
+      TooFast(:canal(id)) =>
+        "the flow would empty '{@network.canals[id].name}' in less than a second"
+      TooFast(:junction(id)) =>
+        "more water would reach '{@network.nodes[id].name}' in a second than a parcel can hold"
+    }
+
+    fail ImpossibleFlow { message: "at {@time_at(@now)}, {reason}" }
+  }
+
+  @has_new_rates = false
+}
+
+fn Season.explain_unbalanced(self, unbalanced: Unbalanced) -> Text {
+  change = if unbalanced.surplus > 0 { "gain" } else { "lose" }
+  "the area around '{@network.nodes[unbalanced.junction].name}' would {change} "
+    + "{unbalanced.surplus.abs()} L/s, and no free canal joins it to open water"
+}
+
+// Returns a row for each intake, and starts their peaks afresh.
+fn Season.take_rows(edit self) -> Text {
+  time = @time_at(@now)
+  var rows = ""
+  for id, intake in @network.intakes {
+    sample = @waterways.sample(id)
+    salinity = salinity_of(sample)
+    peak = max(replace(edit @peaks[id], 0.0), salinity)
+    hours = (F64(@now) - sample.entered) / 3600.0
+    rows.add("{time},{intake.name},{salinity.to_fixed(1)},{peak.to_fixed(1)},{hours.to_fixed(1)}\n")
+  }
+
+  rows
+}
+
+fn Season.time_at(self, seconds: Int) -> Text { time_text(@start + Duration.from_seconds(seconds)) }
+
+fn salinity_of(water: Parcel) -> F64 { F64(water.salt) / F64(water.volume) }

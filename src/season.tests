@@ -1,0 +1,91 @@
+import ./samples { network_of }
+import ./syntax { Mistake }
+
+// At 100 L/s, water takes three hours to pass through the cut.
+const one_canal = "water sea 9000\njunction end\ncanal cut sea end 1080 100\nintake farm end"
+
+fn follow_all(
+  network_text: Str,
+  lines: Str,
+  edit output: List<u8>,
+  capacity: Capacity = 64,
+) -> Season {
+  settings = Settings { capacity, longest_step: 300, row_interval: 7200 }
+  var season = Season(network_of(network_text), settings)
+  for line in lines.lines() { season.follow(line, rows => output.extend(rows)) }
+  season.check_ended()
+  season
+}
+
+fn rows_of(network_text: Str, lines: Str, capacity: Capacity = 64) -> List<Text> {
+  var output = List<u8>()
+  _ = follow_all(network_text, lines, edit output, capacity)
+  output.utf8_lossy().lines()[1..].map(row => row.trim_prefix("2027-04-01T"))
+}
+
+test "there are rows at the start, at each interval and at the end" {
+  expect rows_of(one_canal, "2027-04-01 intake farm 100\n2027-04-01T05:00:00Z end") == [
+    "00:00:00Z,farm,100.0,100.0,0.0",
+    "02:00:00Z,farm,100.0,100.0,2.0",
+    "04:00:00Z,farm,9000.0,9000.0,3.0",
+    "05:00:00Z,farm,9000.0,9000.0,3.0",
+  ]
+  expect rows_of(one_canal, "2027-04-01 end") == ["00:00:00Z,farm,100.0,100.0,0.0"]
+}
+
+test "a small ring keeps a front sharp, but blurs the ages behind it" {
+  rows = rows_of(one_canal, "2027-04-01 intake farm 100\n2027-04-01T05:00:00Z end", capacity: 8)
+  expect rows[1..] == [
+    "02:00:00Z,farm,100.0,100.0,2.0",
+    "04:00:00Z,farm,9000.0,9000.0,3.1",
+    "05:00:00Z,farm,9000.0,9000.0,3.3",
+  ]
+}
+
+test "a pulse between two rows shows in the peak" {
+  rows = rows_of(one_canal, """
+    2027-04-01 intake farm 100
+    2027-04-01T00:10:00Z water sea 100
+    2027-04-01T06:00:00Z end
+    """)
+  expect rows[2..] == ["04:00:00Z,farm,100.0,9000.0,3.0", "06:00:00Z,farm,100.0,100.0,3.0"]
+}
+
+test "still water keeps its salinity, and grows older" {
+  rows = rows_of(one_canal, """
+    2027-04-01 intake farm 100
+    2027-04-01T04:00:00Z intake farm 0
+    2027-04-01T06:00:00Z end
+    """)
+  expect rows.last() == "06:00:00Z,farm,9000.0,9000.0,5.0"
+}
+
+const closed_polder = "water lake 100\njunction low\npump inlet lake low 9 100\nintake farm low"
+
+test "rates only have to balance after all the lines for one time" {
+  inlet = "2027-04-01 pump inlet 5\n"
+  expect rows_of(closed_polder, inlet + "2027-04-01 intake farm 5\n2027-04-02 end").size == 13
+  expect rows_of(closed_polder, inlet + "2027-04-02 end") fails ImpossibleFlow {
+    message: "at 2027-04-01T00:00:00Z, the area around 'low' would gain 5 L/s, and no free canal joins it to open water",
+  }
+}
+
+test "a canal has to hold a second of its flow" {
+  expect rows_of(one_canal, "2027-04-01 intake farm 1080001\n2027-04-02 end") fails ImpossibleFlow {
+    message: "at 2027-04-01T00:00:00Z, the flow would empty 'cut' in less than a second",
+  }
+}
+
+test "a schedule has to be in order, and to stop at its end" {
+  expect rows_of(one_canal, "2027-04-02 intake farm 1\n2027-04-01 end") fails Mistake {
+    message: "the time goes back from 2027-04-02T00:00:00Z to 2027-04-01T00:00:00Z",
+  }
+
+  expect rows_of(one_canal, "2027-04-01 end\n2027-04-02 end") fails Mistake {
+    message: "nothing may follow the end of the season",
+  }
+
+  expect rows_of(one_canal, each("", "2027-04-01 intake farm 1")) fails Mistake {
+    message: "the last line has to be a time and the word 'end'",
+  }
+}
