@@ -3,6 +3,7 @@
 //
 // Flows are in whole litres a second. A canal's is negative if it runs toward its `from` end.
 
+import ./levels { Levels }
 import ./network { Network }
 
 // More water is pumped into a junction, and those that free canals join it to, than out of them.
@@ -12,13 +13,19 @@ pub data Unbalanced { junction: Size, surplus: Int }
 // A free canal, which links a junction to a node that's nearer the root of their tree.
 type Branch { canal: Size, junction: Size, parent: Size }
 
-// The free canals, as trees that grow out from open water.
+// A free canal that's in no tree, as it closes a loop or gives a second way to open water.
+type Shortcut { canal: Size, resistance: Int }
+
+// The free canals, as trees that grow out from open water. Levels, which are floats, decide what
+// the shortcuts carry. The trees carry the rest, so rounding never unbalances a junction.
 pub type Routes {
   // Each comes after the branch that leads to its parent.
   branches: List<Branch>,
 
   // A junction from each group that only pumps can reach, which is the root of that group's tree.
   closed_roots: List<Size>,
+  shortcuts: List<Shortcut>,
+  levels: Levels,
 }
 
 pub fn Routes.new(network: Network) -> Routes {
@@ -37,7 +44,22 @@ pub fn Routes.new(network: Network) -> Routes {
     grow_tree(network, free_canals, node, edit is_reached, edit branches)
   }
 
-  Routes { branches, closed_roots }
+  var is_root = List.filled(network.nodes.size, true)
+  for branch in branches { is_root[branch.junction] = false }
+  shortcuts = shortcuts_beside(network, branches)
+  Routes { branches, closed_roots, shortcuts, levels: Levels(network, is_root) }
+}
+
+fn shortcuts_beside(network: Network, branches: [Branch]) -> List<Shortcut> {
+  in_trees = Set.of(branches.map(branch => branch.canal))
+  var shortcuts = List<Shortcut>()
+  for id, canal in network.canals {
+    if canal.drive is :free(resistance) and not in_trees.has(id) {
+      shortcuts.push(Shortcut { canal: id, resistance })
+    }
+  }
+
+  shortcuts
 }
 
 fn free_canals_by_node(network: Network) -> List<List<Size>> {
@@ -81,6 +103,17 @@ pub fn Routes.flows(self, network: Network, pumping: [Int], draws: [Int]) -> Lis
   for id, canal in network.canals {
     surplus[canal.from] -= pumping[id]
     surplus[canal.to] += pumping[id]
+  }
+
+  node_levels = @levels.solve(surplus)
+  for shortcut in @shortcuts {
+    canal = network.canals[shortcut.canal]
+    drop = node_levels[canal.from] - node_levels[canal.to]
+    flow = (drop / F64(shortcut.resistance)).round().to_int()
+      else panic("no canal carries more than all the pumps")
+    flows[shortcut.canal] = flow
+    surplus[canal.from] -= flow
+    surplus[canal.to] += flow
   }
 
   // From the leaves inward, each junction passes its surplus on to its parent.

@@ -9,6 +9,9 @@ const litres_per_cubic_metre = 1000
 // Fresh water ends, and brackish water begins, at half a gram to the litre.
 const default_limit = 500
 
+// Only the ratios of resistances matter. With wider ones, floats would lose track of small flows.
+const max_resistance = 1_000_000
+
 // A place where canals end. Open water gives or takes any amount, and a junction holds none.
 pub data Node { name: Text, kind: NodeKind }
 pub type NodeKind = junction | open_water(Salinity)
@@ -23,7 +26,7 @@ pub data Canal {
 }
 
 // The schedule sets the flow of a pumped canal. A free one carries what the others need it to.
-pub type Drive = pumped | free
+pub type Drive = pumped | free(resistance: Int)
 
 pub data Intake { name: Text, junction: Size, limit: Salinity }
 
@@ -52,7 +55,11 @@ pub fn Network.read_line(edit self, line: [u8]) {
     ["water", name, salinity] => @add_node(name, :open_water(syntax.salinity(salinity)))
     ["junction", name] => @add_node(name, :junction)
     ["canal", name, from, to, volume, salinity] =>
-      @add_canal(name, from, to, volume, salinity, :free)
+      @add_canal(name, from, to, volume, salinity, :free(1))
+    ["canal", name, from, to, volume, salinity, resistance] => {
+      drive = Drive.free(syntax.whole_number(resistance, "a resistance", 1, max_resistance))
+      @add_canal(name, from, to, volume, salinity, drive)
+    }
     ["pump", name, from, to, volume, salinity] =>
       @add_canal(name, from, to, volume, salinity, :pumped)
     ["intake", name, junction] => @add_intake(name, junction, default_limit)
@@ -64,7 +71,7 @@ pub fn Network.read_line(edit self, line: [u8]) {
 table form_of(keyword: Str) -> Str {
   "water"    => "water NAME SALINITY"
   "junction" => "junction NAME"
-  "canal"    => "canal NAME FROM TO VOLUME SALINITY"
+  "canal"    => "canal NAME FROM TO VOLUME SALINITY [RESISTANCE]"
   "pump"     => "pump NAME FROM TO VOLUME SALINITY"
   "intake"   => "intake NAME JUNCTION [LIMIT]"
   else       => "water, junction, canal, pump or intake"

@@ -16,7 +16,7 @@ test "every kind of line is read" {
 
     water Tsjûkemar 150
     junction weir  # Another comment.
-    canal cut Tsjûkemar weir 12 200
+    canal cut Tsjûkemar weir 12 200 7
     pump mill weir Tsjûkemar 3 250
     intake bulbs weir 300
     intake grass weir
@@ -24,7 +24,7 @@ test "every kind of line is read" {
   expect network.nodes
     == [Node { name: "Tsjûkemar", kind: :open_water(150) }, Node { name: "weir", kind: :junction }]
   expect network.canals == [
-    Canal { name: "cut", from: 0, to: 1, volume: 12_000, salinity: 200, drive: :free },
+    Canal { name: "cut", from: 0, to: 1, volume: 12_000, salinity: 200, drive: :free(7) },
     Canal { name: "mill", from: 1, to: 0, volume: 3000, salinity: 250, drive: :pumped },
   ]
   expect network.intakes.map(intake => (intake.junction, intake.limit)) == [(1, 300), (1, 500)]
@@ -51,6 +51,7 @@ test "a name is safe to put in a CSV" {
 test "numbers are checked at the ends of their ranges" {
   expect mistake_in("canal a sea weir 1000000000 1000000") == "nothing"
   expect mistake_in("canal a sea weir 1 0") == "nothing"
+  expect mistake_in("canal a sea weir 1 0 0").starts_with("a resistance has to be")
   volume = each("0", "1000000001", "1.5", "99999999999999999999")
   expect mistake_in("canal a sea weir {volume} 0")
     == "a volume in m³ has to be a whole number from 1 to 1,000,000,000, and not '{volume}'"

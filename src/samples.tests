@@ -22,7 +22,8 @@ pub fn random_network(edit rng: random.Rng, low_salinity: Int, high_salinity: In
     ends = if rng.below(2) == 0 { "n{one} n{other}" } else { "n{other} n{one}" }
     kind = if id >= node_count and rng.below(2) == 0 { "pump" } else { "canal" }
     salinity = low_salinity + rng.below(high_salinity - low_salinity + 1)
-    text += "{kind} c{id} {ends} {20 + rng.below(100)} {salinity}\n"
+    resistance = if kind == "canal" { "{1 + rng.below(5)}" } else { "" }
+    text += "{kind} c{id} {ends} {20 + rng.below(100)} {salinity} {resistance}\n"
   }
 
   network_of(text)
