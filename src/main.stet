@@ -64,6 +64,7 @@ fn run(options: Options) {
   })
 
   season.check_ended() catch e { fail BadInput { place: name, message: e.message } }
+  io.print_error(season.summary())
 }
 
 fn main() -> u8 {

@@ -12,6 +12,13 @@ const half_day_rows = """
 
   """
 
+const one_day_summary = """
+  farm: first over 500 mg/L at 2027-04-01T03:00:00Z, 21.0 hours in all, peak 9000.0 mg/L
+  water (L): 1080000 at start + 8640000 in - 0 out - 8640000 drawn = 1080000 at end
+  salt (mg): 108000000 at start + 77760000000 in - 0 out - 68148000000 drawn = 9720000000 at end
+
+  """
+
 fn with_tool(scene: fn()) {
   files = [
     ("net", one_canal),
@@ -31,7 +38,7 @@ fn refusal(exit_code: Int, arguments: Str, input: Str = "") -> Text {
 
 test "the schedule comes from a file or from standard input" with scenarios {
   with_tool(() => {
-    expected = CommandResult { stdout: half_day_rows }
+    expected = CommandResult { stdout: half_day_rows, stderr: one_day_summary }
     expect run_command("net day --every 12h") == expected
     expect run_command("net - --every 12h", input: one_day.replace("\n", "\r\n")) == expected
   })

@@ -30,6 +30,9 @@ pub fn Parcel.new(volume: Litres, salinity: Salinity, entered: F64) -> Parcel {
 
 pub fn Parcel.empty() -> Parcel { Parcel { volume: 0, salt: 0, entered: 0.0 } }
 
+// In milligrams to the litre. It's rounded, so it's only for display.
+pub fn Parcel.salinity(self) -> F64 { F64(@salt) / F64(@volume) }
+
 // Takes some of the water away, with its share of the salt. The share is rounded down, and the
 // fraction of a milligram stays behind.
 pub fn Parcel.split_off(edit self, volume: Litres) -> Parcel {

@@ -2,12 +2,12 @@
 // schedule or the output, so its memory doesn't grow with the length of the season.
 
 import ./flows { Routes, Unbalanced }
+import ./gauge { Gauge }
 import ./network { Network }
-import ./parcel { Parcel }
 import ./ring { Capacity }
 import ./schedule { Entry, time_text }
 import ./syntax { mistake }
-import ./waterways { TooFast, Waterways }
+import ./waterways { Amount, TooFast, Waterways }
 
 pub type Seconds = Int where it >= 1
 
@@ -25,6 +25,7 @@ pub type Season {
   routes: Routes,
   settings: Settings,
   waterways: Waterways,
+  gauges: List<Gauge>,
   stage: Stage = :not_begun,
   start: Moment = Moment.epoch(),
 
@@ -36,9 +37,6 @@ pub type Season {
   pumping: List<Int>,
   draws: List<Int>,
   has_new_rates: Bool = false,
-
-  // The highest salinity at each intake since its last row, so that a short pulse isn't missed.
-  peaks: List<F64>,
 }
 
 pub fn Season.new(take network: Network, settings: Settings) -> Season {
@@ -48,7 +46,7 @@ pub fn Season.new(take network: Network, settings: Settings) -> Season {
     waterways: Waterways(network, settings.capacity),
     pumping: List.filled(network.canals.size, 0),
     draws: List.filled(network.intakes.size, 0),
-    peaks: List.filled(network.intakes.size, 0.0),
+    gauges: network.intakes.map(intake => Gauge(intake.limit)),
     network,
   }
 }
@@ -103,8 +101,8 @@ fn Season.run_until<E>(edit self, until: Int, write: fn([u8]) fails E) {
       min(min(@settings.longest_step, @waterways.longest_step), min(until_row, until - @now))
     @now += seconds
     @waterways.step(seconds, @now)
-    for intake in 0..@peaks.size {
-      @peaks[intake] = max(@peaks[intake], salinity_of(@waterways.sample(intake)))
+    for intake in 0..@gauges.size {
+      @gauges[intake].observe(@waterways.sample(intake), @now - seconds, seconds)
     }
 
     if seconds == until_row { write(@take_rows()) }
@@ -139,8 +137,8 @@ fn Season.take_rows(edit self) -> Text {
   var rows = ""
   for id, intake in @network.intakes {
     sample = @waterways.sample(id)
-    salinity = salinity_of(sample)
-    peak = max(replace(edit @peaks[id], 0.0), salinity)
+    salinity = sample.salinity()
+    peak = @gauges[id].finish_row(sample)
     hours = (F64(@now) - sample.entered) / 3600.0
     rows.add("{time},{intake.name},{salinity.to_fixed(1)},{peak.to_fixed(1)},{hours.to_fixed(1)}\n")
   }
@@ -148,6 +146,31 @@ fn Season.take_rows(edit self) -> Text {
   rows
 }
 
-fn Season.time_at(self, seconds: Int) -> Text { time_text(@start + Duration.from_seconds(seconds)) }
+// Says when brackish water reached each intake, and accounts for all the water and salt.
+pub fn Season.summary(self) -> Text {
+  if not @waterways.is_conserved() { panic("water or salt has been made or lost") }
+  var lines = List<Text>()
+  for id, intake in @network.intakes {
+    gauge = @gauges[id]
+    verdict = if gauge.first_over is some(first) {
+      hours = F64(gauge.seconds_over) / 3600.0
+      "first over {intake.limit} mg/L at {@time_at(first)}, {hours.to_fixed(1)} hours in all"
+    } else {
+      "never over {intake.limit} mg/L"
+    }
 
-fn salinity_of(water: Parcel) -> F64 { F64(water.salt) / F64(water.volume) }
+    lines.push("{intake.name}: {verdict}, peak {gauge.season_peak.to_fixed(1)} mg/L")
+  }
+
+  lines.push(@account("water (L)", amount => amount.litres))
+  lines.push(@account("salt (mg)", amount => amount.milligrams))
+  lines.join("\n")
+}
+
+fn Season.account(self, title: Str, part: fn(Amount) -> i128) -> Text {
+  ledger = @waterways.ledger
+  "{title}: {part(ledger.at_start)} at start + {part(ledger.let_in)} in - {part(ledger.let_out)} out "
+    + "- {part(ledger.drawn)} drawn = {part(@waterways.stored())} at end"
+}
+
+fn Season.time_at(self, seconds: Int) -> Text { time_text(@start + Duration.from_seconds(seconds)) }

@@ -89,3 +89,34 @@ test "a schedule has to be in order, and to stop at its end" {
     message: "the last line has to be a time and the word 'end'",
   }
 }
+
+fn verdict_of(network_text: Str, lines: Str) -> Text {
+  var output = List<u8>()
+  follow_all(network_text, lines, edit output).summary().lines()[0]
+}
+
+test "the summary gives the first of two short pulses, and the time that both lasted" {
+  verdict = verdict_of(one_canal, """
+    2027-04-01 intake farm 100
+    2027-04-01T00:10:00Z water sea 100
+    2027-04-01T07:00:00Z water sea 501
+    2027-04-01T07:20:00Z water sea 100
+    2027-04-02 end
+    """)
+  expect verdict
+    == "farm: first over 500 mg/L at 2027-04-01T03:00:00Z, 0.5 hours in all, peak 9000.0 mg/L"
+}
+
+test "water that's just at an intake's limit isn't over it" {
+  day = "2027-04-01 intake farm 100\n2027-04-02 end"
+  expect verdict_of(one_canal + " 9000", day) == "farm: never over 9000 mg/L, peak 9000.0 mg/L"
+  expect verdict_of(one_canal + " 8999", day).starts_with("farm: first over 8999 mg/L")
+}
+
+test "an intake that's off is still warned of the water at its junction" {
+  day = "2027-04-01 intake other 100\n2027-04-02 end"
+  expect verdict_of(one_canal + "\nintake other end", day)
+    .starts_with("farm: first over 500 mg/L at 2027-04-01T03:00:00Z")
+  expect verdict_of(one_canal + " 99", "2027-04-01 intake farm 0\n2027-04-02 end")
+    == "farm: first over 99 mg/L at 2027-04-01T00:00:00Z, 24.0 hours in all, peak 100.0 mg/L"
+}

@@ -12,8 +12,9 @@ fn Amount.add(edit self, water: Parcel) {
   @milligrams += water.salt
 }
 
-// All that has crossed the network's edge.
+// What the canals began with, and all that has since crossed the network's edge.
 pub data Ledger {
+  at_start: Amount,
   let_in: Amount = Amount {},
   let_out: Amount = Amount {},
   drawn: Amount = Amount {},
@@ -34,7 +35,7 @@ pub type Waterways {
   places: List<Place>,
   streams: List<Stream> = [],
   taps: List<Tap>,
-  pub readonly ledger: Ledger = Ledger {},
+  pub readonly ledger: Ledger,
 
   // In seconds. Within a step this long, no water can pass through a whole canal.
   pub readonly longest_step: Int = Int.max_value(),
@@ -56,6 +57,7 @@ pub fn Waterways.new(network: Network, capacity: Capacity) -> Waterways {
   }
 
   Waterways {
+    ledger: Ledger { at_start: total_in(rings) },
     rings,
     places: network.nodes.map(node => match node.kind {
       :open_water(salinity) => Place.open_water(salinity)
@@ -70,10 +72,20 @@ pub fn Waterways.new(network: Network, capacity: Capacity) -> Waterways {
 
 pub fn Waterways.sample(self, intake: Size) -> Parcel { @taps[intake].sample }
 
-// Counts what's in the canals, parcel by parcel.
-pub fn Waterways.stored(self) -> Amount {
+pub fn Waterways.stored(self) -> Amount { total_in(@rings) }
+
+// Whether a count of the canals' parcels finds just what the ledger says that they hold.
+pub fn Waterways.is_conserved(self) -> Bool {
+  Ledger { at_start, let_in, let_out, drawn } = @ledger
+  stored = @stored()
+  at_start.litres + let_in.litres == let_out.litres + drawn.litres + stored.litres
+    and at_start.milligrams + let_in.milligrams
+      == let_out.milligrams + drawn.milligrams + stored.milligrams
+}
+
+fn total_in(rings: [Ring]) -> Amount {
   var total = Amount {}
-  for ring in @rings {
+  for ring in rings {
     for water in ring.parcels() { total.add(water) }
   }
 

@@ -87,9 +87,9 @@ test "whatever the pumps do, nothing is made or lost, and salinity and age stay 
       waterways.step(seconds, now)
     }
 
-    Ledger { let_in, let_out, drawn } = waterways.ledger
+    Ledger { let_in, let_out, drawn, .. } = waterways.ledger
     stored = waterways.stored()
-    expect drawn.litres == requested
+    expect drawn.litres == requested and waterways.is_conserved()
     expect let_in.litres == let_out.litres + drawn.litres and stored.litres == at_start.litres
     expect at_start.milligrams + let_in.milligrams
       == stored.milligrams + let_out.milligrams + drawn.milligrams
