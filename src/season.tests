@@ -1,3 +1,4 @@
+import tasks
 import ./samples { network_of }
 import ./syntax { Mistake }
 
@@ -119,4 +120,19 @@ test "an intake that's off is still warned of the water at its junction" {
     .starts_with("farm: first over 500 mg/L at 2027-04-01T03:00:00Z")
   expect verdict_of(one_canal + " 99", "2027-04-01 intake farm 0\n2027-04-02 end")
     == "farm: first over 99 mg/L at 2027-04-01T00:00:00Z, 24.0 hours in all, peak 100.0 mg/L"
+}
+
+test "a season's schedule and rows can be far larger than its memory" {
+  written = tasks.isolated(limits: tasks.Limits { memory: 128 << 10 }, () => {
+    settings = Settings { capacity: 8, longest_step: 300, row_interval: 600 }
+    var season = Season(network_of(one_canal), settings), size = 0
+    for tick in 0..20_000 {
+      time = time_text(Moment.from_seconds(tick * 600))
+      season.follow("{time} intake farm {tick % 200}", rows => size += rows.size)
+    }
+
+    size
+  })
+
+  expect written > 800_000
 }

@@ -1,0 +1,62 @@
+#!/usr/bin/env python3
+# Runs the built program, $PROGRAM, on a water authority's whole network: a grid of about a thousand
+# canals, with tidal pumps that change every hour. It checks that half a year's accounts add up.
+import datetime
+import math
+import os
+import re
+import subprocess
+
+SIDE = 23
+DAYS = 183
+START = datetime.datetime(2027, 4, 1)
+
+
+def write_network(out):
+    print("water river 150\nwater sea 30000", file=out)
+    for x in range(SIDE):
+        for y in range(SIDE):
+            print(f"junction j{x}_{y}", file=out)
+            volume, salinity = 20000 + (x * 7919 + y * 104729) % 80000, 150 + (x * 31 + y * 17) % 200
+            if x > 0:
+                print(f"canal east{x}_{y} j{x - 1}_{y} j{x}_{y} {volume} {salinity} {1 + y % 3}", file=out)
+            if y > 0:
+                print(f"canal north{x}_{y} j{x}_{y - 1} j{x}_{y} {volume} {salinity} {1 + x % 4}", file=out)
+    for k in range(SIDE):
+        print(f"canal inlet{k} river j0_{k} 50000 150", file=out)
+        print(f"pump tide{k} sea j{SIDE - 1}_{k} 10000 20000", file=out)
+        print(f"intake farm{k} j{k}_{k * 5 % SIDE}", file=out)
+
+
+def write_schedule(out):
+    """Returns the litres that the intakes ask for."""
+    asked = 0
+    for hour in range(DAYS * 24):
+        when = f"{(START + datetime.timedelta(hours=hour)).isoformat()}Z"
+        print(f"{when} water river {150 + hour * 37 % 90}", file=out)
+        for k in range(SIDE):
+            draw = 100 + (hour * 13 + k * 29) % 300
+            asked += draw * 3600
+            print(f"{when} pump tide{k} {round(4000 * math.sin(hour * 0.506 + k * 0.1)) - 300}", file=out)
+            print(f"{when} intake farm{k} {draw}", file=out)
+    print(f"{(START + datetime.timedelta(days=DAYS)).date()} end", file=out)
+    return asked
+
+
+with open("network", "w") as out:
+    write_network(out)
+with open("schedule", "w") as out:
+    asked = write_schedule(out)
+
+run = subprocess.run([os.environ["PROGRAM"], "network", "schedule"], capture_output=True, text=True)
+assert run.returncode == 0, run.stderr
+
+accounts = run.stderr.splitlines()[-2:]
+water, salt = ([int(n) for n in re.findall(r"\d+", line)] for line in accounts)
+for at_start, let_in, let_out, drawn, at_end in water, salt:
+    assert at_start + let_in - let_out - drawn == at_end, accounts
+assert water[3] == asked and water[4] == water[0], accounts
+
+salinities = [float(row.split(",")[2]) for row in run.stdout.splitlines()[1:]]
+assert len(salinities) == SIDE * (DAYS * 24 + 1)
+assert 150 <= min(salinities) and 500 < max(salinities) <= 30000
