@@ -64,6 +64,10 @@ pub fn Gap.rank(self) -> Rank {
   max_pair_volume + 1 + Int(@numerator * ranks_per_unit / @denominator)
 }
 
+// Whether all gaps of this rank tie. Those between parcels of equal salinity do, and they're
+// common.
+pub fn is_exact(rank: Int) -> Bool { rank <= max_pair_volume }
+
 pub proof fn lower_rank_merges_first(a: Gap, b: Gap) {
   claim if a.rank() < b.rank() { precedes(a, b) }
 

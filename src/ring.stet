@@ -10,7 +10,7 @@ pub type Capacity = Int where 1 <= it <= 1_000_000
 pub type End = front | back
 
 // Above the rank of any gap.
-const no_gap = Int.max_value()
+const no_pair = Int.max_value()
 
 pub type Ring {
   // There's one more slot than the capacity, so that an arriving parcel can be one of the pair
@@ -28,7 +28,7 @@ pub type Ring {
 pub fn Ring.new(capacity: Capacity) -> Ring {
   Ring {
     slots: List.filled(capacity + 1, Parcel.empty()),
-    ranks: List.filled(capacity + 1, no_gap),
+    ranks: List.filled(capacity + 1, no_pair),
     first: 0,
     size: 0,
     volume: 0,
@@ -97,10 +97,16 @@ fn Ring.rank_end(edit self, end: End) {
 // Returns the position of the pair that merges first, or of equal pairs, the one nearest the front.
 // The ring is full, so every slot but the last parcel's has a rank.
 fn Ring.closest_pair(edit self) -> Size {
-  @ranks[@slot(@size - 1)] = no_gap
+  @ranks[@slot(@size - 1)] = no_pair
   lowest = lowest_of(@ranks)
+  (count, slot) = find_all(@ranks, lowest)
+  if count == 1 {
+    return if slot >= @first { slot - @first } else { slot + @size - @first }
+  }
+
   var best = 0
   while @ranks[@slot(best)] != lowest { best += 1 }
+  if gap.is_exact(lowest) { return best }
   for position in best + 1..@size - 1 {
     if @ranks[@slot(position)] == lowest and @gap_after(position).merges_before(@gap_after(best)) {
       best = position
@@ -110,8 +116,19 @@ fn Ring.closest_pair(edit self) -> Size {
   best
 }
 
+// Returns how many slots have this rank, and the last that does.
+simd fn find_all(ranks: [Int], wanted: Int) -> (Int, Int) {
+  var count = 0, last = 0
+  for slot, rank in ranks {
+    count += Int(rank == wanted)
+    last = max(last, if rank == wanted { slot } else { 0 })
+  }
+
+  (count, last)
+}
+
 simd fn lowest_of(ranks: [Int]) -> Int {
-  var lowest = no_gap
+  var lowest = no_pair
   for rank in ranks { lowest = min(lowest, rank) }
   lowest
 }
