@@ -1,54 +1,39 @@
-// The water in one canal: a row of parcels that's filled and drained at either end, in a ring
-// buffer that never grows.
+// The water in one canal: a row of parcels that's filled and drained at either end, and never
+// takes more memory than it began with.
 
+import ./circle { Circle, End }
 import ./gap { Gap }
 import ./parcel { Litres, Parcel, max_litres }
 
 pub type Capacity = Int where 1 <= it <= 1_000_000
 
-// The front is the end that a canal is said to run from.
-pub type End = front | back
-
-// Above the rank of any gap.
-const no_pair = Int.max_value()
-
 pub type Ring {
-  // There's one more slot than the capacity, so that an arriving parcel can be one of the pair
-  // that merges.
-  slots: List<Parcel>,
+  // It has one more slot than the capacity, so that an arriving parcel can be one of the pair that
+  // merges.
+  row: Circle<Parcel>,
 
-  // For each slot, the rank of the gap between its parcel and the next. They're kept apart from the
-  // parcels so that the lowest can be found by vector instructions.
-  ranks: List<Int>,
-  first: Size,
-  size: Size,
+  // The rank of the gap between each parcel and the next.
+  ranks: Circle<Int>,
   pub readonly volume: Litres,
 }
 
 pub fn Ring.new(capacity: Capacity) -> Ring {
-  Ring {
-    slots: List.filled(capacity + 1, Parcel.empty()),
-    ranks: List.filled(capacity + 1, no_pair),
-    first: 0,
-    size: 0,
-    volume: 0,
-  }
+  Ring { row: Circle(capacity + 1, Parcel.empty()), ranks: Circle(capacity, 0), volume: 0 }
 }
 
 // From front to back.
-pub fn Ring.parcels(self) -> List<Parcel> { List.filled_by(@size, i => @slots[@slot(i)]) }
+pub fn Ring.parcels(self) -> List<Parcel> { List.filled_by(@row.size, i => @row.get(i)) }
 
 // Adds a parcel at one end. If that fills the ring, the closest pair merges.
 pub fn Ring.pour(edit self, end: End, water: Parcel) {
   require 0 < water.volume <= max_litres - @volume
   claim never allocates
 
-  if end is :front { @first = @slot(@slots.size - 1) }
-  @slots[@slot(if end is :front { 0 } else { @size })] = water
-  @size += 1
+  add_parcel(edit @row, edit @ranks, end, water)
   @volume += water.volume
-  @rank_end(end)
-  if @size == @slots.size { @merge_pair(@closest_pair()) }
+  if @row.size == @row.capacity() {
+    merge_pair(edit @row, edit @ranks, closest_pair(@row, @ranks))
+  }
 }
 
 // Takes the water that's nearest one end, and returns it mixed.
@@ -58,62 +43,86 @@ pub fn Ring.drain(edit self, end: End, volume: Litres) -> Parcel {
 
   var drained = Parcel.empty()
   while drained.volume < volume {
-    wanted = volume - drained.volume
-    outer = @slot(if end is :front { 0 } else { @size - 1 })
-    if @slots[outer].volume > wanted {
-      drained.merge(@slots[outer].split_off(wanted))
-      @rank_end(end)  // Rounding may have changed the salinity of what's left.
-    } else {
-      drained.merge(@slots[outer])
-      if end is :front { @first = @slot(1) }
-      @size -= 1
-    }
+    drained.merge(take_outermost(edit @row, edit @ranks, end, volume - drained.volume))
   }
 
   @volume -= volume
   drained
 }
 
-// Where the parcel is that has this position, counting from the front.
-fn Ring.slot(self, position: Size) -> Size {
-  unwrapped = @first + position
-  if unwrapped < @slots.size { unwrapped } else { unwrapped - @slots.size }
-}
-
-fn Ring.gap_after(self, position: Size) -> Gap {
-  Gap(@slots[@slot(position)], @slots[@slot(position + 1)])
-}
-
-fn Ring.rank_pair(edit self, position: Size) {
-  @ranks[@slot(position)] = @gap_after(position).rank()
-}
-
-fn Ring.rank_end(edit self, end: End) {
-  if @size >= 2 {
-    @rank_pair(if end is :front { 0 } else { @size - 2 })
+fn add_parcel(edit row: Circle<Parcel>, edit ranks: Circle<Int>, end: End, water: Parcel) {
+  row.push(end, water)
+  if row.size >= 2 {
+    ranks.push(end, gap_after(row, if end is :front { 0 } else { row.size - 2 }).rank())
   }
+}
+
+// Takes the parcel at one end, or just a part of it if it has more than is wanted.
+fn take_outermost(
+  edit row: Circle<Parcel>,
+  edit ranks: Circle<Int>,
+  end: End,
+  wanted: Litres,
+) -> Parcel {
+  position = row.outermost(end)
+  var water = row.get(position)
+  if water.volume <= wanted {
+    row.remove(position)
+    if ranks.size > 0 { ranks.remove(ranks.outermost(end)) }
+    return water
+  }
+
+  part = water.split_off(wanted)
+  replace_parcel(edit row, edit ranks, position, water)  // Rounding may have changed its salinity.
+  part
+}
+
+fn merge_pair(edit row: Circle<Parcel>, edit ranks: Circle<Int>, position: Size) {
+  var merged = row.get(position)
+  merged.merge(row.get(position + 1))
+  row.remove(position + 1)
+  ranks.remove(position)
+  replace_parcel(edit row, edit ranks, position, merged)
+}
+
+fn replace_parcel(
+  edit row: Circle<Parcel>,
+  edit ranks: Circle<Int>,
+  position: Size,
+  water: Parcel,
+) {
+  row.set(position, water)
+  if position > 0 { ranks.set(position - 1, gap_after(row, position - 1).rank()) }
+  if position < ranks.size { ranks.set(position, gap_after(row, position).rank()) }
+}
+
+fn gap_after(row: Circle<Parcel>, position: Size) -> Gap {
+  Gap(row.get(position), row.get(position + 1))
 }
 
 // Returns the position of the pair that merges first, or of equal pairs, the one nearest the front.
-// The ring is full, so every slot but the last parcel's has a rank.
-fn Ring.closest_pair(edit self) -> Size {
-  @ranks[@slot(@size - 1)] = no_pair
-  lowest = lowest_of(@ranks)
-  (count, slot) = find_all(@ranks, lowest)
-  if count == 1 {
-    return if slot >= @first { slot - @first } else { slot + @size - @first }
-  }
+fn closest_pair(row: Circle<Parcel>, ranks: Circle<Int>) -> Size {
+  lowest = lowest_of(ranks.by_slot())
+  (count, slot) = find_all(ranks.by_slot(), lowest)
+  if count == 1 { return ranks.position_of(slot) }
 
   var best = 0
-  while @ranks[@slot(best)] != lowest { best += 1 }
+  while ranks.get(best) != lowest { best += 1 }
   if gap.is_exact(lowest) { return best }
-  for position in best + 1..@size - 1 {
-    if @ranks[@slot(position)] == lowest and @gap_after(position).merges_before(@gap_after(best)) {
+  for position in best + 1..ranks.size {
+    if ranks.get(position) == lowest
+        and gap_after(row, position).merges_before(gap_after(row, best)) {
       best = position
     }
   }
 
   best
+}
+
+simd fn lowest_of(ranks: [Int]) -> Int {
+  var lowest = Int.max_value()
+  for rank in ranks { lowest = min(lowest, rank) }
+  lowest
 }
 
 // Returns how many slots have this rank, and the last that does.
@@ -125,32 +134,4 @@ simd fn find_all(ranks: [Int], wanted: Int) -> (Int, Int) {
   }
 
   (count, last)
-}
-
-simd fn lowest_of(ranks: [Int]) -> Int {
-  var lowest = no_pair
-  for rank in ranks { lowest = min(lowest, rank) }
-  lowest
-}
-
-// Merges a parcel with the next, and closes the hole from whichever end is nearer.
-fn Ring.merge_pair(edit self, position: Size) {
-  var merged = @slots[@slot(position)]
-  merged.merge(@slots[@slot(position + 1)])
-  if position < @size / 2 {
-    for i in reverse 0..position { @move(i, i + 1) }
-    @first = @slot(1)
-  } else {
-    for i in position + 2..@size { @move(i, i - 1) }
-  }
-
-  @size -= 1
-  @slots[@slot(position)] = merged
-  if position > 0 { @rank_pair(position - 1) }
-  if position + 1 < @size { @rank_pair(position) }
-}
-
-fn Ring.move(edit self, from: Size, to: Size) {
-  @slots[@slot(to)] = @slots[@slot(from)]
-  @ranks[@slot(to)] = @ranks[@slot(from)]
 }

@@ -1,8 +1,9 @@
 // The water in a whole network, and how it moves in one step of time.
 
+import ./circle { End }
 import ./network { Network }
 import ./parcel { Parcel, Salinity, max_litres }
-import ./ring { Capacity, End, Ring }
+import ./ring { Capacity, Ring }
 
 // A total of water and salt, which can be far more than a parcel holds.
 pub data Amount { litres: i128 = 0, milligrams: i128 = 0 }
