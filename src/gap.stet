@@ -68,6 +68,68 @@ pub fn Gap.rank(self) -> Rank {
 // common.
 pub fn is_exact(rank: Int) -> Bool { rank <= max_pair_volume }
 
+// The terms in which the ring states its rule, and what it needs to know of them.
+
+// The difference between the salinities of two parcels, times both their volumes.
+spec fn spread(a: Parcel, b: Parcel) -> Int { (a.salt * b.volume - b.salt * a.volume).abs() }
+
+// The salinities of a and b differ by no more than those of c and d.
+pub spec fn is_as_close(a: Parcel, b: Parcel, c: Parcel, d: Parcel) -> Bool {
+  opaque
+  spread(a, b) * (c.volume * d.volume) <= spread(c, d) * (a.volume * b.volume)
+}
+
+pub spec fn rank_of(a: Parcel, b: Parcel) -> Int {
+  opaque
+  if spread(a, b) == 0 or a.volume * b.volume == 0 { return a.volume + b.volume }
+  max_pair_volume + 1 + spread(a, b) * ranks_per_unit / (a.volume * b.volume)
+}
+
+pub proof fn ranks_follow_closeness(a: Parcel, b: Parcel, c: Parcel, d: Parcel) {
+  require a.volume > 0, b.volume > 0, c.volume > 0, d.volume > 0
+  claim if rank_of(a, b) < rank_of(c, d) or rank_of(a, b) <= max_pair_volume {
+    is_as_close(a, b, c, d)
+  }
+
+  lower_quotient(
+    spread(a, b) * ranks_per_unit,
+    a.volume * b.volume,
+    spread(c, d) * ranks_per_unit,
+    c.volume * d.volume,
+  )
+}
+
+pub proof fn closeness_is_transitive(
+  a: Parcel,
+  b: Parcel,
+  c: Parcel,
+  d: Parcel,
+  e: Parcel,
+  f: Parcel,
+) {
+  require c.volume > 0, d.volume > 0
+  claim if is_as_close(a, b, c, d) and is_as_close(c, d, e, f) { is_as_close(a, b, e, f) }
+
+  fractions_are_ordered(
+    spread(a, b),
+    a.volume * b.volume,
+    spread(c, d),
+    c.volume * d.volume,
+    spread(e, f),
+    e.volume * f.volume,
+  )
+}
+
+proof fn fractions_are_ordered(a: Int, b: Int, c: Int, d: Int, e: Int, f: Int) {
+  require b >= 0, d > 0, f >= 0
+  claim if a * d <= c * b and c * f <= e * d { a * f <= e * b }
+
+  if a * d <= c * b and c * f <= e * d {
+    prove a * d * f <= c * b * f
+    prove c * f * b <= e * d * b
+  }
+}
+
 pub proof fn lower_rank_merges_first(a: Gap, b: Gap) {
   claim if a.rank() < b.rank() { precedes(a, b) }
 

@@ -2,7 +2,7 @@
 // takes more memory than it began with.
 
 import ./circle { Circle, End }
-import ./gap { Gap }
+import ./gap { Gap, is_as_close, rank_of }
 import ./parcel { Litres, Parcel, max_litres }
 
 pub type Capacity = Int where 1 <= it <= 1_000_000
@@ -16,6 +16,9 @@ pub type Ring {
   ranks: Circle<Int>,
   pub readonly volume: Litres,
 }
+  claim is_ranked(@row.items(), @ranks.items())
+  claim @row.size <= @ranks.capacity() and @row.capacity() == @ranks.capacity() + 1
+  claim @volume == water_in(@row.items())
 
 pub fn Ring.new(capacity: Capacity) -> Ring {
   Ring { row: Circle(capacity + 1, Parcel.empty()), ranks: Circle(capacity, 0), volume: 0 }
@@ -28,6 +31,20 @@ pub fn Ring.parcels(self) -> List<Parcel> { List.filled_by(@row.size, i => @row.
 pub fn Ring.pour(edit self, end: End, water: Parcel) {
   require 0 < water.volume <= max_litres - @volume
   claim never allocates
+  claim @volume == old @volume + water.volume
+  claim salt_in(@row.items()) == salt_in(old @row.items()) + water.salt
+  claim @row.capacity() == old @row.capacity()
+
+  // The new parcel goes at its end. Nothing else changes, unless the ring is full, and then only
+  // that the closest neighbors merge.
+  spec arrived = with_parcel((old @row).items(), end, water)
+  claim if arrived.size < @row.capacity() {
+    identical(@row.items(), arrived)
+  } else {
+    any at in 0..arrived.size - 1 {
+      is_closest(arrived, at) and is_merged(arrived, at, @row.items())
+    }
+  }
 
   add_parcel(edit @row, edit @ranks, end, water)
   @volume += water.volume
@@ -40,9 +57,18 @@ pub fn Ring.pour(edit self, end: End, water: Parcel) {
 pub fn Ring.drain(edit self, end: End, volume: Litres) -> Parcel {
   require volume <= @volume
   claim never allocates
+  claim result.volume == volume and @volume == old @volume - volume
+  claim salt_in(@row.items()) + result.salt == salt_in(old @row.items())
+  claim is_drained(old @row.items(), end, @row.items())
+  claim @row.capacity() == old @row.capacity()
 
   var drained = Parcel.empty()
   while drained.volume < volume {
+    invariant is_ranked(@row.items(), @ranks.items())
+    invariant drained.volume <= volume and water_in(@row.items()) + drained.volume == @volume
+    invariant salt_in(@row.items()) + drained.salt == salt_in(old @row.items())
+    invariant is_drained(old @row.items(), end, @row.items())
+
     drained.merge(take_outermost(edit @row, edit @ranks, end, volume - drained.volume))
   }
 
@@ -51,9 +77,14 @@ pub fn Ring.drain(edit self, end: End, volume: Litres) -> Parcel {
 }
 
 fn add_parcel(edit row: Circle<Parcel>, edit ranks: Circle<Int>, end: End, water: Parcel) {
+  proved require is_ranked(row.items(), ranks.items()), water.volume > 0
+  claim is_ranked(row.items(), ranks.items())
+  claim identical(row.items(), with_parcel(old row.items(), end, water))
+  claim row.capacity() == old row.capacity() and ranks.capacity() == old ranks.capacity()
+
   row.push(end, water)
   if row.size >= 2 {
-    ranks.push(end, gap_after(row, if end is :front { 0 } else { row.size - 2 }).rank())
+    ranks.push(end, rank_after(row, if end is :front { 0 } else { row.size - 2 }))
   }
 }
 
@@ -64,6 +95,14 @@ fn take_outermost(
   end: End,
   wanted: Litres,
 ) -> Parcel {
+  proved require is_ranked(row.items(), ranks.items()), row.size > 0
+  claim is_ranked(row.items(), ranks.items())
+  claim result.volume <= wanted
+  claim water_in(row.items()) + result.volume == water_in(old row.items())
+  claim salt_in(row.items()) + result.salt == salt_in(old row.items())
+  claim is_drained(old row.items(), end, row.items())
+  claim row.capacity() == old row.capacity() and ranks.capacity() == old ranks.capacity()
+
   position = row.outermost(end)
   var water = row.get(position)
   if water.volume <= wanted {
@@ -78,6 +117,13 @@ fn take_outermost(
 }
 
 fn merge_pair(edit row: Circle<Parcel>, edit ranks: Circle<Int>, position: Size) {
+  proved require is_ranked(row.items(), ranks.items()), position < ranks.size
+  claim is_ranked(row.items(), ranks.items())
+  claim is_merged(old row.items(), position, row.items())
+  claim water_in(row.items()) == water_in(old row.items())
+  claim salt_in(row.items()) == salt_in(old row.items())
+  claim row.capacity() == old row.capacity() and ranks.capacity() == old ranks.capacity()
+
   var merged = row.get(position)
   merged.merge(row.get(position + 1))
   row.remove(position + 1)
@@ -91,9 +137,38 @@ fn replace_parcel(
   position: Size,
   water: Parcel,
 ) {
+  proved require position < row.size, ranks.size == row.size - 1, water.volume > 0
+  proved require every held in row.items() { held.volume > 0 }
+  proved require every i in 0..ranks.size {
+    i == position - 1
+      or i == position
+      or ranks.items()[i] == rank_of(row.items()[i], row.items()[i + 1])
+  }
+
+  claim is_ranked(row.items(), ranks.items())
+  claim identical(row.items(), (old row.items()).with_item_at(position, water))
+  claim row.capacity() == old row.capacity() and ranks.capacity() == old ranks.capacity()
+
   row.set(position, water)
-  if position > 0 { ranks.set(position - 1, gap_after(row, position - 1).rank()) }
-  if position < ranks.size { ranks.set(position, gap_after(row, position).rank()) }
+  if position > 0 { ranks.set(position - 1, rank_after(row, position - 1)) }
+  if position < ranks.size { ranks.set(position, rank_after(row, position)) }
+}
+
+fn rank_after(row: Circle<Parcel>, position: Size) -> Int {
+  claim result == rank_of(row.items()[position], row.items()[position + 1])
+
+  gap_after(row, position).rank()
+}
+
+// Whether the pair at one position merges before the pair at another.
+fn merges_before(row: Circle<Parcel>, position: Size, other: Size) -> Bool {
+  claim if result {
+    is_pair_as_close(row.items(), position, other)
+  } else {
+    is_pair_as_close(row.items(), other, position)
+  }
+
+  gap_after(row, position).merges_before(gap_after(row, other))
 }
 
 fn gap_after(row: Circle<Parcel>, position: Size) -> Gap {
@@ -102,16 +177,38 @@ fn gap_after(row: Circle<Parcel>, position: Size) -> Gap {
 
 // Returns the position of the pair that merges first, or of equal pairs, the one nearest the front.
 fn closest_pair(row: Circle<Parcel>, ranks: Circle<Int>) -> Size {
+  proved require is_ranked(row.items(), ranks.items()), ranks.size == ranks.capacity()
+  claim result < ranks.size and is_closest(row.items(), result)
+
   lowest = lowest_of(ranks.by_slot())
   (count, slot) = find_all(ranks.by_slot(), lowest)
+  prove every i in 0..ranks.size { ranks.items()[i] >= lowest }
+  prove every i in 0..ranks.size {
+    every j in 0..ranks.size {
+      if ranks.items()[i] < ranks.items()[j] or gap.is_exact(ranks.items()[i]) {
+        is_pair_as_close(row.items(), i, j)
+      }
+    }
+  } by {
+    ranks_pick_closer_pairs(row.items(), ranks.items(), i)
+  }
+
   if count == 1 { return ranks.position_of(slot) }
 
   var best = 0
-  while ranks.get(best) != lowest { best += 1 }
+  while ranks.get(best) != lowest {
+    invariant every i in 0..best { ranks.items()[i] != lowest }
+
+    best += 1
+  }
+
   if gap.is_exact(lowest) { return best }
   for position in best + 1..ranks.size {
-    if ranks.get(position) == lowest
-        and gap_after(row, position).merges_before(gap_after(row, best)) {
+    invariant best < ranks.size and ranks.items()[best] == lowest
+    invariant every i in 0..position { is_pair_as_close(row.items(), best, i) }
+
+    if ranks.get(position) == lowest and merges_before(row, position, best) {
+      proof closer_pairs_chain(row.items(), position, best)
       best = position
     }
   }
@@ -120,6 +217,8 @@ fn closest_pair(row: Circle<Parcel>, ranks: Circle<Int>) -> Size {
 }
 
 simd fn lowest_of(ranks: [Int]) -> Int {
+  claim every rank in ranks { result <= rank }
+
   var lowest = Int.max_value()
   for rank in ranks { lowest = min(lowest, rank) }
   lowest
@@ -127,11 +226,115 @@ simd fn lowest_of(ranks: [Int]) -> Int {
 
 // Returns how many slots have this rank, and the last that does.
 simd fn find_all(ranks: [Int], wanted: Int) -> (Int, Int) {
+  claim if result.0 == 1 {
+    0 <= result.1 < ranks.size
+      and every slot, rank in ranks { (rank == wanted) == (slot == result.1) }
+  }
+
   var count = 0, last = 0
   for slot, rank in ranks {
+    invariant count >= 0
+      and if count == 0 {
+        last == 0 and every i in 0..slot { ranks[i] != wanted }
+      }
+
+    invariant if count == 1 {
+      0 <= last < slot and every i in 0..slot { (ranks[i] == wanted) == (i == last) }
+    }
+
     count += Int(rank == wanted)
     last = max(last, if rank == wanted { slot } else { 0 })
   }
 
   (count, last)
+}
+
+// The terms that the claims above are stated in.
+
+spec fn water_in(row: [Parcel]) -> Int { row.sum(water => water.volume) }
+
+spec fn salt_in(row: [Parcel]) -> Int { row.sum(water => water.salt) }
+
+spec fn with_parcel(row: [Parcel], end: End, water: Parcel) -> [Parcel] {
+  if end is :front { [water] + row } else { row + [water] }
+}
+
+spec fn is_pair_as_close(row: [Parcel], at: Int, other: Int) -> Bool {
+  0 <= at < row.size - 1
+    and 0 <= other < row.size - 1
+    and is_as_close(row[at], row[at + 1], row[other], row[other + 1])
+}
+
+// No two neighbors are closer in salinity than the parcel at this position and the next.
+spec fn is_closest(row: [Parcel], at: Int) -> Bool {
+  0 <= at < row.size - 1 and every i in 0..row.size - 1 { is_pair_as_close(row, at, i) }
+}
+
+// One parcel has all the water and salt of two neighbors, and the others are as they were, in
+// order.
+spec fn is_merged(before: [Parcel], at: Int, after: [Parcel]) -> Bool {
+  0 <= at < after.size
+    and after.size == before.size - 1
+    and after[at].volume == before[at].volume + before[at + 1].volume
+    and after[at].salt == before[at].salt + before[at + 1].salt
+    and every i in 0..after.size {
+      i == at or identical(after[i], before[if i < at { i } else { i + 1 }])
+    }
+}
+
+// Only water at one end has gone. The parcel that's now there may have lost a part, and those
+// behind it are as they were, in order.
+spec fn is_drained(before: [Parcel], end: End, after: [Parcel]) -> Bool {
+  gone = if end is :front { before.size - after.size } else { 0 }
+  outermost = if end is :front { 0 } else { after.size - 1 }
+  after.size <= before.size and every i in 0..after.size {
+    if i == outermost {
+      after[i].volume <= before[gone + i].volume and after[i].salt <= before[gone + i].salt
+    } else {
+      identical(after[i], before[gone + i])
+    }
+  }
+}
+
+// No parcel is empty, and no rank is out of date.
+spec fn is_ranked(row: [Parcel], ranks: [Int]) -> Bool {
+  ranks.size == max(row.size - 1, 0)
+    and (every water in row { water.volume > 0 })
+    and every i in 0..ranks.size { ranks[i] == rank_of(row[i], row[i + 1]) }
+}
+
+proof fn ranks_pick_closer_pairs(row: [Parcel], ranks: [Int], at: Int) {
+  require is_ranked(row, ranks), 0 <= at < ranks.size
+  claim is_pair_as_close(row, at, at)
+  claim every i in 0..ranks.size {
+    if ranks[at] < ranks[i] or gap.is_exact(ranks[at]) { is_pair_as_close(row, at, i) }
+  }
+
+  prove every i in 0..ranks.size {
+    if ranks[at] < ranks[i] or gap.is_exact(ranks[at]) { is_pair_as_close(row, at, i) }
+  } by {
+    gap.ranks_follow_closeness(row[at], row[at + 1], row[i], row[i + 1])
+  }
+}
+
+proof fn closer_pairs_chain(row: [Parcel], at: Int, other: Int) {
+  require every water in row { water.volume > 0 }
+  require is_pair_as_close(row, at, other)
+  claim is_pair_as_close(row, at, at)
+  claim every i in 0..row.size - 1 {
+    if is_pair_as_close(row, other, i) { is_pair_as_close(row, at, i) }
+  }
+
+  prove every i in 0..row.size - 1 {
+    if is_pair_as_close(row, other, i) { is_pair_as_close(row, at, i) }
+  } by {
+    gap.closeness_is_transitive(
+      row[at],
+      row[at + 1],
+      row[other],
+      row[other + 1],
+      row[i],
+      row[i + 1],
+    )
+  }
 }
