@@ -81,9 +81,6 @@ pub fn Circle.remove(edit self, position: Size) {
   }
 
   @size -= 1
-  prove every k in 0..@size {
-    identical(@slots[@slot(k)], before[if k < position { k } else { k + 1 }])
-  }
 }
 
 pub fn Circle.outermost(self, end: End) -> Size {

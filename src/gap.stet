@@ -123,11 +123,6 @@ pub proof fn closeness_is_transitive(
 proof fn fractions_are_ordered(a: Int, b: Int, c: Int, d: Int, e: Int, f: Int) {
   require b >= 0, d > 0, f >= 0
   claim if a * d <= c * b and c * f <= e * d { a * f <= e * b }
-
-  if a * d <= c * b and c * f <= e * d {
-    prove a * d * f <= c * b * f
-    prove c * f * b <= e * d * b
-  }
 }
 
 pub proof fn lower_rank_merges_first(a: Gap, b: Gap) {
@@ -145,11 +140,7 @@ proof fn lower_quotient(a: Int, b: Int, c: Int, d: Int) {
   require a >= 0, b > 0, c >= 0, d > 0
   claim if a / b < c / d { a * d < c * b }
 
-  if a / b < c / d {
-    prove a < c / d * b
-    prove a * d < c / d * b * d
-    prove c / d * d * b <= c * b
-  }
+  if a / b < c / d { prove a * d < c / d * b * d }
 }
 
 // Returns the high and low halves of a product that's too large for an i128.

@@ -48,6 +48,8 @@ pub fn Parcel.split_off(edit self, volume: Litres) -> Parcel {
   }
 
   salt = if volume == @volume { @salt } else { Int(i128(@salt) * volume / @volume) }
+
+  // The two halves of the last claim: neither part is fresher, and neither is saltier.
   prove every level: Salinity {
     if @salt >= level * @volume {
       salt >= level * volume and @salt - salt >= level * (@volume - volume)

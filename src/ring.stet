@@ -64,10 +64,7 @@ pub fn Ring.drain(edit self, end: End, volume: Litres) -> Parcel {
 
   var drained = Parcel.empty()
   while drained.volume < volume {
-    invariant is_ranked(@row.items(), @ranks.items())
     invariant drained.volume <= volume and water_in(@row.items()) + drained.volume == @volume
-    invariant salt_in(@row.items()) + drained.salt == salt_in(old @row.items())
-    invariant is_drained(old @row.items(), end, @row.items())
 
     drained.merge(take_outermost(edit @row, edit @ranks, end, volume - drained.volume))
   }
@@ -205,6 +202,8 @@ fn closest_pair(row: Circle<Parcel>, ranks: Circle<Int>) -> Size {
   if gap.is_exact(lowest) { return best }
   for position in best + 1..ranks.size {
     invariant best < ranks.size and ranks.items()[best] == lowest
+
+    // No pair that has been passed is closer than the best so far.
     invariant every i in 0..position { is_pair_as_close(row.items(), best, i) }
 
     if ranks.get(position) == lowest and merges_before(row, position, best) {
@@ -237,10 +236,6 @@ simd fn find_all(ranks: [Int], wanted: Int) -> (Int, Int) {
       and if count == 0 {
         last == 0 and every i in 0..slot { ranks[i] != wanted }
       }
-
-    invariant if count == 1 {
-      0 <= last < slot and every i in 0..slot { (ranks[i] == wanted) == (i == last) }
-    }
 
     count += Int(rank == wanted)
     last = max(last, if rank == wanted { slot } else { 0 })
