@@ -1,6 +1,8 @@
 // The water in one canal: a row of parcels that's filled and drained at either end, and never
 // takes more memory than it began with.
 
+part ring_terms
+
 import ./circle { Circle, End }
 import ./gap { Gap, is_as_close, rank_of }
 import ./parcel { Litres, Parcel, max_litres }
@@ -242,94 +244,4 @@ simd fn find_all(ranks: [Int], wanted: Int) -> (Int, Int) {
   }
 
   (count, last)
-}
-
-// The terms that the claims above are stated in.
-
-spec fn water_in(row: [Parcel]) -> Int { row.sum(water => water.volume) }
-
-spec fn salt_in(row: [Parcel]) -> Int { row.sum(water => water.salt) }
-
-spec fn with_parcel(row: [Parcel], end: End, water: Parcel) -> [Parcel] {
-  if end is :front { [water] + row } else { row + [water] }
-}
-
-spec fn is_pair_as_close(row: [Parcel], at: Int, other: Int) -> Bool {
-  0 <= at < row.size - 1
-    and 0 <= other < row.size - 1
-    and is_as_close(row[at], row[at + 1], row[other], row[other + 1])
-}
-
-// No two neighbors are closer in salinity than the parcel at this position and the next.
-spec fn is_closest(row: [Parcel], at: Int) -> Bool {
-  0 <= at < row.size - 1 and every i in 0..row.size - 1 { is_pair_as_close(row, at, i) }
-}
-
-// One parcel has all the water and salt of two neighbors, and the others are as they were, in
-// order.
-spec fn is_merged(before: [Parcel], at: Int, after: [Parcel]) -> Bool {
-  0 <= at < after.size
-    and after.size == before.size - 1
-    and after[at].volume == before[at].volume + before[at + 1].volume
-    and after[at].salt == before[at].salt + before[at + 1].salt
-    and every i in 0..after.size {
-      i == at or identical(after[i], before[if i < at { i } else { i + 1 }])
-    }
-}
-
-// Only water at one end has gone. The parcel that's now there may have lost a part, and those
-// behind it are as they were, in order.
-spec fn is_drained(before: [Parcel], end: End, after: [Parcel]) -> Bool {
-  gone = if end is :front { before.size - after.size } else { 0 }
-  outermost = if end is :front { 0 } else { after.size - 1 }
-  after.size <= before.size and every i in 0..after.size {
-    if i == outermost {
-      after[i].volume <= before[gone + i].volume and after[i].salt <= before[gone + i].salt
-    } else {
-      identical(after[i], before[gone + i])
-    }
-  }
-}
-
-// No parcel is empty, and no rank is out of date.
-spec fn is_ranked(row: [Parcel], ranks: [Int]) -> Bool {
-  ranks.size == max(row.size - 1, 0)
-    and (every water in row { water.volume > 0 })
-    and every i in 0..ranks.size { ranks[i] == rank_of(row[i], row[i + 1]) }
-}
-
-proof fn ranks_pick_closer_pairs(row: [Parcel], ranks: [Int], at: Int) {
-  require is_ranked(row, ranks), 0 <= at < ranks.size
-  claim is_pair_as_close(row, at, at)
-  claim every i in 0..ranks.size {
-    if ranks[at] < ranks[i] or gap.is_exact(ranks[at]) { is_pair_as_close(row, at, i) }
-  }
-
-  prove every i in 0..ranks.size {
-    if ranks[at] < ranks[i] or gap.is_exact(ranks[at]) { is_pair_as_close(row, at, i) }
-  } by {
-    gap.ranks_follow_closeness(row[at], row[at + 1], row[i], row[i + 1])
-  }
-}
-
-proof fn closer_pairs_chain(row: [Parcel], at: Int, other: Int) {
-  require every water in row { water.volume > 0 }
-  require is_pair_as_close(row, at, other)
-  claim is_pair_as_close(row, at, at)
-  claim every i in 0..row.size - 1 {
-    if is_pair_as_close(row, other, i) { is_pair_as_close(row, at, i) }
-  }
-
-  prove every i in 0..row.size - 1 {
-    if is_pair_as_close(row, other, i) { is_pair_as_close(row, at, i) }
-  } by {
-    gap.closeness_is_transitive(
-      row[at],
-      row[at + 1],
-      row[other],
-      row[other + 1],
-      row[i],
-      row[i + 1],
-    )
-  }
 }
