@@ -5,6 +5,7 @@ SPEC.md is a brief, so these were decided without the owner.
 
 - **Do water levels change?** Here they don't. Every canal stays full, so what's pumped out at one place flows in from open water at the same moment. Storage, rain and evaporation aren't modeled.
 - **Where do the flows come from?** The schedule gives only the pumps and the intakes, and the other canals carry whatever balances them.
+- **How does water divide around a loop, or between two open waters?** Here it goes by a resistance that the network gives each canal, with flow in proportion to the drop in level, and all open waters at one level. A tide has to be given as a pump.
 - **Does an arriving parcel count when a full ring looks for its closest pair?** Here it does. Otherwise a sharp front could be blurred to make room for water that's just like its neighbor.
 
 ## Rules that must always hold
@@ -14,3 +15,16 @@ SPEC.md is a brief, so these were decided without the owner.
 4. No water is ever saltier than the saltiest water that it came from, or fresher than the freshest.
 5. What flows into a junction flows out of it, and every pump and intake moves just what the schedule says.
 6. A long season takes no more memory than a short one.
+
+## Other rules
+- Of equally close pairs, the one with the least water merges, and then the one nearest the canal's FROM end.
+- A split's share of salt is rounded down to a milligram, and the rest stays behind.
+- A step is cut short at a row, at a line of the schedule, and so that no water passes through a whole canal within it. So one small, fast canal slows the whole run, and `--every` can change the results slightly.
+- A flow that would empty a canal in less than a second is refused. So is one that brings a junction over a billion m³ in a second.
+- Where no free canal leads to open water, the pumps and intakes have to balance exactly, once all the lines for one time have been read. If two lines set the same thing at one time, the later wins.
+- Flows around loops are rounded to whole L/s, so a canal may be off by up to half a L/s for each loop that it's in. Junctions still balance exactly.
+- An intake sees the water at its junction, even while it's off. If nothing flows there, it sees the last water that did, or before any has, an equal mix of the canals that meet there.
+- An intake is first over its limit at the start of the first step whose water is above it. Water that's just at the limit isn't over.
+- There are rows at the start, at every interval from then on, and at the end. A row shows the water of the step that has just ended.
+- A name is a letter, and then letters, digits, `-`, `_` or `.`. No two things share one.
+- A network needs a canal, a canal joins two different places, and every junction has a canal.
