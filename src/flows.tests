@@ -1,5 +1,6 @@
+import big { Integer }
 import random
-import ./samples { network_of, random_network }
+import ./samples { Rates, gain_at, network_of, possible_rates, random_network, random_rates }
 
 fn flows_in(text: Str, pumping: [Int], draws: [Int]) -> List<Int> {
   network = network_of(text)
@@ -39,23 +40,46 @@ test "a polder that only pumps can reach has to balance" {
 test "every junction balances, and every pump keeps its rate" (seed: u32) {
   var rng = random.new(seed)
   network = random_network(edit rng, 0, 1000)
-  pumping =
-    network.canals.map(canal => if canal.drive is :pumped { rng.below(2001) - 1000 } else { 0 })
-  draws = network.intakes.map(_ => Int(rng.below(1000)))
+  Rates { pumping, draws } = possible_rates(edit rng, network, 1000)
   flows = Routes(network).flows(network, pumping, draws)
   for id, canal in network.canals {
     if canal.drive is :pumped { expect flows[id] == pumping[id] }
   }
 
-  // Every junction here has one intake.
-  for intake_id, intake in network.intakes {
-    var inflow = 0
-    for id, canal in network.canals {
-      if canal.to == intake.junction { inflow += flows[id] }
-      if canal.from == intake.junction { inflow -= flows[id] }
-    }
+  for node in 0..network.nodes.size {
+    expect network.is_open(node) or gain_at(network, flows, draws, node) == 0
+  }
+}
 
-    expect inflow == draws[intake_id]
+// For each node, the first node that free canals join it to. In a drawn network, open water is
+// declared first, so that's a junction just if only pumps can reach the area.
+fn areas_of(network: Network) -> List<Int> {
+  var areas = List.filled_by(network.nodes.size, node => Int(node))
+  for _ in network.nodes {
+    for canal in network.canals {
+      if canal.drive is :pumped { continue }
+      first = min(areas[canal.from], areas[canal.to])
+      for node in [canal.from, canal.to] { areas[node] = first }
+    }
+  }
+
+  areas
+}
+
+test "rates are refused just if an area that only pumps can reach would gain or lose" (seed: u32) {
+  var rng = random.new(seed)
+  network = random_network(edit rng, 0, 1000)
+  Rates { pumping, draws } = random_rates(edit rng, network, 2)
+  var gains = List.filled(network.nodes.size, 0)
+  for node, area in areas_of(network) {
+    if not network.is_open(area) { gains[area] += gain_at(network, pumping, draws, node) }
+  }
+
+  if gains.find_where(gain => gain != 0) is some(area) {
+    refusal = Unbalanced { junction: area, surplus: gains[area] }
+    expect Routes(network).flows(network, pumping, draws) fails refusal
+  } else {
+    expect Routes(network).flows(network, pumping, draws) succeeds
   }
 }
 
@@ -91,36 +115,76 @@ test "a loop inside a closed polder divides its water too" {
     == [10, 8, 10, -2]
 }
 
-// The plain version: sets each junction to the level that balances it, over and over.
-fn relaxed_levels(network: Network, draws: [Int]) -> List<F64> {
-  var heights = List.filled(network.nodes.size, 0.0)
-  for _ in 0..3000 {
-    for id, intake in network.intakes {
-      var inflow = -F64(draws[id]), conductance = 0.0
-      for canal in network.canals {
-        :free(resistance) = canal.drive else continue
-        if canal.from != intake.junction and canal.to != intake.junction { continue }
-        inflow += heights[canal.from + canal.to - intake.junction] / F64(resistance)
-        conductance += 1.0 / F64(resistance)
-      }
-
-      heights[intake.junction] = inflow / conductance
-    }
+// The plain version has an equation for each node's level, as a row of whole coefficients and then
+// the right-hand side.
+fn level_equations(network: Network, rates: Rates) -> List<List<Integer>> {
+  var common_multiple = Integer.from_int(1)
+  for canal in network.canals {
+    if canal.drive is :free(resistance) { common_multiple = common_multiple.mul_int(resistance) }
   }
 
-  heights
+  areas = areas_of(network)
+  List.filled_by(areas.size, node => {
+    var row = List.filled(areas.size + 1, Integer.from_int(0))
+    if network.is_open(node) or areas[node] == node {
+      row[node] = Integer.from_int(1)
+      return row
+    }
+
+    for canal in network.canals {
+      :free(resistance) = canal.drive else continue
+      if canal.from != node and canal.to != node { continue }
+      neighbor = canal.from + canal.to - node
+      conductance = quotient(common_multiple, Integer.from_int(resistance))
+      row[node] = row[node].add(conductance)
+      row[neighbor] = row[neighbor].sub(conductance)
+    }
+
+    row[areas.size] = common_multiple.mul_int(gain_at(network, rates.pumping, rates.draws, node))
+    row
+  })
+}
+
+fn quotient(a: Integer, b: Integer) -> Integer {
+  a.div_rem_floor(b)?.quotient else panic("no resistance or pivot is 0")
+}
+
+// Solves those equations by Bareiss's method, in which nothing is rounded until the end.
+fn exact_flows(network: Network, rates: Rates) -> List<F64> {
+  var rows = level_equations(network, rates), divisor = Integer.from_int(1)
+  for node in 0..rows.size {
+    pivot = copy rows[node]
+    for other in 0..rows.size {
+      if other == node { continue }
+      row = copy rows[other]
+      rows[other] = List.filled_by(row.size, i => {
+        quotient(row[i].mul(pivot[node]).sub(pivot[i].mul(row[node])), divisor)
+      })
+    }
+
+    divisor = pivot[node]
+  }
+
+  List.filled_by(network.canals.size, id => {
+    canal = network.canals[id]
+    :free(resistance) = canal.drive else return F64(rates.pumping[id])
+    drop = rows[canal.from][rows.size].sub(rows[canal.to][rows.size])
+    drop.divide_to_float(divisor.mul_int(resistance)) else panic("a flow fits in a float")
+  })
+}
+
+fn expect_flows_to_follow_levels(network: Network, rates: Rates) {
+  routes = Routes(network)
+  flows = routes.flows(network, rates.pumping, rates.draws)
+  for id, exact in exact_flows(network, rates) {
+    is_shortcut = routes.shortcuts.any(shortcut => shortcut.canal == id)
+    loops = if is_shortcut { 1 } else { routes.shortcuts.size }
+    expect (F64(flows[id]) - exact).abs() <= 0.5 * F64(loops) + 0.01
+  }
 }
 
 test "flows follow the levels, to within the rounding of the shortcuts" (seed: u32) {
   var rng = random.new(seed)
   network = random_network(edit rng, 0, 1000)
-  draws = network.intakes.map(_ => Int(rng.below(10_000)))
-  routes = Routes(network)
-  flows = routes.flows(network, List.filled(network.canals.size, 0), draws)
-  heights = relaxed_levels(network, draws)
-  for id, canal in network.canals {
-    :free(resistance) = canal.drive else continue
-    exact = (heights[canal.from] - heights[canal.to]) / F64(resistance)
-    expect (F64(flows[id]) - exact).abs() <= 0.5 * F64(routes.shortcuts.size) + 0.01
-  }
+  expect_flows_to_follow_levels(network, possible_rates(edit rng, network, 10_000))
 }

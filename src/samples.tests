@@ -10,21 +10,84 @@ pub fn network_of(text: Str) -> Network {
   network
 }
 
-// A connected network with loops, in which n0 and n1 are open water. Every junction has an intake,
-// and can be reached by free canals, so any rates can be balanced.
+const resistances = [1, 1, 2, 3, 5, 999, 999_983, 1_000_000]
+
+// A connected network with loops and up to three open waters. Some of its areas may be reached only
+// by pumps, and a junction has up to three intakes.
 pub fn random_network(edit rng: random.Rng, low_salinity: Int, high_salinity: Int) -> Network {
-  var text = "water n0 {low_salinity}\nwater n1 {high_salinity}\n"
-  node_count = 3 + rng.below(8)
-  for node in 2..node_count { text += "junction n{node}\nintake i{node} n{node}\n" }
-  for id in 2..node_count + rng.below(8) {
+  water_count = [0, 1, 1, 2, 2, 2, 2, 3][rng.below(8)]
+  node_count = max(water_count + 1 + rng.below(8), 2)
+  var text = ""
+  for node in 0..water_count {
+    text += "water n{node} {if node == 1 { high_salinity } else { low_salinity }}\n"
+  }
+
+  for node in water_count..node_count {
+    text += "junction n{node}\n"
+    for intake in 0..rng.below(4) {
+      limit = low_salinity + rng.below(high_salinity - low_salinity + 1)
+      text += "intake i{node}.{intake} n{node} {limit}\n"
+    }
+  }
+
+  // The first stretches join each junction to an earlier node, and the rest close loops.
+  for id in max(water_count, 1)..node_count + rng.below(8) {
     one = if id < node_count { id } else { 1 + rng.below(node_count - 1) }
     other = rng.below(one)
     ends = if rng.below(2) == 0 { "n{one} n{other}" } else { "n{other} n{one}" }
-    kind = if id >= node_count and rng.below(2) == 0 { "pump" } else { "canal" }
+    kind = if rng.below(3) == 0 { "pump" } else { "canal" }
     salinity = low_salinity + rng.below(high_salinity - low_salinity + 1)
-    resistance = if kind == "canal" { "{1 + rng.below(5)}" } else { "" }
+    resistance = if kind == "canal" { "{resistances[rng.below(resistances.size)]}" } else { "" }
     text += "{kind} c{id} {ends} {20 + rng.below(100)} {salinity} {resistance}\n"
   }
 
   network_of(text)
+}
+
+// A rate for each canal, which is 0 for a free one, and a rate for each intake.
+pub data Rates { pumping: List<Int>, draws: List<Int> }
+
+// A third of them are off. They needn't balance in an area that only pumps can reach.
+pub fn random_rates(edit rng: random.Rng, network: Network, most: Int) -> Rates {
+  Rates {
+    pumping: network.canals.map(canal => {
+      if canal.drive is :pumped { (rng.below(3) - 1) * rng.below(most + 1) } else { 0 }
+    }),
+    draws: network.intakes.map(_ => min(rng.below(3), 1) * rng.below(most + 1)),
+  }
+}
+
+// Rates that a network from `random_network` can carry. The stretch that first joined each junction
+// makes up its difference, so a pump there may be set to more than `most`.
+pub fn possible_rates(edit rng: random.Rng, network: Network, most: Int) -> Rates {
+  var rates = random_rates(edit rng, network, most)
+  if not network.is_open(0) { rates.draws = network.intakes.map(_ => 0) }
+  for node in reverse 1..network.nodes.size {
+    if network.is_open(node) { continue }
+    feed = network.canals.find_where(canal => max(canal.from, canal.to) == node)
+      else panic("every junction is joined to an earlier node")
+    gain = gain_at(network, rates.pumping, rates.draws, node)
+    rates.pumping[feed] += if network.canals[feed].from == node { gain } else { -gain }
+  }
+
+  for id, canal in network.canals {
+    if canal.drive is not :pumped { rates.pumping[id] = 0 }
+  }
+
+  rates
+}
+
+// How much more flows into a node than out of it.
+pub fn gain_at(network: Network, flows: [Int], draws: [Int], node: Size) -> Int {
+  var gain = 0
+  for id, canal in network.canals {
+    if canal.to == node { gain += flows[id] }
+    if canal.from == node { gain -= flows[id] }
+  }
+
+  for id, intake in network.intakes {
+    if intake.junction == node { gain -= draws[id] }
+  }
+
+  gain
 }

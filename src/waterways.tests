@@ -1,6 +1,6 @@
 import random
 import ./flows { Routes }
-import ./samples { network_of, random_network }
+import ./samples { Rates, network_of, possible_rates, random_network }
 
 fn flowing(text: Str, flows: [Int], draws: [Int]) -> Waterways {
   network = network_of(text)
@@ -76,9 +76,7 @@ test "whatever the pumps do, nothing is made or lost, and salinity and age stay 
   var waterways = Waterways(network, 1 + rng.below(8)), now = 0, requested = 0
   at_start = waterways.stored()
   for _ in 0..8 {
-    pumping =
-      network.canals.map(canal => if canal.drive is :pumped { rng.below(401) - 200 } else { 0 })
-    draws = network.intakes.map(_ => Int(rng.below(3) * rng.below(50)))
+    Rates { pumping, draws } = possible_rates(edit rng, network, 200)
     waterways.set_flows(network, routes.flows(network, pumping, draws), draws)
     for _ in 0..10 {
       seconds = min(1 + rng.below(200), waterways.longest_step)
