@@ -105,11 +105,10 @@ pub fn Routes.flows(self, network: Network, pumping: [Int], draws: [Int]) -> Lis
     surplus[canal.to] += pumping[id]
   }
 
-  node_levels = @levels.solve(surplus)
+  drops = @levels.drops(network, surplus)
   for shortcut in @shortcuts {
     canal = network.canals[shortcut.canal]
-    drop = node_levels[canal.from] - node_levels[canal.to]
-    flow = (drop / F64(shortcut.resistance)).round().to_int()
+    flow = (drops[shortcut.canal] / F64(shortcut.resistance)).round().to_int()
       else panic("no canal carries more than all the pumps")
     flows[shortcut.canal] = flow
     surplus[canal.from] -= flow

@@ -115,6 +115,17 @@ test "a loop inside a closed polder divides its water too" {
     == [10, 8, 10, -2]
 }
 
+test "a small flow divides rightly where the level is very far from that of open water" {
+  var text = "water j0 100\n"
+  for k in 1..=1000 {
+    text += "junction j{k}\ncanal c{k} j{k - 1} j{k} 1000000 100 1000000\n"
+  }
+
+  text += "junction farm\ncanal wide j1000 farm 1 100 1\ncanal narrow j1000 farm 1 100 3\n"
+  text += "intake city j1000\nintake bulbs farm"
+  expect flows_in(text, List.filled(1002, 0), [1_000_000_000, 40])[1000..] == [30, 10]
+}
+
 // The plain version has an equation for each node's level, as a row of whole coefficients and then
 // the right-hand side.
 fn level_equations(network: Network, rates: Rates) -> List<List<Integer>> {
@@ -186,5 +197,7 @@ fn expect_flows_to_follow_levels(network: Network, rates: Rates) {
 test "flows follow the levels, to within the rounding of the shortcuts" (seed: u32) {
   var rng = random.new(seed)
   network = random_network(edit rng, 0, 1000)
-  expect_flows_to_follow_levels(network, possible_rates(edit rng, network, 10_000))
+  for most in [10_000, 1_000_000_000] {
+    expect_flows_to_follow_levels(network, possible_rates(edit rng, network, most))
+  }
 }

@@ -7,6 +7,9 @@
 
 import ./network { Network }
 
+// Up to here, a float holds a level finely enough to give a flow to a millionth of a L/s.
+const max_precise_level = 1e9
+
 // A junction as it was when it was taken out. A conductance is the inverse of a resistance.
 type Elimination { junction: Size, links: List<(Size, F64)>, total_conductance: F64 }
 
@@ -75,15 +78,34 @@ fn eliminate(edit stars: [Star], junction: Size) -> Elimination {
   }
 }
 
-// Returns the level of each node, given how much more is pumped into each than out of it.
-pub fn Levels.solve(self, surplus: [Int]) -> List<F64> {
+// Returns the drop in level along each canal, given how much more is pumped into each node than out
+// of it.
+pub fn Levels.drops(self, network: Network, surplus: [Int]) -> List<F64> {
   var inflow = surplus.map(litres => F64(litres))
+  levels = @solve(inflow)
+  var drops = network.canals.map(canal => levels[canal.from] - levels[canal.to])
+  if levels.all(level => level.abs() <= max_precise_level) { return drops }
+
+  // Whatever these drops leave unbalanced is small, so solving for that restores the lost digits.
+  for id, canal in network.canals {
+    :free(resistance) = canal.drive else continue
+    inflow[canal.from] -= drops[id] / F64(resistance)
+    inflow[canal.to] += drops[id] / F64(resistance)
+  }
+
+  corrections = @solve(inflow)
+  for id, canal in network.canals { drops[id] += corrections[canal.from] - corrections[canal.to] }
+  drops
+}
+
+// Returns the level of each node.
+fn Levels.solve(self, take inflow: List<F64>) -> List<F64> {
   for step in @eliminations {
     rise = inflow[step.junction] / step.total_conductance
     for (neighbor, conductance) in step.links { inflow[neighbor] += rise * conductance }
   }
 
-  var levels = List.filled(surplus.size, 0.0)
+  var levels = List.filled(inflow.size, 0.0)
   for step in reverse @eliminations {
     var total = inflow[step.junction]
     for (neighbor, conductance) in step.links { total += levels[neighbor] * conductance }
