@@ -1,5 +1,5 @@
-import big
 import random
+import ./plain_canal { PlainCanal, Water }
 
 // Builds a ring from (litres, salinity) pairs, poured in at the back.
 fn ring_of(capacity: Capacity, waters: [(Int, Int)]) -> Ring {
@@ -47,52 +47,10 @@ test "a near tie that the ranks can't settle goes to the closer pair" {
   expect ring.amounts() == [(1_000_000_001, 1), (1_000_000_003, 1)]
 }
 
-// The plain version: a list of litres and milligrams that works everything out afresh.
-type PlainCanal { capacity: Int, waters: List<(Int, Int)> = [] }
-
-// The gap between a parcel and the next, multiplied by both their volumes and by those of another
-// pair, so that the two pairs have a common denominator.
-fn PlainCanal.scaled_gap(self, at: Int, other: Int) -> big.Integer {
-  ((volume, salt), (next_volume, next_salt)) = (@waters[at], @waters[at + 1])
-  difference = product(salt, next_volume).sub(product(next_salt, volume))
-  difference.abs().mul(product(@waters[other].0, @waters[other + 1].0))
-}
-
-fn product(a: Int, b: Int) -> big.Integer { big.Integer.from_int(a).mul(big.Integer.from_int(b)) }
-
-fn PlainCanal.is_closer(self, i: Int, j: Int) -> Bool {
-  order = @scaled_gap(i, j).compare(@scaled_gap(j, i))
-  if order != 0 { return order < 0 }
-  @waters[i].0 + @waters[i + 1].0 < @waters[j].0 + @waters[j + 1].0
-}
-
-fn PlainCanal.pour(edit self, end: End, water: (Int, Int)) {
-  @waters.insert(if end is :front { 0 } else { @waters.size }, water)
-  if @waters.size <= @capacity { return }
-  var best = 0
-  for i in 1..@waters.size - 1 {
-    if @is_closer(i, best) { best = i }
-  }
-
-  (volume, salt) = @waters.remove(best + 1)
-  @waters[best] = (@waters[best].0 + volume, @waters[best].1 + salt)
-}
-
-// Returns the salt that was drained.
-fn PlainCanal.drain(edit self, end: End, litres: Int) -> Int {
-  if end is :back { @waters.reverse() }
-  var left = litres, drained = 0
-  while left > 0 {
-    (volume, salt) = @waters.remove(0)
-    taken = min(left, volume)
-    share = Int(i128(salt) * taken / volume)
-    if taken < volume { @waters.insert(0, (volume - taken, salt - share)) }
-    left -= taken
-    drained += share
-  }
-
-  if end is :back { @waters.reverse() }
-  drained
+// At time 0, an age is the opposite of a time of entry.
+fn expect_same_water(real: Parcel, plain: Water) {
+  expect real.volume == plain.volume and real.salt == plain.salt
+  expect (real.entered + plain.age).abs() < 1e-6
 }
 
 // Few volumes and salinities give ties, and many give products beyond 128 bits.
@@ -111,15 +69,17 @@ test "a ring agrees with a plain list" (seed: u32, extra_slots: u8, scale: Scale
     end = End.all[rng.below(2)]
     if rng.below(4) == 0 {
       volume = min(rng.below(2 * scale.litres), ring.volume)
-      drained = ring.drain(end, volume)
-      expect drained.volume == volume and drained.salt == plain.drain(end, volume)
+      expect_same_water(ring.drain(end, volume), plain.drain(end, volume))
     } else {
-      var water = Parcel(rng.below(scale.litres), rng.below(scale.salinities), 0.0)
-      water.merge(Parcel(1, rng.below(3), 0.0))
+      age = F64(rng.below(1_000_000))
+      var water = Parcel(rng.below(scale.litres), rng.below(scale.salinities), -age)
+      water.merge(Parcel(1, rng.below(3), -age))
       ring.pour(end, water)
-      plain.pour(end, (water.volume, water.salt))
+      plain.pour(end, Water { volume: water.volume, salt: water.salt, age })
     }
 
-    expect ring.amounts() == plain.waters
+    parcels = ring.parcels()
+    expect parcels.size == plain.waters.size
+    for i, water in parcels { expect_same_water(water, plain.waters[i]) }
   }
 }
