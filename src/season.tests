@@ -1,5 +1,7 @@
+import random
 import tasks
-import ./samples { network_of }
+import ./plain_season { Period, PlainSeason, Row, april_time }
+import ./samples { Rates, network_of, possible_rates, random_network }
 import ./syntax { Mistake }
 
 // At 100 L/s, water takes three hours to pass through the cut.
@@ -135,4 +137,94 @@ test "a season's schedule and rows can be far larger than its memory" {
   })
 
   expect written > 800_000
+}
+
+fn before_the_season(network: Network) -> Period {
+  Period {
+    seconds: 0,
+    rates: Rates { pumping: network.canals.map(_ => 0), draws: network.intakes.map(_ => 0) },
+    salinities: network.nodes.map(node => if node.kind is :open_water(level) {
+      Int(level)
+    } else {
+      0
+    }),
+  }
+}
+
+// Some periods take no time, so that a later line for the same time overrules an earlier one.
+fn random_period(edit rng: random.Rng, network: Network, last: Period, saltiest: Int) -> Period {
+  Period {
+    seconds: [0, 1, 3600, 7200, rng.below(20_000), rng.below(20_000)][rng.below(6)],
+    rates: if rng.below(4) == 0 { last.rates } else { possible_rates(edit rng, network, 30) },
+    salinities: last.salinities.map(level => if rng.below(2) == 0 {
+      level
+    } else {
+      rng.below(saltiest + 1)
+    }),
+  }
+}
+
+// What a schedule has to say, after the time, to get from one period to the next.
+fn changes_between(network: Network, last: Period, next: Period) -> List<Text> {
+  var changes = List<Text>()
+  for id, rate in next.rates.pumping {
+    if rate != last.rates.pumping[id] { changes.push("pump {network.canals[id].name} {rate}") }
+  }
+
+  for id, rate in next.rates.draws {
+    if rate != last.rates.draws[id] { changes.push("intake {network.intakes[id].name} {rate}") }
+  }
+
+  for id, level in next.salinities {
+    if network.is_open(id) and level != last.salinities[id] {
+      changes.push("water {network.nodes[id].name} {level}")
+    }
+  }
+
+  changes
+}
+
+// The two versions add up ages in different ways, so one that's halfway may round either way.
+fn expect_same_rows(printed: [Str], rows: [Row]) {
+  expect printed.size == rows.size
+  for i, row in rows {
+    (rest, hours) = printed[i].cut_last(',')
+    expect rest
+      == "{april_time(row.time)},{row.intake},{row.water.salinity().to_fixed(1)},{row.peak.to_fixed(1)}"
+    expect [-1e-9, 1e-9].any(error => hours == (row.water.age / 3600.0 + error).abs().to_fixed(1))
+  }
+}
+
+test "a season agrees with a plain one, in every row and in its summary" (seed: u32) {
+  var rng = random.new(seed)
+  saltiest = [2, 30_000, 1_000_000][rng.below(3)]  // With 2, gaps tie and water is at its limit.
+  network = random_network(edit rng, 0, saltiest)
+  capacity = [1, 2, 3, 8, 64][rng.below(5)]
+  longest_step = [300, 200 + rng.below(2000), 86_400][rng.below(3)]
+  row_interval = [3600, 500 + rng.below(9000), 86_400][rng.below(3)]
+  var season = Season(network, Settings { capacity, longest_step, row_interval })
+  var plain = PlainSeason(network, capacity, longest_step, row_interval)
+  var last = before_the_season(network), now = 0, lines = List<Text>()
+  for _ in 0..rng.below(12) {
+    period = random_period(edit rng, network, last, saltiest)
+    var changes = changes_between(network, last, period)
+    rng.shuffle(edit changes)
+    for change in changes { lines.push("{april_time(now)} {change}") }
+    if changes.is_empty() { continue }  // It takes a line to begin a period.
+    plain.run(period)
+    now += period.seconds
+    last = period
+  }
+
+  lines.push("{april_time(now)} end")
+  var output = List<u8>()
+  for line in lines { season.follow(line, rows => output.extend(rows)) }
+  expect_same_rows(output.utf8_lossy().lines()[1..], plain.rows())
+  expect season.summary() == plain.summary().join("\n")
+
+  // A row only gives an age to within six minutes.
+  for id, intake in network.intakes {
+    age = F64(now) - season.waterways.sample(id).entered
+    expect (age - plain.seen[intake.junction].age).abs() < 1e-6
+  }
 }
