@@ -68,6 +68,10 @@ pub fn Ring.drain(edit self, end: End, volume: Litres) -> Parcel {
   while drained.volume < volume {
     invariant drained.volume <= volume and water_in(@row.items()) + drained.volume == @volume
 
+    // Only the last parcel to be reached is split, so its share is rounded just once.
+    invariant drained.volume == volume or is_shortened(old @row.items(), end, @row.items())
+    invariant is_drained(old @row.items(), end, @row.items())
+
     drained.merge(take_outermost(edit @row, edit @ranks, end, volume - drained.volume))
   }
 
@@ -94,12 +98,13 @@ fn take_outermost(
   end: End,
   wanted: Litres,
 ) -> Parcel {
-  proved require is_ranked(row.items(), ranks.items()), row.size > 0
+  proved require is_ranked(row.items(), ranks.items()), row.size > 0, wanted > 0
   claim is_ranked(row.items(), ranks.items())
   claim result.volume <= wanted
   claim water_in(row.items()) + result.volume == water_in(old row.items())
   claim salt_in(row.items()) + result.salt == salt_in(old row.items())
   claim is_drained(old row.items(), end, row.items())
+  claim result.volume == wanted or is_shortened(old row.items(), end, row.items())
   claim row.capacity() == old row.capacity() and ranks.capacity() == old ranks.capacity()
 
   position = row.outermost(end)

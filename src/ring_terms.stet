@@ -40,11 +40,23 @@ spec fn is_drained(before: [Parcel], end: End, after: [Parcel]) -> Bool {
   outermost = if end is :front { 0 } else { after.size - 1 }
   after.size <= before.size and every i in 0..after.size {
     if i == outermost {
-      after[i].volume <= before[gone + i].volume and after[i].salt <= before[gone + i].salt
+      identical(after[i], before[gone + i]) or is_rest_of(after[i], before[gone + i])
     } else {
       identical(after[i], before[gone + i])
     }
   }
+}
+
+// Some of a parcel's water has gone, with just its share of the salt, rounded down.
+spec fn is_rest_of(rest: Parcel, whole: Parcel) -> Bool {
+  rest.volume < whole.volume
+    and whole.salt - rest.salt == whole.salt * (whole.volume - rest.volume) / whole.volume
+}
+
+// Only whole parcels have gone, from one end.
+spec fn is_shortened(before: [Parcel], end: End, after: [Parcel]) -> Bool {
+  gone = if end is :front { before.size - after.size } else { 0 }
+  after.size <= before.size and every i in 0..after.size { identical(after[i], before[gone + i]) }
 }
 
 // No parcel is empty, and no rank is out of date.
