@@ -90,7 +90,7 @@ pub fn Parcel.merge(edit self, other: Parcel) {
   @entered += (other.entered - @entered) * F64(other.volume) / F64(@volume)
 }
 
-spec fn Parcel.is_between(self, low: Int, high: Int) -> Bool {
+pub spec fn Parcel.is_between(self, low: Int, high: Int) -> Bool {
   low * @volume <= @salt <= high * @volume
 }
 

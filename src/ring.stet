@@ -5,7 +5,7 @@ part ring_terms
 
 import ./circle { Circle, End }
 import ./gap { Gap, is_as_close, rank_of }
-import ./parcel { Litres, Parcel, max_litres }
+import ./parcel { Litres, Parcel, Salinity, max_litres }
 
 pub type Capacity = Int where 1 <= it <= 1_000_000
 
@@ -37,6 +37,11 @@ pub fn Ring.pour(edit self, end: End, water: Parcel) {
   claim salt_in(@row.items()) == salt_in(old @row.items()) + water.salt
   claim @row.capacity() == old @row.capacity()
 
+  // No water becomes saltier or fresher than all that it came from.
+  claim every low: Salinity, high: Salinity {
+    if (old self).is_between(low, high) and water.is_between(low, high) { @is_between(low, high) }
+  }
+
   // The new parcel goes at its end. Nothing else changes, unless the ring is full, and then only
   // that the closest neighbors merge.
   spec arrived = with_parcel((old @row).items(), end, water)
@@ -63,10 +68,18 @@ pub fn Ring.drain(edit self, end: End, volume: Litres) -> Parcel {
   claim salt_in(@row.items()) + result.salt == salt_in(old @row.items())
   claim is_drained(old @row.items(), end, @row.items())
   claim @row.capacity() == old @row.capacity()
+  claim every low: Salinity, high: Salinity {
+    if (old self).is_between(low, high) { @is_between(low, high) and result.is_between(low, high) }
+  }
 
   var drained = Parcel.empty()
   while drained.volume < volume {
     invariant drained.volume <= volume and water_in(@row.items()) + drained.volume == @volume
+    invariant every low: Salinity, high: Salinity {
+      if all_between(old @row.items(), low, high) {
+        all_between(@row.items(), low, high) and drained.is_between(low, high)
+      }
+    }
 
     // Only the last parcel to be reached is split, so its share is rounded just once.
     invariant drained.volume == volume or is_shortened(old @row.items(), end, @row.items())
@@ -106,6 +119,11 @@ fn take_outermost(
   claim is_drained(old row.items(), end, row.items())
   claim result.volume == wanted or is_shortened(old row.items(), end, row.items())
   claim row.capacity() == old row.capacity() and ranks.capacity() == old ranks.capacity()
+  claim every low: Salinity, high: Salinity {
+    if all_between(old row.items(), low, high) {
+      all_between(row.items(), low, high) and result.is_between(low, high)
+    }
+  }
 
   position = row.outermost(end)
   var water = row.get(position)
@@ -127,6 +145,9 @@ fn merge_pair(edit row: Circle<Parcel>, edit ranks: Circle<Int>, position: Size)
   claim water_in(row.items()) == water_in(old row.items())
   claim salt_in(row.items()) == salt_in(old row.items())
   claim row.capacity() == old row.capacity() and ranks.capacity() == old ranks.capacity()
+  claim every low: Salinity, high: Salinity {
+    if all_between(old row.items(), low, high) { all_between(row.items(), low, high) }
+  }
 
   var merged = row.get(position)
   merged.merge(row.get(position + 1))

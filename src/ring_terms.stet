@@ -2,9 +2,17 @@
 
 part of ring
 
+pub spec fn Ring.is_between(self, low: Int, high: Int) -> Bool {
+  all_between(@row.items(), low, high)
+}
+
 spec fn water_in(row: [Parcel]) -> Int { row.sum(water => water.volume) }
 
 spec fn salt_in(row: [Parcel]) -> Int { row.sum(water => water.salt) }
+
+spec fn all_between(row: [Parcel], low: Int, high: Int) -> Bool {
+  every water in row { water.is_between(low, high) }
+}
 
 spec fn with_parcel(row: [Parcel], end: End, water: Parcel) -> [Parcel] {
   if end is :front { [water] + row } else { row + [water] }
