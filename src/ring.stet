@@ -27,7 +27,11 @@ pub fn Ring.new(capacity: Capacity) -> Ring {
 }
 
 // From front to back.
-pub fn Ring.parcels(self) -> List<Parcel> { List.filled_by(@row.size, i => @row.get(i)) }
+pub fn Ring.parcels(self) -> List<Parcel> {
+  claim identical(result, @row.items())
+
+  List.filled_by(@row.size, i => @row.get(i))
+}
 
 // Adds a parcel at one end. If that fills the ring, the closest pair merges.
 pub fn Ring.pour(edit self, end: End, water: Parcel) {

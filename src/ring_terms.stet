@@ -2,6 +2,8 @@
 
 part of ring
 
+pub spec fn Ring.salt(self) -> Int { salt_in(@row.items()) }
+
 pub spec fn Ring.is_between(self, low: Int, high: Int) -> Bool {
   all_between(@row.items(), low, high)
 }

@@ -1,5 +1,7 @@
 // The water in a whole network, and how it moves in one step of time.
 
+part waterways_terms
+
 import ./circle { End }
 import ./network { Network }
 import ./parcel { Parcel, Salinity, max_litres }
@@ -41,6 +43,10 @@ pub type Waterways {
   // In seconds. Within a step this long, no water can pass through a whole canal.
   pub readonly longest_step: Int = Int.max_value(),
 }
+  // Nothing is ever made or lost. The canals hold just what the ledger says, and the junctions
+  // none.
+  claim water_in(@rings) == @ledger.litres_left() and salt_in(@rings) == @ledger.milligrams_left()
+  claim every place in @places { place.litres() == 0 }
 
 // An intake. Its sample is the last water that flowed through its junction.
 type Tap { junction: Size, rate: Int = 0, sample: Parcel }
@@ -73,10 +79,16 @@ pub fn Waterways.new(network: Network, capacity: Capacity) -> Waterways {
 
 pub fn Waterways.sample(self, intake: Size) -> Parcel { @taps[intake].sample }
 
-pub fn Waterways.stored(self) -> Amount { total_in(@rings) }
+pub fn Waterways.stored(self) -> Amount {
+  claim result.litres == @ledger.litres_left() and result.milligrams == @ledger.milligrams_left()
+
+  total_in(@rings)
+}
 
 // Whether a count of the canals' parcels finds just what the ledger says that they hold.
 pub fn Waterways.is_conserved(self) -> Bool {
+  claim result
+
   Ledger { at_start, let_in, let_out, drawn } = @ledger
   stored = @stored()
   at_start.litres + let_in.litres == let_out.litres + drawn.litres + stored.litres
@@ -85,9 +97,19 @@ pub fn Waterways.is_conserved(self) -> Bool {
 }
 
 fn total_in(rings: [Ring]) -> Amount {
+  claim result.litres == water_in(rings) and result.milligrams == salt_in(rings)
+
   var total = Amount {}
-  for ring in rings {
-    for water in ring.parcels() { total.add(water) }
+  for id, ring in rings {
+    invariant total.litres == water_in(rings[..id]) and total.milligrams == salt_in(rings[..id])
+
+    parcels = ring.parcels()
+    for at, water in parcels {
+      invariant total.litres == water_in(rings[..id]) + parcels[..at].sum(held => held.volume)
+      invariant total.milligrams == salt_in(rings[..id]) + parcels[..at].sum(held => held.salt)
+
+      total.add(water)
+    }
   }
 
   total
@@ -133,40 +155,84 @@ pub fn Waterways.step(edit self, seconds: Int, now: Int) {
   require 1 <= seconds <= @longest_step
   claim never allocates
 
-  for stream in @streams {
-    water = @rings[stream.canal].drain(stream.outlet, stream.rate * seconds)
-    if edit @places[stream.target] is :junction(pool) {
-      pool.merge(water)
-    } else {
-      @ledger.let_out.add(water)
-    }
-  }
+  drain_canals(@streams, seconds, edit @rings, edit @places, edit @ledger.let_out)
 
   // Sampling comes first, so that intakes at the same junction see the same water.
-  for edit tap in @taps {
-    if @places[tap.junction] is :junction(pool) and pool.volume > 0 { tap.sample = pool }
+  take_samples(edit @taps, @places)
+  draw_at_intakes(@taps, seconds, edit @places, edit @ledger.drawn)
+  fill_canals(@streams, seconds, now, edit @rings, edit @places, edit @ledger.let_in)
+  if @places.any(place => place is :junction(pool) and pool.volume > 0) {
+    panic("the flows balance, so no water stays at a junction")
   }
+}
 
-  for tap in @taps {
-    if edit @places[tap.junction] is :junction(pool) {
-      @ledger.drawn.add(pool.split_off(tap.rate * seconds))
+fn drain_canals(
+  streams: [Stream],
+  seconds: Int,
+  edit rings: [Ring],
+  edit places: [Place],
+  edit let_out: Amount,
+) {
+  claim water_in(rings) + water_at(places) + let_out.litres
+    == old (water_in(rings) + water_at(places) + let_out.litres)
+  claim salt_in(rings) + salt_at(places) + let_out.milligrams
+    == old (salt_in(rings) + salt_at(places) + let_out.milligrams)
+
+  for stream in streams {
+    invariant water_in(rings) + water_at(places) + let_out.litres
+      == old (water_in(rings) + water_at(places) + let_out.litres)
+    invariant salt_in(rings) + salt_at(places) + let_out.milligrams
+      == old (salt_in(rings) + salt_at(places) + let_out.milligrams)
+
+    water = rings[stream.canal].drain(stream.outlet, stream.rate * seconds)
+    if edit places[stream.target] is :junction(pool) {
+      pool.merge(water)
+    } else {
+      let_out.add(water)
     }
   }
+}
 
-  for stream in @streams {
-    water = match edit @places[stream.source] {
+fn take_samples(edit taps: [Tap], places: [Place]) {
+  for edit tap in taps {
+    if places[tap.junction] is :junction(pool) and pool.volume > 0 { tap.sample = pool }
+  }
+}
+
+fn draw_at_intakes(taps: [Tap], seconds: Int, edit places: [Place], edit drawn: Amount) {
+  claim water_at(places) + drawn.litres == old (water_at(places) + drawn.litres)
+  claim salt_at(places) + drawn.milligrams == old (salt_at(places) + drawn.milligrams)
+
+  for tap in taps {
+    if edit places[tap.junction] is :junction(pool) {
+      drawn.add(pool.split_off(tap.rate * seconds))
+    }
+  }
+}
+
+fn fill_canals(
+  streams: [Stream],
+  seconds: Int,
+  now: Int,
+  edit rings: [Ring],
+  edit places: [Place],
+  edit let_in: Amount,
+) {
+  claim water_in(rings) + water_at(places) - let_in.litres
+    == old (water_in(rings) + water_at(places) - let_in.litres)
+  claim salt_in(rings) + salt_at(places) - let_in.milligrams
+    == old (salt_in(rings) + salt_at(places) - let_in.milligrams)
+
+  for stream in streams {
+    water = match edit places[stream.source] {
       :junction(pool) => pool.split_off(stream.rate * seconds)
       :open_water(salinity) => {
         fresh = Parcel(stream.rate * seconds, salinity, F64(now))
-        @ledger.let_in.add(fresh)
+        let_in.add(fresh)
         fresh
       }
     }
 
-    @rings[stream.canal].pour(stream.inlet, water)
-  }
-
-  if @places.any(place => place is :junction(pool) and pool.volume > 0) {
-    panic("the flows balance, so no water stays at a junction")
+    rings[stream.canal].pour(stream.inlet, water)
   }
 }
