@@ -47,14 +47,30 @@ pub type Waterways {
   // none.
   claim water_in(@rings) == @ledger.litres_left() and salt_in(@rings) == @ledger.milligrams_left()
   claim every place in @places { place.litres() == 0 }
+  // Only new water from outside can widen the range of salinities.
+  claim every method except [set_salinity] {
+    every low: Salinity, high: Salinity {
+      if (old self).is_between(low, high) { @is_between(low, high) }
+    }
+  }
 
 // An intake. Its sample is the last water that flowed through its junction.
 type Tap { junction: Size, rate: Int = 0, sample: Parcel }
 
 // Every canal starts full and still.
 pub fn Waterways.new(network: Network, capacity: Capacity) -> Waterways {
+  claim every low: Salinity, high: Salinity {
+    if starts_between(network, low, high) { result.is_between(low, high) }
+  }
+
   var rings = List<Ring>(), samples = List.filled(network.nodes.size, Parcel.empty())
   for canal in network.canals {
+    invariant every low: Salinity, high: Salinity {
+      if starts_between(network, low, high) {
+        rings_between(rings, low, high) and every sample in samples { sample.is_between(low, high) }
+      }
+    }
+
     var ring = Ring(capacity)
     ring.pour(:front, Parcel(canal.volume, canal.salinity, 0.0))
     rings.push(ring)
@@ -117,6 +133,9 @@ fn total_in(rings: [Ring]) -> Amount {
 
 pub fn Waterways.set_salinity(edit self, open_water: Size, salinity: Salinity) {
   require @places[open_water] is :open_water(_)
+  claim every low: Salinity, high: Salinity {
+    if (old self).is_between(low, high) and low <= salinity <= high { @is_between(low, high) }
+  }
 
   @places[open_water] = :open_water(salinity)
 }
@@ -177,8 +196,19 @@ fn drain_canals(
     == old (water_in(rings) + water_at(places) + let_out.litres)
   claim salt_in(rings) + salt_at(places) + let_out.milligrams
     == old (salt_in(rings) + salt_at(places) + let_out.milligrams)
+  claim every low: Salinity, high: Salinity {
+    if old (rings_between(rings, low, high) and places_between(places, low, high)) {
+      rings_between(rings, low, high) and places_between(places, low, high)
+    }
+  }
 
   for stream in streams {
+    invariant every low: Salinity, high: Salinity {
+      if old (rings_between(rings, low, high) and places_between(places, low, high)) {
+        rings_between(rings, low, high) and places_between(places, low, high)
+      }
+    }
+
     invariant water_in(rings) + water_at(places) + let_out.litres
       == old (water_in(rings) + water_at(places) + let_out.litres)
     invariant salt_in(rings) + salt_at(places) + let_out.milligrams
@@ -194,6 +224,12 @@ fn drain_canals(
 }
 
 fn take_samples(edit taps: [Tap], places: [Place]) {
+  claim every low: Salinity, high: Salinity {
+    if samples_between(old taps, low, high) and places_between(places, low, high) {
+      samples_between(taps, low, high)
+    }
+  }
+
   for edit tap in taps {
     if places[tap.junction] is :junction(pool) and pool.volume > 0 { tap.sample = pool }
   }
@@ -202,6 +238,9 @@ fn take_samples(edit taps: [Tap], places: [Place]) {
 fn draw_at_intakes(taps: [Tap], seconds: Int, edit places: [Place], edit drawn: Amount) {
   claim water_at(places) + drawn.litres == old (water_at(places) + drawn.litres)
   claim salt_at(places) + drawn.milligrams == old (salt_at(places) + drawn.milligrams)
+  claim every low: Salinity, high: Salinity {
+    if places_between(old places, low, high) { places_between(places, low, high) }
+  }
 
   for tap in taps {
     if edit places[tap.junction] is :junction(pool) {
@@ -222,8 +261,19 @@ fn fill_canals(
     == old (water_in(rings) + water_at(places) - let_in.litres)
   claim salt_in(rings) + salt_at(places) - let_in.milligrams
     == old (salt_in(rings) + salt_at(places) - let_in.milligrams)
+  claim every low: Salinity, high: Salinity {
+    if old (rings_between(rings, low, high) and places_between(places, low, high)) {
+      rings_between(rings, low, high) and places_between(places, low, high)
+    }
+  }
 
   for stream in streams {
+    invariant every low: Salinity, high: Salinity {
+      if old (rings_between(rings, low, high) and places_between(places, low, high)) {
+        rings_between(rings, low, high) and places_between(places, low, high)
+      }
+    }
+
     water = match edit places[stream.source] {
       :junction(pool) => pool.split_off(stream.rate * seconds)
       :open_water(salinity) => {

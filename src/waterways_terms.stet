@@ -25,3 +25,35 @@ spec fn Ledger.litres_left(self) -> Int {
 spec fn Ledger.milligrams_left(self) -> Int {
   @at_start.milligrams + @let_in.milligrams - @let_out.milligrams - @drawn.milligrams
 }
+
+// Every canal and every open water is declared with a salinity in this range.
+spec fn starts_between(network: Network, low: Int, high: Int) -> Bool {
+  (every canal in network.canals { low <= canal.salinity <= high })
+    and every node in network.nodes {
+      if node.kind is :open_water(salinity) { low <= salinity <= high }
+    }
+}
+
+// All the water in the canals, in open water and at the intakes has a salinity in this range.
+spec fn Waterways.is_between(self, low: Int, high: Int) -> Bool {
+  rings_between(@rings, low, high)
+    and places_between(@places, low, high)
+    and samples_between(@taps, low, high)
+}
+
+spec fn rings_between(rings: [Ring], low: Int, high: Int) -> Bool {
+  every ring in rings { ring.is_between(low, high) }
+}
+
+spec fn places_between(places: [Place], low: Int, high: Int) -> Bool {
+  every place in places {
+    match place {
+      :open_water(salinity) => low <= salinity <= high
+      :junction(pool) => pool.is_between(low, high)
+    }
+  }
+}
+
+spec fn samples_between(taps: [Tap], low: Int, high: Int) -> Bool {
+  every tap in taps { tap.sample.is_between(low, high) }
+}
