@@ -3,6 +3,9 @@
 //
 // Flows are in whole litres a second. A canal's is negative if it runs toward its `from` end.
 
+part flows_terms
+
+import ./balance { carried_to, drawn_at, is_balanced }
 import ./levels { Levels }
 import ./network { Network }
 
@@ -29,16 +32,30 @@ pub type Routes {
 }
 
 pub fn Routes.new(network: Network) -> Routes {
+  claim result.fits(network)
+
   free_canals = free_canals_by_node(network)
   var is_reached = List.filled_by(network.nodes.size, node => network.is_open(node))
   var branches = List<Branch>(), closed_roots = List<Size>()
   for node in 0..network.nodes.size {
+    invariant are_trees(network, branches) and are_parents_reached(branches, is_reached)
+    invariant every id in 0..network.nodes.size {
+      if is_reached[id] { network.is_open(id) or has_branch(branches, id) }
+    }
+
     if network.is_open(node) {
       grow_tree(network, free_canals, node, edit is_reached, edit branches)
     }
   }
 
   for node in 0..network.nodes.size {
+    invariant are_trees(network, branches) and are_parents_reached(branches, is_reached)
+    invariant every id in 0..network.nodes.size {
+      if is_reached[id] or id < node {
+        network.is_open(id) or has_branch(branches, id) or any root in closed_roots { root == id }
+      }
+    }
+
     if is_reached[node] { continue }
     closed_roots.push(node)
     grow_tree(network, free_canals, node, edit is_reached, edit branches)
@@ -51,6 +68,8 @@ pub fn Routes.new(network: Network) -> Routes {
 }
 
 fn shortcuts_beside(network: Network, branches: [Branch]) -> List<Shortcut> {
+  claim every shortcut in result { is_free(network, shortcut.canal) }
+
   in_trees = Set.of(branches.map(branch => branch.canal))
   var shortcuts = List<Shortcut>()
   for id, canal in network.canals {
@@ -63,6 +82,8 @@ fn shortcuts_beside(network: Network, branches: [Branch]) -> List<Shortcut> {
 }
 
 fn free_canals_by_node(network: Network) -> List<List<Size>> {
+  claim are_free_canals(network, result)
+
   var free_canals = List.filled(network.nodes.size, List<Size>())
   for id, canal in network.canals {
     if canal.drive is :pumped { continue }
@@ -80,10 +101,24 @@ fn grow_tree(
   edit is_reached: [Bool],
   edit branches: List<Branch>,
 ) {
+  proved require are_free_canals(network, free_canals)
+  proved require are_trees(network, branches), are_parents_reached(branches, is_reached)
+  claim are_trees(network, branches) and are_parents_reached(branches, is_reached)
+  claim has_grown(old branches, old is_reached, root, branches, is_reached)
+
   is_reached[root] = true
   var waiting: List<Size> = [root]
   while waiting.pop() is some(parent) {
+    invariant are_trees(network, branches) and are_parents_reached(branches, is_reached)
+    invariant has_grown(old branches, old is_reached, root, branches, is_reached)
+    invariant every node in waiting { node < is_reached.size and is_reached[node] }
+
     for id in free_canals[parent] {
+      invariant are_trees(network, branches) and are_parents_reached(branches, is_reached)
+      invariant has_grown(old branches, old is_reached, root, branches, is_reached)
+      invariant every node in waiting { node < is_reached.size and is_reached[node] }
+      invariant is_reached[parent]
+
       canal = network.canals[id]
       junction = if canal.from == parent { canal.to } else { canal.from }
       if is_reached[junction] { continue }
@@ -97,34 +132,29 @@ fn grow_tree(
 // Returns the flow of every canal. `pumping` has a rate for each canal, which is 0 for a free one,
 // and `draws` has one for each intake.
 pub fn Routes.flows(self, network: Network, pumping: [Int], draws: [Int]) -> List<Int> {
-  var flows = copy pumping
-  var surplus = List.filled(network.nodes.size, 0)
-  for id, intake in network.intakes { surplus[intake.junction] -= draws[id] }
-  for id, canal in network.canals {
-    surplus[canal.from] -= pumping[id]
-    surplus[canal.to] += pumping[id]
-  }
+  require pumping.size == network.canals.size, draws.size == network.intakes.size
+  proved require @fits(network)
+  claim if succeeds { is_balanced(network, result, draws) }
+  claim if succeeds { follows_pumps(network, result, pumping) }
 
+  var flows = copy pumping, surplus = surplus_of(network, pumping, draws)
   drops = @levels.drops(network, surplus)
   for shortcut in @shortcuts {
-    canal = network.canals[shortcut.canal]
+    invariant is_surplus(network, flows, draws, surplus) and follows_pumps(network, flows, pumping)
+
     flow = (drops[shortcut.canal] / F64(shortcut.resistance)).round().to_int()
       else panic("no canal carries more than all the pumps")
-    flows[shortcut.canal] = flow
-    surplus[canal.from] -= flow
-    surplus[canal.to] += flow
+    add_flow(network, shortcut.canal, flow, edit flows, edit surplus)
   }
 
   // From the leaves inward, each junction passes its surplus on to its parent.
-  for branch in reverse @branches {
-    passed = surplus[branch.junction]
-    flows[branch.canal] = if network.canals[branch.canal].to == branch.parent {
-      passed
-    } else {
-      -passed
-    }
+  for at, branch in reverse @branches {
+    invariant is_surplus(network, flows, draws, surplus) and follows_pumps(network, flows, pumping)
+    invariant every done in at..@branches.size { surplus.get(@branches[done].junction) == 0 }
 
-    surplus[branch.parent] += passed
+    passed = surplus[branch.junction]
+    flow = if network.canals[branch.canal].to == branch.parent { passed } else { -passed }
+    add_flow(network, branch.canal, flow, edit flows, edit surplus)
   }
 
   for junction in @closed_roots {
@@ -132,4 +162,38 @@ pub fn Routes.flows(self, network: Network, pumping: [Int], draws: [Int]) -> Lis
   }
 
   flows
+}
+
+// How much more is pumped into each node than out of it.
+fn surplus_of(network: Network, pumping: [Int], draws: [Int]) -> List<Int> {
+  claim is_surplus(network, pumping, draws, result)
+
+  var surplus = List.filled(network.nodes.size, 0)
+  for id, draw in draws {
+    invariant is_surplus(network, [], draws[..id], surplus)
+
+    surplus[network.intakes[id].junction] -= draw
+  }
+
+  for id, rate in pumping {
+    invariant is_surplus(network, pumping[..id], draws, surplus)
+
+    surplus[network.canals[id].from] -= rate
+    surplus[network.canals[id].to] += rate
+  }
+
+  surplus
+}
+
+fn add_flow(network: Network, id: Size, flow: Int, edit flows: [Int], edit surplus: [Int]) {
+  claim flows == (old flows).with_item_at(id, (old flows)[id] + flow)
+  claim every node, litres in surplus {
+    gain = balance.brought(network.canals[id], flow, node)
+    litres == (old surplus)[node] + gain
+      and carried_to(network, flows, node) == carried_to(network, old flows, node) + gain
+  }
+
+  flows[id] += flow
+  surplus[network.canals[id].from] -= flow
+  surplus[network.canals[id].to] += flow
 }
