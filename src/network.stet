@@ -39,6 +39,9 @@ pub type Network {
   pub readonly intakes: List<Intake> = [],
   parts: Map<Text, Part> = Map(),
 }
+  claim every intake in @intakes {
+    @nodes.get(intake.junction) is some(node) and node.kind is :junction
+  }
 
 pub fn Network.new() -> Network { Network {} }
 

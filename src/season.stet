@@ -38,7 +38,7 @@ pub type Season {
   draws: List<Int>,
   has_new_rates: Bool = false,
 }
-  claim @routes.fits(@network)
+  claim @routes.fits(@network) and @waterways.fits(@network)
 
 pub fn Season.new(take network: Network, settings: Settings) -> Season {
   Season {

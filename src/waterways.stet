@@ -2,6 +2,7 @@
 
 part waterways_terms
 
+import ./balance { carried_to, drawn_at, is_balanced }
 import ./circle { End }
 import ./network { Network }
 import ./parcel { Parcel, Salinity, max_litres }
@@ -47,6 +48,13 @@ pub type Waterways {
   // none.
   claim water_in(@rings) == @ledger.litres_left() and salt_in(@rings) == @ledger.milligrams_left()
   claim every place in @places { place.litres() == 0 }
+  claim every tap in @taps { @places.get(tap.junction) is some(:junction(_)) }
+  // What flows into a junction flows out of it.
+  claim every id, place in @places {
+    if place is :junction(_) {
+      rate_into(@streams, id) == rate_out_of(@streams, id) + rate_drawn(@taps, id)
+    }
+  }
   // Only new water from outside can widen the range of salinities.
   claim every method except [set_salinity] {
     every low: Salinity, high: Salinity {
@@ -59,12 +67,15 @@ type Tap { junction: Size, rate: Int = 0, sample: Parcel }
 
 // Every canal starts full and still.
 pub fn Waterways.new(network: Network, capacity: Capacity) -> Waterways {
+  claim result.fits(network)
   claim every low: Salinity, high: Salinity {
     if starts_between(network, low, high) { result.is_between(low, high) }
   }
 
   var rings = List<Ring>(), samples = List.filled(network.nodes.size, Parcel.empty())
-  for canal in network.canals {
+  for id, canal in network.canals {
+    invariant rings.size == id
+      and every at, ring in rings { ring.volume == network.canals[at].volume }
     invariant every low: Salinity, high: Salinity {
       if starts_between(network, low, high) {
         rings_between(rings, low, high) and every sample in samples { sample.is_between(low, high) }
@@ -140,10 +151,25 @@ pub fn Waterways.set_salinity(edit self, open_water: Size, salinity: Salinity) {
   @places[open_water] = :open_water(salinity)
 }
 
-// The flows and the draws have to balance at every junction.
 pub fn Waterways.set_flows(edit self, network: Network, flows: [Int], draws: [Int]) {
+  require flows.size == network.canals.size, draws.size == network.intakes.size
+  proved require @fits(network), is_balanced(network, flows, draws)
+  claim @fits(network)
+  claim if succeeds { @carries(network, flows) and @supplies(draws) }
+
   var streams = List<Stream>(), inflows = List.filled(@places.size, 0), longest = Int.max_value()
   for id, canal in network.canals {
+    invariant every node in 0..@places.size {
+      rate_into(streams, node) - rate_out_of(streams, node)
+        == carried_to(network, flows[..id], node)
+    }
+
+    invariant every at, flow in flows {
+      rate_through(streams, at) == if at < id { flow.abs() } else { 0 }
+    }
+
+    invariant every stream in streams { stream.follows(network, flows) }
+
     if flows[id] == 0 { continue }
     rate = flows[id].abs()
     stream = if flows[id] > 0 {
@@ -166,6 +192,7 @@ pub fn Waterways.set_flows(edit self, network: Network, flows: [Int], draws: [In
   @streams = streams
   @longest_step = longest
   for id, draw in draws { @taps[id].rate = draw }
+  prove every node in 0..@places.size { rate_drawn(@taps, node) == drawn_at(network, draws, node) }
 }
 
 // Moves the water on by some seconds, to the time `now`. Every canal is drained before any is
@@ -174,15 +201,22 @@ pub fn Waterways.step(edit self, seconds: Int, now: Int) {
   require 1 <= seconds <= @longest_step
   claim never allocates
 
+  // Every canal stays full, and the intakes get just what they ask for.
+  claim every id, ring in @rings { ring.volume == (old @rings)[id].volume }
+  claim @ledger.drawn.litres == old @ledger.drawn.litres + @taps.sum(tap => tap.rate) * seconds
+
+  prove water_at(@places) == 0 and salt_at(@places) == 0 by {
+    empty_junctions_hold_nothing(@places)
+  }
+
   drain_canals(@streams, seconds, edit @rings, edit @places, edit @ledger.let_out)
 
   // Sampling comes first, so that intakes at the same junction see the same water.
   take_samples(edit @taps, @places)
   draw_at_intakes(@taps, seconds, edit @places, edit @ledger.drawn)
   fill_canals(@streams, seconds, now, edit @rings, edit @places, edit @ledger.let_in)
-  if @places.any(place => place is :junction(pool) and pool.volume > 0) {
-    panic("the flows balance, so no water stays at a junction")
-  }
+  prove every place in @places { place.litres() == 0 }
+  proof empty_junctions_hold_nothing(@places)
 }
 
 fn drain_canals(
@@ -192,6 +226,14 @@ fn drain_canals(
   edit places: [Place],
   edit let_out: Amount,
 ) {
+  claim every id, ring in rings {
+    ring.volume == (old rings)[id].volume - rate_through(streams, id) * seconds
+  }
+
+  claim every id, place in places {
+    place.has_gained((old places)[id], rate_into(streams, id) * seconds)
+  }
+
   claim water_in(rings) + water_at(places) + let_out.litres
     == old (water_in(rings) + water_at(places) + let_out.litres)
   claim salt_in(rings) + salt_at(places) + let_out.milligrams
@@ -202,7 +244,15 @@ fn drain_canals(
     }
   }
 
-  for stream in streams {
+  for at, stream in streams {
+    invariant every id, ring in rings {
+      ring.volume == (old rings)[id].volume - rate_through(streams[..at], id) * seconds
+    }
+
+    invariant every id, place in places {
+      place.has_gained((old places)[id], rate_into(streams[..at], id) * seconds)
+    }
+
     invariant every low: Salinity, high: Salinity {
       if old (rings_between(rings, low, high) and places_between(places, low, high)) {
         rings_between(rings, low, high) and places_between(places, low, high)
@@ -236,13 +286,24 @@ fn take_samples(edit taps: [Tap], places: [Place]) {
 }
 
 fn draw_at_intakes(taps: [Tap], seconds: Int, edit places: [Place], edit drawn: Amount) {
+  proved require every tap in taps { places.get(tap.junction) is some(:junction(_)) }
+  claim drawn.litres == old drawn.litres + taps.sum(tap => tap.rate) * seconds
+  claim every id, place in places {
+    place.has_gained((old places)[id], -rate_drawn(taps, id) * seconds)
+  }
+
   claim water_at(places) + drawn.litres == old (water_at(places) + drawn.litres)
   claim salt_at(places) + drawn.milligrams == old (salt_at(places) + drawn.milligrams)
   claim every low: Salinity, high: Salinity {
     if places_between(old places, low, high) { places_between(places, low, high) }
   }
 
-  for tap in taps {
+  for at, tap in taps {
+    invariant drawn.litres == old drawn.litres + taps[..at].sum(done => done.rate) * seconds
+    invariant every id, place in places {
+      place.has_gained((old places)[id], -rate_drawn(taps[..at], id) * seconds)
+    }
+
     if edit places[tap.junction] is :junction(pool) {
       drawn.add(pool.split_off(tap.rate * seconds))
     }
@@ -257,6 +318,14 @@ fn fill_canals(
   edit places: [Place],
   edit let_in: Amount,
 ) {
+  claim every id, ring in rings {
+    ring.volume == (old rings)[id].volume + rate_through(streams, id) * seconds
+  }
+
+  claim every id, place in places {
+    place.has_gained((old places)[id], -rate_out_of(streams, id) * seconds)
+  }
+
   claim water_in(rings) + water_at(places) - let_in.litres
     == old (water_in(rings) + water_at(places) - let_in.litres)
   claim salt_in(rings) + salt_at(places) - let_in.milligrams
@@ -267,7 +336,15 @@ fn fill_canals(
     }
   }
 
-  for stream in streams {
+  for at, stream in streams {
+    invariant every id, ring in rings {
+      ring.volume == (old rings)[id].volume + rate_through(streams[..at], id) * seconds
+    }
+
+    invariant every id, place in places {
+      place.has_gained((old places)[id], -rate_out_of(streams[..at], id) * seconds)
+    }
+
     invariant every low: Salinity, high: Salinity {
       if old (rings_between(rings, low, high) and places_between(places, low, high)) {
         rings_between(rings, low, high) and places_between(places, low, high)

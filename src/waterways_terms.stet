@@ -26,6 +26,62 @@ spec fn Ledger.milligrams_left(self) -> Int {
   @at_start.milligrams + @let_in.milligrams - @let_out.milligrams - @drawn.milligrams
 }
 
+// These are the waterways of this network, and every canal is full.
+pub spec fn Waterways.fits(self, network: Network) -> Bool {
+  @rings.size == network.canals.size
+    and @places.size == network.nodes.size
+    and @taps.size == network.intakes.size
+    and (every id, ring in @rings { ring.volume == network.canals[id].volume })
+    and (every id, place in @places {
+      (place is :junction(_)) == (network.nodes[id].kind is :junction)
+    })
+    and every id, tap in @taps { tap.junction == network.intakes[id].junction }
+}
+
+// Each canal's water is set to move at the rate of its flow, and in its direction.
+pub spec fn Waterways.carries(self, network: Network, flows: [Int]) -> Bool {
+  (every id, flow in flows { rate_through(@streams, id) == flow.abs() })
+    and every stream in @streams { stream.follows(network, flows) }
+}
+
+pub spec fn Waterways.supplies(self, draws: [Int]) -> Bool {
+  @taps.size == draws.size and every id, tap in @taps { tap.rate == draws[id] }
+}
+
+// Water goes in at one end and out at the other, and a ring's front is at its canal's `from` end.
+spec fn Stream.follows(self, network: Network, flows: [Int]) -> Bool {
+  canal = network.canals.get(@canal) else return false
+  flow = flows.get(@canal) else return false
+  @inlet != @outlet
+    and (@inlet is :front) == (flow > 0)
+    and @source == (if @inlet is :front { canal.from } else { canal.to })
+    and @target == (if @outlet is :front { canal.from } else { canal.to })
+}
+
+spec fn rate_through(streams: [Stream], canal: Int) -> Int {
+  streams.sum(stream => if stream.canal == canal { stream.rate } else { 0 })
+}
+
+spec fn rate_into(streams: [Stream], node: Int) -> Int {
+  streams.sum(stream => if stream.target == node { stream.rate } else { 0 })
+}
+
+spec fn rate_out_of(streams: [Stream], node: Int) -> Int {
+  streams.sum(stream => if stream.source == node { stream.rate } else { 0 })
+}
+
+spec fn rate_drawn(taps: [Tap], node: Int) -> Int {
+  taps.sum(tap => if tap.junction == node { tap.rate } else { 0 })
+}
+
+// A junction has this much more water than before. Open water stays as it was.
+spec fn Place.has_gained(self, before: Place, litres: Int) -> Bool {
+  match before {
+    :junction(had) => self is :junction(pool) and pool.volume == had.volume + litres
+    :open_water(_) => identical(self, before)
+  }
+}
+
 // Every canal and every open water is declared with a salinity in this range.
 spec fn starts_between(network: Network, low: Int, high: Int) -> Bool {
   (every canal in network.canals { low <= canal.salinity <= high })
@@ -56,4 +112,9 @@ spec fn places_between(places: [Place], low: Int, high: Int) -> Bool {
 
 spec fn samples_between(taps: [Tap], low: Int, high: Int) -> Bool {
   every tap in taps { tap.sample.is_between(low, high) }
+}
+
+proof fn empty_junctions_hold_nothing(places: [Place]) {
+  require every place in places { place.litres() == 0 }
+  claim water_at(places) == 0 and salt_at(places) == 0
 }
