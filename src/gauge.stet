@@ -22,6 +22,9 @@ pub fn Gauge.observe(edit self, water: Parcel, start: Int, seconds: Int) {
   claim (@first_over is not none)
     == (old @first_over is not none or water.salt > @limit * water.volume)
   claim if old @first_over is not none { @first_over == old @first_over }
+  claim if old @first_over is none and @first_over is some(first) { first == start }
+  claim @seconds_over
+    == old @seconds_over + if water.salt > @limit * water.volume { seconds } else { 0 }
 
   @row_peak = max(@row_peak, water.salinity())
   if water.salt > @limit * water.volume {

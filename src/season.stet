@@ -39,6 +39,16 @@ pub type Season {
   has_new_rates: Bool = false,
 }
   claim @routes.fits(@network) and @waterways.fits(@network)
+  claim @has_new_rates or has_rates(@waterways, @network, @pumping, @draws)
+
+// Every pump and every intake is set to move just this much.
+spec fn has_rates(waterways: Waterways, network: Network, pumping: [Int], draws: [Int]) -> Bool {
+  waterways.supplies(draws)
+    and pumping.size == network.canals.size
+    and every id, canal in network.canals {
+      if canal.drive is :pumped { waterways.carries(id, canal, pumping[id]) }
+    }
+}
 
 pub fn Season.new(take network: Network, settings: Settings) -> Season {
   Season {
@@ -54,6 +64,11 @@ pub fn Season.new(take network: Network, settings: Settings) -> Season {
 
 // Runs up to the time on a line of the schedule, and then does what the line says.
 pub fn Season.follow<E>(edit self, line: [u8], write: fn([u8]) fails E) {
+  // Water only ever moves at the rates that the earlier lines have set.
+  claim before Waterways.step(moved, _, _) {
+    has_rates(moved, old @network, old @pumping, old @draws)
+  }
+
   entry = schedule.read_entry(@network, line) else return
   match @stage {
     :not_begun => {
@@ -97,6 +112,8 @@ fn Season.run_until<E>(edit self, until: Int, write: fn([u8]) fails E) {
 
   if until > @now and @has_new_rates { @apply_rates() }
   while @now < until {
+    invariant @now >= until or has_rates(@waterways, old @network, old @pumping, old @draws)
+
     until_row = @settings.row_interval - @now % @settings.row_interval
     seconds =
       min(min(@settings.longest_step, @waterways.longest_step), min(until_row, until - @now))

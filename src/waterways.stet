@@ -4,7 +4,7 @@ part waterways_terms
 
 import ./balance { carried_to, drawn_at, is_balanced }
 import ./circle { End }
-import ./network { Network }
+import ./network { Canal, Network }
 import ./parcel { Parcel, Salinity, max_litres }
 import ./ring { Capacity, Ring }
 
@@ -155,7 +155,9 @@ pub fn Waterways.set_flows(edit self, network: Network, flows: [Int], draws: [In
   require flows.size == network.canals.size, draws.size == network.intakes.size
   proved require @fits(network), is_balanced(network, flows, draws)
   claim @fits(network)
-  claim if succeeds { @carries(network, flows) and @supplies(draws) }
+  claim if succeeds {
+    @supplies(draws) and every id, canal in network.canals { @carries(id, canal, flows[id]) }
+  }
 
   var streams = List<Stream>(), inflows = List.filled(@places.size, 0), longest = Int.max_value()
   for id, canal in network.canals {
@@ -168,7 +170,9 @@ pub fn Waterways.set_flows(edit self, network: Network, flows: [Int], draws: [In
       rate_through(streams, at) == if at < id { flow.abs() } else { 0 }
     }
 
-    invariant every stream in streams { stream.follows(network, flows) }
+    invariant every stream in streams {
+      stream.canal < id and stream.follows(network.canals[stream.canal], flows[stream.canal])
+    }
 
     if flows[id] == 0 { continue }
     rate = flows[id].abs()

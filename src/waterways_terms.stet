@@ -38,10 +38,11 @@ pub spec fn Waterways.fits(self, network: Network) -> Bool {
     and every id, tap in @taps { tap.junction == network.intakes[id].junction }
 }
 
-// Each canal's water is set to move at the rate of its flow, and in its direction.
-pub spec fn Waterways.carries(self, network: Network, flows: [Int]) -> Bool {
-  (every id, flow in flows { rate_through(@streams, id) == flow.abs() })
-    and every stream in @streams { stream.follows(network, flows) }
+// One canal's water is set to move at the rate of this flow, and in its direction.
+pub spec fn Waterways.carries(self, id: Int, canal: Canal, flow: Int) -> Bool {
+  rate_through(@streams, id) == flow.abs() and every stream in @streams {
+    if stream.canal == id { stream.follows(canal, flow) }
+  }
 }
 
 pub spec fn Waterways.supplies(self, draws: [Int]) -> Bool {
@@ -49,9 +50,7 @@ pub spec fn Waterways.supplies(self, draws: [Int]) -> Bool {
 }
 
 // Water goes in at one end and out at the other, and a ring's front is at its canal's `from` end.
-spec fn Stream.follows(self, network: Network, flows: [Int]) -> Bool {
-  canal = network.canals.get(@canal) else return false
-  flow = flows.get(@canal) else return false
+spec fn Stream.follows(self, canal: Canal, flow: Int) -> Bool {
   @inlet != @outlet
     and (@inlet is :front) == (flow > 0)
     and @source == (if @inlet is :front { canal.from } else { canal.to })
