@@ -2,7 +2,7 @@
 
 Tells a water authority when brackish water will reach its farm intakes. It takes a canal network and a pumping schedule, and prints the salinity and the age of the water at each intake over time.
 
-Each canal is a ring of parcels, with a volume in whole litres and salt in whole milligrams. Water is poured in at one end and drained from the other, whichever way it's flowing. Parcels split at outlets and mix at junctions, and a full ring merges its two most similar neighbors, so sharp fronts stay sharp and a season runs in fixed memory.
+Each canal is a ring of parcels, with a volume in whole litres and salt in whole milligrams. Water is poured in at one end and drained from the other, whichever way it's flowing. Parcels split at outlets and mix at junctions, and a full ring merges its two most similar neighbors, so that a season runs in fixed memory. That keeps a lone front sharp, but [it can put off a warning by weeks, or hide it](#what-merging-can-do-to-a-warning).
 
 ## Running it
 Build it with `stet release -o out/parcels`. Then:
@@ -26,9 +26,24 @@ The rows go to standard output, and the summary to standard error. A row's peak 
 | `--step TIME` | `5m` | The longest step of the simulation |
 | `--parcels N` | `64` | The most parcels that a canal keeps, up to a million |
 
-Merging blurs the water a little, and its age more than its salinity. If more parcels or a shorter step change an answer, use those. With the defaults, half a year of a thousand canals takes about 7 seconds and 4 MB.
+With the defaults, half a year of a thousand canals takes about 7 seconds and 4 MB.
 
 It exits with 1 for a mistake in an input, and with 2 for a wrong option or a file that it can't read or write. The schedule is read as it's simulated, so rows may have been printed before a mistake is found.
+
+## What merging can do to a warning
+A merge replaces two parcels with their average. When a canal holds more rises and falls in salinity than it has parcels for, whole peaks are averaged away, though no salt is lost. A warning can then come late, come early or never come, a peak can be too low, and ages are blurred too. The output doesn't say when this has happened.
+
+Take one canal of 1,728,000 m³ at 150 mg/L, from a river to an intake that draws 1,000 L/s with a limit of 500, from 1 April to 1 August 2027. In each hour h of the first 120 days, the river is at 150 + 0.2h + 150 sin(0.506h) mg/L, rounded.
+
+| `--parcels` | First over the limit | Peak in mg/L |
+|-|-|-|
+| 32 | 2 July | 631 |
+| 64, the default | 2 July | 633 |
+| 100,000, where nothing merges | 2 June | 787 |
+
+If that season ends on 1 July, the default says `never over`, although without merging the intake is over for 215 hours.
+
+Two small settings can agree and both be wrong. So before you rely on a date or on a `never over`, run again with more parcels than the season has steps. A step adds at most one parcel to a canal, so then nothing merges. Half a year is about 53,000 steps of five minutes, or more if a fast canal, the schedule or `--every` cuts them short, and 100,000 parcels take about 3 MB for each canal. The water that reaches a junction within one step is averaged too, so try a shorter `--step` for a pulse that's briefer than that.
 
 ## The network
 Each line declares one thing, above any line that names it. `#` begins a comment. Numbers are whole: volumes in m³, from 1 to a billion, and salinities in mg/L, from 0 to a million.

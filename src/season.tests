@@ -1,5 +1,6 @@
 import random
 import tasks
+import time
 import ./plain_season { Period, PlainSeason, Row, april_time }
 import ./samples { Rates, network_of, possible_rates, random_network }
 import ./syntax { Mistake }
@@ -93,9 +94,9 @@ test "a schedule has to be in order, and to stop at its end" {
   }
 }
 
-fn verdict_of(network_text: Str, lines: Str) -> Text {
+fn verdict_of(network_text: Str, lines: Str, capacity: Capacity = 64) -> Text {
   var output = List<u8>()
-  follow_all(network_text, lines, edit output).summary().lines()[0]
+  follow_all(network_text, lines, edit output, capacity).summary().lines()[0]
 }
 
 test "the summary gives the first of two short pulses, and the time that both lasted" {
@@ -122,6 +123,43 @@ test "an intake that's off is still warned of the water at its junction" {
     .starts_with("farm: first over 500 mg/L at 2027-04-01T03:00:00Z")
   expect verdict_of(one_canal + " 99", "2027-04-01 intake farm 0\n2027-04-02 end")
     == "farm: first over 99 mg/L at 2027-04-01T00:00:00Z, 24.0 hours in all, peak 100.0 mg/L"
+}
+
+// README.md's example. The river swings with the tide as it slowly turns brackish, and its water
+// takes 20 days to reach the farm.
+fn verdict_on_tidal_river(days: Int, capacity: Capacity) -> Text {
+  start = time.parse("2027-04-01T00:00:00Z") else panic("that's a time")
+  var lines = "2027-04-01 intake farm 1000\n"
+  for hour in 0..min(days, 120) * 24 {
+    salinity = 150.0 + 0.2 * F64(hour) + 150.0 * (0.506 * F64(hour)).sin()
+    lines += "{time_text(start + 1h * hour)} water river {salinity.round()}\n"
+  }
+
+  lines += "{time_text(start + 24h * days)} end"
+  network = "water river 150\njunction end\ncanal cut river end 1728000 150\nintake farm end"
+  verdict_of(network, lines, capacity)
+}
+
+test "merging can put off a warning by a month" {
+  expect verdict_on_tidal_river(122, 100_000)
+    == "farm: first over 500 mg/L at 2027-06-02T01:00:00Z, 699.0 hours in all, peak 787.0 mg/L"
+  expect verdict_on_tidal_river(122, 64)
+    == "farm: first over 500 mg/L at 2027-07-02T09:05:00Z, 696.9 hours in all, peak 633.0 mg/L"
+  expect verdict_on_tidal_river(122, 32)
+    == "farm: first over 500 mg/L at 2027-07-02T22:05:00Z, 697.9 hours in all, peak 631.0 mg/L"
+}
+
+test "merging can hide a warning altogether" {
+  expect verdict_on_tidal_river(91, 100_000)
+    == "farm: first over 500 mg/L at 2027-06-02T01:00:00Z, 215.0 hours in all, peak 638.0 mg/L"
+  expect verdict_on_tidal_river(91, 64) == "farm: never over 500 mg/L, peak 494.2 mg/L"
+}
+
+test "merging can bring a warning forward" {
+  lines = "2027-04-01 intake farm 100\n2027-04-01T02:00:00Z end"
+  expect verdict_of(one_canal, lines) == "farm: never over 500 mg/L, peak 100.0 mg/L"
+  expect verdict_of(one_canal, lines, capacity: 1)
+    .starts_with("farm: first over 500 mg/L at 2027-04-01T00:10:00Z")
 }
 
 test "a season's schedule and rows can be far larger than its memory" {
