@@ -74,6 +74,33 @@ test "rates only have to balance after all the lines for one time" {
   }
 }
 
+test "an area that only pumps can reach can't be drawn dry" {
+  expect rows_of(closed_polder, "2027-04-01 intake farm 5\n2027-04-02 end") fails ImpossibleFlow {
+    message: "at 2027-04-01T00:00:00Z, the area around 'low' would lose 5 L/s, and no free canal joins it to open water",
+  }
+}
+
+test "a junction takes a billion cubic metres a second of the saltiest water, and no more" {
+  var network = "water sea 1000000\njunction hub\n", lines = ""
+  for k in 0..=1000 {
+    network += "pump p{k} sea hub 1000000000 1000000\nintake i{k} hub\n"
+  }
+
+  for k in 0..1000 {
+    lines += "2027-04-01 pump p{k} 1000000000\n2027-04-01 intake i{k} 1000000000\n"
+  }
+
+  end = "2027-04-01T00:00:10Z end"
+  var output = List<u8>()
+  expect follow_all(network, lines + end, edit output).summary().lines().last()
+    == "salt (mg): 1001000000000000000000 at start + 10000000000000000000 in - 0 out "
+      + "- 10000000000000000000 drawn = 1001000000000000000000 at end"
+  lines += "2027-04-01 pump p1000 1\n2027-04-01 intake i1000 1\n"
+  expect rows_of(network, lines + end) fails ImpossibleFlow {
+    message: "at 2027-04-01T00:00:00Z, more water would reach 'hub' in a second than a parcel can hold",
+  }
+}
+
 test "a canal has to hold a second of its flow" {
   expect rows_of(one_canal, "2027-04-01 intake farm 1080001\n2027-04-02 end") fails ImpossibleFlow {
     message: "at 2027-04-01T00:00:00Z, the flow would empty 'cut' in less than a second",
@@ -123,6 +150,12 @@ test "an intake that's off is still warned of the water at its junction" {
     .starts_with("farm: first over 500 mg/L at 2027-04-01T03:00:00Z")
   expect verdict_of(one_canal + " 99", "2027-04-01 intake farm 0\n2027-04-02 end")
     == "farm: first over 99 mg/L at 2027-04-01T00:00:00Z, 24.0 hours in all, peak 100.0 mg/L"
+}
+
+test "the first row's mix counts toward the peak, but only a step's water can be over" {
+  network = "water lake 100\njunction end\ncanal cut lake end 1080 100\npump lock lake end 1 9000\n"
+  expect verdict_of(network + "intake farm end", "2027-04-01 intake farm 100\n2027-04-02 end")
+    == "farm: never over 500 mg/L, peak 4550.0 mg/L"
 }
 
 // README.md's example. The river swings with the tide as it slowly turns brackish, and its water
