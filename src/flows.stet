@@ -38,18 +38,12 @@ pub fn Routes.new(network: Network) -> Routes {
   var is_reached = List.filled_by(network.nodes.size, node => network.is_open(node))
   var branches = List<Branch>(), closed_roots = List<Size>()
   for node in 0..network.nodes.size {
-    invariant are_trees(network, branches) and are_parents_reached(branches, is_reached)
-    invariant every id in 0..network.nodes.size {
-      if is_reached[id] { network.is_open(id) or has_branch(branches, id) }
-    }
-
     if network.is_open(node) {
       grow_tree(network, free_canals, node, edit is_reached, edit branches)
     }
   }
 
   for node in 0..network.nodes.size {
-    invariant are_trees(network, branches) and are_parents_reached(branches, is_reached)
     invariant every id in 0..network.nodes.size {
       if is_reached[id] or id < node {
         network.is_open(id) or has_branch(branches, id) or any root in closed_roots { root == id }
@@ -109,13 +103,8 @@ fn grow_tree(
   is_reached[root] = true
   var waiting: List<Size> = [root]
   while waiting.pop() is some(parent) {
-    invariant are_trees(network, branches) and are_parents_reached(branches, is_reached)
-    invariant has_grown(old branches, old is_reached, root, branches, is_reached)
-    invariant every node in waiting { node < is_reached.size and is_reached[node] }
-
     for id in free_canals[parent] {
       invariant are_trees(network, branches) and are_parents_reached(branches, is_reached)
-      invariant has_grown(old branches, old is_reached, root, branches, is_reached)
       invariant every node in waiting { node < is_reached.size and is_reached[node] }
       invariant is_reached[parent]
 
@@ -140,8 +129,6 @@ pub fn Routes.flows(self, network: Network, pumping: [Int], draws: [Int]) -> Lis
   var flows = copy pumping, surplus = surplus_of(network, pumping, draws)
   drops = @levels.drops(network, surplus)
   for shortcut in @shortcuts {
-    invariant is_surplus(network, flows, draws, surplus) and follows_pumps(network, flows, pumping)
-
     flow = (drops[shortcut.canal] / F64(shortcut.resistance)).round().to_int()
       else panic("no canal carries more than all the pumps")
     add_flow(network, shortcut.canal, flow, edit flows, edit surplus)

@@ -49,7 +49,7 @@ pub fn Parcel.split_off(edit self, volume: Litres) -> Parcel {
 
   salt = if volume == @volume { @salt } else { Int(i128(@salt) * volume / @volume) }
 
-  // The two halves of the last claim: neither part is fresher, and neither is saltier.
+  // The last claim has two halves. Neither part is fresher.
   prove every level: Salinity {
     if @salt >= level * @volume {
       salt >= level * volume and @salt - salt >= level * (@volume - volume)
@@ -58,6 +58,7 @@ pub fn Parcel.split_off(edit self, volume: Litres) -> Parcel {
     share_is_fair(@volume, @salt, volume, salt, level)
   }
 
+  // And neither is saltier.
   prove every level: Salinity {
     if @salt <= level * @volume {
       salt <= level * volume and @salt - salt <= level * (@volume - volume)

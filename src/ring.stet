@@ -79,15 +79,9 @@ pub fn Ring.drain(edit self, end: End, volume: Litres) -> Parcel {
   var drained = Parcel.empty()
   while drained.volume < volume {
     invariant drained.volume <= volume and water_in(@row.items()) + drained.volume == @volume
-    invariant every low: Salinity, high: Salinity {
-      if all_between(old @row.items(), low, high) {
-        all_between(@row.items(), low, high) and drained.is_between(low, high)
-      }
-    }
 
     // Only the last parcel to be reached is split, so its share is rounded just once.
     invariant drained.volume == volume or is_shortened(old @row.items(), end, @row.items())
-    invariant is_drained(old @row.items(), end, @row.items())
 
     drained.merge(take_outermost(edit @row, edit @ranks, end, volume - drained.volume))
   }

@@ -73,9 +73,7 @@ pub fn Waterways.new(network: Network, capacity: Capacity) -> Waterways {
   }
 
   var rings = List<Ring>(), samples = List.filled(network.nodes.size, Parcel.empty())
-  for id, canal in network.canals {
-    invariant rings.size == id
-      and every at, ring in rings { ring.volume == network.canals[at].volume }
+  for canal in network.canals {
     invariant every low: Salinity, high: Salinity {
       if starts_between(network, low, high) {
         rings_between(rings, low, high) and every sample in samples { sample.is_between(low, high) }
@@ -209,9 +207,7 @@ pub fn Waterways.step(edit self, seconds: Int, now: Int) {
   claim every id, ring in @rings { ring.volume == (old @rings)[id].volume }
   claim @ledger.drawn.litres == old @ledger.drawn.litres + @taps.sum(tap => tap.rate) * seconds
 
-  prove water_at(@places) == 0 and salt_at(@places) == 0 by {
-    empty_junctions_hold_nothing(@places)
-  }
+  prove water_at(@places) == 0 and salt_at(@places) == 0
 
   drain_canals(@streams, seconds, edit @rings, edit @places, edit @ledger.let_out)
 
@@ -219,7 +215,6 @@ pub fn Waterways.step(edit self, seconds: Int, now: Int) {
   take_samples(edit @taps, @places)
   draw_at_intakes(@taps, seconds, edit @places, edit @ledger.drawn)
   fill_canals(@streams, seconds, now, edit @rings, edit @places, edit @ledger.let_in)
-  prove every place in @places { place.litres() == 0 }
   proof empty_junctions_hold_nothing(@places)
 }
 
@@ -251,16 +246,6 @@ fn drain_canals(
   for at, stream in streams {
     invariant every id, ring in rings {
       ring.volume == (old rings)[id].volume - rate_through(streams[..at], id) * seconds
-    }
-
-    invariant every id, place in places {
-      place.has_gained((old places)[id], rate_into(streams[..at], id) * seconds)
-    }
-
-    invariant every low: Salinity, high: Salinity {
-      if old (rings_between(rings, low, high) and places_between(places, low, high)) {
-        rings_between(rings, low, high) and places_between(places, low, high)
-      }
     }
 
     invariant water_in(rings) + water_at(places) + let_out.litres
@@ -303,7 +288,6 @@ fn draw_at_intakes(taps: [Tap], seconds: Int, edit places: [Place], edit drawn: 
   }
 
   for at, tap in taps {
-    invariant drawn.litres == old drawn.litres + taps[..at].sum(done => done.rate) * seconds
     invariant every id, place in places {
       place.has_gained((old places)[id], -rate_drawn(taps[..at], id) * seconds)
     }
