@@ -7,6 +7,9 @@ SPEC.md is a brief, so these were decided without the owner.
 - **Where do the flows come from?** The schedule gives only the pumps and the intakes, and the other canals carry whatever balances them.
 - **How does water divide around a loop, or between two open waters?** Here it goes by a resistance that the network gives each canal, with flow in proportion to the drop in level, and all open waters at one level. A tide has to be given as a pump.
 - **Does an arriving parcel count when a full ring looks for its closest pair?** Here it does. Otherwise a sharp front could be blurred to make room for water that's just like its neighbor.
+- **Is 64 parcels a safe default?** The spec's merge rule can put off a warning by a month, or hide it, and the output gives no sign of that. README.md has an example. The default is still 64, since more costs time and memory on a large network.
+- **Should the water in the first row count as over a limit?** Here it counts toward the peak, but only a step's water can be over. So beside a salty canal that never flows, the summary can say `never over` with a peak above the limit. Counting it would put the season's start in place of the date when salt really arrives.
+- **Is rule 4 meant to a fraction of a mg/L?** Here it's read as being about whole-number salinities, as the inputs and limits are. With whole milligrams it can't be finer: 3 L with 10 mg splits into 1 L with 3 mg, and 2 L with 7.
 
 ## Rules that must always hold
 1. No litre of water and no milligram of salt is ever made or lost, in a split, in a merge or over a season.

@@ -69,13 +69,28 @@ It's a file, or `-` for standard input, with its lines in order of time. A time 
 | `TIME end` | Ends the season. It has to be the last line |
 
 ## What's proved, and what's tested
-Proved, for every call that returns:
+The proofs cover every call that returns. They don't show that a run finishes, or that it never panics.
+
+Proved of a parcel and of a canal:
 - Splitting or merging parcels, and pouring into or draining a canal, conserve water and salt exactly.
 - Parcels never overtake each other in a canal. New water goes at an end, draining takes only from an end, and all the other parcels keep their order.
-- A full ring merges two neighbors, and no other two are closer in salinity, compared as exact fractions. A ring with room merges nothing.
-- If water is between two whole-number salinities, so are the parts of a split, and so is a merge of such water.
-- A step of the simulation allocates no memory.
+- Salt leaves a canal with its water. A partly drained parcel gives up just its share, rounded down to a milligram.
+- A full ring merges two neighbors, and no other two are closer in salinity, compared as exact fractions. A ring with room merges nothing. Which of equally close pairs merges is only tested.
+- If water is between two whole-number salinities, so is whatever is split, merged or drained from it.
 
-Checked on every run: no water is left at a junction after a step, and at the end the canals hold just the water and salt that the accounts say.
+Proved of the whole network:
+- After every step, the canals hold just the water and salt that they began with, plus what's counted as let in, less what's counted as let out or drawn. Printing those accounts is only tested.
+- What flows into a junction flows out of it. No water is left at one after a step, and every canal stays full.
+- In every step, each pump moves water at the rate and in the direction that it has been set to, and each intake draws its rate. That a line of the schedule sets the right rate at the right time is only tested, and so is that possible rates aren't refused.
+- If all the canals, open waters and intakes are between two whole-number salinities, they still are after a step. That's one range for the whole network. That a junction mixes just the water that reaches it, and that its intakes see that mix, is only tested.
+- An intake's warning begins with the first step in which it sees water over its limit, and counts the time of every such step. Showing it the right water and the right times is only tested.
+- A step allocates no memory. That memory doesn't grow between steps is only tested.
 
-Only tested: reading the files, working out the flows, passing water between the right ends of the right canals, water age, which of equally close pairs merges, the rows and the summary, and that memory doesn't grow over a season. The rings and the flows are compared with plain versions on generated inputs. Nothing has been compared with measurements from a real canal.
+Checked on every run: no parcel, canal or junction is asked for more water than it has, and no number overflows. The accounts are also counted once more before the summary.
+
+Also only tested: reading the files, how water divides around loops, the length of a step, water age, the rows and the summary. Three plain versions are compared with the program on generated inputs:
+- A list stands in for a ring, with its volumes, salt and ages.
+- An exact solution checks the flows, up to the largest rates and resistances, and in areas that only pumps can reach.
+- A plain season, which is given the program's flows, checks every row and the summary: salinities, peaks, ages, the first time over a limit, the hours over it and the accounts.
+
+Nothing bounds how far merging moves a warning, and nothing has been compared with measurements from a real canal.
