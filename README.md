@@ -43,7 +43,7 @@ Take one canal of 1,728,000 m³ at 150 mg/L, from a river to an intake that draw
 
 If that season ends on 1 July, the default says `never over`, although without merging the intake is over for 215 hours.
 
-Two small settings can agree and both be wrong. So before you rely on a date or on a `never over`, run again with more parcels than the season has steps. A step adds at most one parcel to a canal, so then nothing merges. Half a year is about 53,000 steps of five minutes, or more if a fast canal, the schedule or `--every` cuts them short, and 100,000 parcels take about 3 MB for each canal. The water that reaches a junction within one step is averaged too, so try a shorter `--step` for a pulse that's briefer than that.
+Two small settings can agree and both be wrong. So before you rely on a date or on a `never over`, run again with more parcels than the season has steps. A step adds at most one parcel to a canal, so then nothing merges. Half a year is about 53,000 steps of five minutes, or more if a fast canal, the schedule or `--every` cuts them short, and 100,000 parcels take up to about 3 MB for each canal. The water that reaches a junction within one step is averaged too, so try a shorter `--step` for a pulse that's briefer than that.
 
 ## The network
 Each line declares one thing, above any line that names it. `#` begins a comment. Numbers are whole: volumes in m³, from 1 to a billion, and salinities in mg/L, from 0 to a million.
@@ -81,6 +81,7 @@ Proved of a parcel and of a canal:
 Proved of the whole network:
 - After every step, the canals hold just the water and salt that they began with, plus what's counted as let in, less what's counted as let out or drawn. Printing those accounts is only tested.
 - What flows into a junction flows out of it. No water is left at one after a step, and every canal stays full.
+- A step drains each flowing canal at its downstream end, and fills it at its upstream end.
 - In every step, each pump moves water at the rate and in the direction that it has been set to, and each intake draws its rate. That a line of the schedule sets the right rate at the right time is only tested, and so is that possible rates aren't refused.
 - If all the canals, open waters and intakes are between two whole-number salinities, they still are after a step. That's one range for the whole network. That a junction mixes just the water that reaches it, and that its intakes see that mix, is only tested.
 - An intake's warning begins with the first step in which it sees water over its limit, and counts the time of every such step. Showing it the right water and the right times is only tested.

@@ -39,22 +39,12 @@ pub fn Ring.pour(edit self, end: End, water: Parcel) {
   claim never allocates
   claim @volume == old @volume + water.volume
   claim salt_in(@row.items()) == salt_in(old @row.items()) + water.salt
+  claim @has_received(old self, end, water)
   claim @row.capacity() == old @row.capacity()
 
   // No water becomes saltier or fresher than all that it came from.
   claim every low: Salinity, high: Salinity {
     if (old self).is_between(low, high) and water.is_between(low, high) { @is_between(low, high) }
-  }
-
-  // The new parcel goes at its end. Nothing else changes, unless the ring is full, and then only
-  // that the closest neighbors merge.
-  spec arrived = with_parcel((old @row).items(), end, water)
-  claim if arrived.size < @row.capacity() {
-    identical(@row.items(), arrived)
-  } else {
-    any at in 0..arrived.size - 1 {
-      is_closest(arrived, at) and is_merged(arrived, at, @row.items())
-    }
   }
 
   add_parcel(edit @row, edit @ranks, end, water)
@@ -70,7 +60,7 @@ pub fn Ring.drain(edit self, end: End, volume: Litres) -> Parcel {
   claim never allocates
   claim result.volume == volume and @volume == old @volume - volume
   claim salt_in(@row.items()) + result.salt == salt_in(old @row.items())
-  claim is_drained(old @row.items(), end, @row.items())
+  claim @has_drained(old self, end)
   claim @row.capacity() == old @row.capacity()
   claim every low: Salinity, high: Salinity {
     if (old self).is_between(low, high) { @is_between(low, high) and result.is_between(low, high) }

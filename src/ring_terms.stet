@@ -8,6 +8,25 @@ pub spec fn Ring.is_between(self, low: Int, high: Int) -> Bool {
   all_between(@row.items(), low, high)
 }
 
+// The new parcel has gone in at its end. Nothing else has changed, unless the ring was full, and
+// then only that the closest neighbors have merged.
+pub spec fn Ring.has_received(self, before: Ring, end: End, water: Parcel) -> Bool {
+  opaque
+  arrived = with_parcel(before.row.items(), end, water)
+  if arrived.size < @row.capacity() {
+    identical(@row.items(), arrived)
+  } else {
+    any at in 0..arrived.size - 1 {
+      is_closest(arrived, at) and is_merged(arrived, at, @row.items())
+    }
+  }
+}
+
+pub spec fn Ring.has_drained(self, before: Ring, end: End) -> Bool {
+  opaque
+  is_drained(before.row.items(), end, @row.items())
+}
+
 spec fn water_in(row: [Parcel]) -> Int { row.sum(water => water.volume) }
 
 spec fn salt_in(row: [Parcel]) -> Int { row.sum(water => water.salt) }

@@ -49,6 +49,7 @@ pub type Waterways {
   claim water_in(@rings) == @ledger.litres_left() and salt_in(@rings) == @ledger.milligrams_left()
   claim every place in @places { place.litres() == 0 }
   claim every tap in @taps { @places.get(tap.junction) is some(:junction(_)) }
+  claim are_in_canal_order(@streams)
   // What flows into a junction flows out of it.
   claim every id, place in @places {
     if place is :junction(_) {
@@ -168,6 +169,7 @@ pub fn Waterways.set_flows(edit self, network: Network, flows: [Int], draws: [In
       rate_through(streams, at) == if at < id { flow.abs() } else { 0 }
     }
 
+    invariant are_in_canal_order(streams)
     invariant every stream in streams {
       stream.canal < id and stream.follows(network.canals[stream.canal], flows[stream.canal])
     }
@@ -225,6 +227,8 @@ fn drain_canals(
   edit places: [Place],
   edit let_out: Amount,
 ) {
+  proved require are_in_canal_order(streams)
+  claim every stream in streams { stream.has_drained(old rings, rings) }
   claim every id, ring in rings {
     ring.volume == (old rings)[id].volume - rate_through(streams, id) * seconds
   }
@@ -244,6 +248,10 @@ fn drain_canals(
   }
 
   for at, stream in streams {
+    invariant every i, other in streams {
+      if i < at { other.has_drained(old rings, rings) } else { other.has_waited(old rings, rings) }
+    }
+
     invariant every id, ring in rings {
       ring.volume == (old rings)[id].volume - rate_through(streams[..at], id) * seconds
     }
@@ -306,6 +314,8 @@ fn fill_canals(
   edit places: [Place],
   edit let_in: Amount,
 ) {
+  proved require are_in_canal_order(streams)
+  claim every stream in streams { stream.has_filled(old rings, rings) }
   claim every id, ring in rings {
     ring.volume == (old rings)[id].volume + rate_through(streams, id) * seconds
   }
@@ -325,6 +335,10 @@ fn fill_canals(
   }
 
   for at, stream in streams {
+    invariant every i, other in streams {
+      if i < at { other.has_filled(old rings, rings) } else { other.has_waited(old rings, rings) }
+    }
+
     invariant every id, ring in rings {
       ring.volume == (old rings)[id].volume + rate_through(streams[..at], id) * seconds
     }

@@ -57,6 +57,29 @@ spec fn Stream.follows(self, canal: Canal, flow: Int) -> Bool {
     and @target == (if @outlet is :front { canal.from } else { canal.to })
 }
 
+// So no canal has two streams.
+spec fn are_in_canal_order(streams: [Stream]) -> Bool {
+  every at, stream in streams {
+    every earlier in 0..at { streams[earlier].canal < stream.canal }
+  }
+}
+
+spec fn Stream.has_drained(self, before: [Ring], after: [Ring]) -> Bool {
+  @canal < before.size
+    and @canal < after.size
+    and after[@canal].has_drained(before[@canal], @outlet)
+}
+
+spec fn Stream.has_filled(self, before: [Ring], after: [Ring]) -> Bool {
+  @canal < before.size
+    and @canal < after.size
+    and any water: Parcel { after[@canal].has_received(before[@canal], @inlet, water) }
+}
+
+spec fn Stream.has_waited(self, before: [Ring], after: [Ring]) -> Bool {
+  identical(after.get(@canal), before.get(@canal))
+}
+
 spec fn rate_through(streams: [Stream], canal: Int) -> Int {
   streams.sum(stream => if stream.canal == canal { stream.rate } else { 0 })
 }
