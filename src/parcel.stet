@@ -54,8 +54,6 @@ pub fn Parcel.split_off(edit self, volume: Litres) -> Parcel {
     if @salt >= level * @volume {
       salt >= level * volume and @salt - salt >= level * (@volume - volume)
     }
-  } by {
-    share_is_fair(@volume, @salt, volume, salt, level)
   }
 
   // And neither is saltier.
@@ -63,8 +61,6 @@ pub fn Parcel.split_off(edit self, volume: Litres) -> Parcel {
     if @salt <= level * @volume {
       salt <= level * volume and @salt - salt <= level * (@volume - volume)
     }
-  } by {
-    share_is_fair(@volume, @salt, volume, salt, level)
   }
 
   @volume -= volume
@@ -93,21 +89,4 @@ pub fn Parcel.merge(edit self, other: Parcel) {
 
 pub spec fn Parcel.is_between(self, low: Int, high: Int) -> Bool {
   low * @volume <= @salt <= high * @volume
-}
-
-proof fn share_is_fair(whole: Int, salt: Int, part: Int, share: Int, level: Int) {
-  require 0 <= part <= whole
-  require if part == whole {
-    share == salt
-  } else {
-    share * whole <= salt * part < (share + 1) * whole
-  }
-
-  claim if salt >= level * whole {
-    share >= level * part and salt - share >= level * (whole - part)
-  }
-
-  claim if salt <= level * whole {
-    share <= level * part and salt - share <= level * (whole - part)
-  }
 }
