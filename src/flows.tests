@@ -110,6 +110,20 @@ test "open waters are all at one level" {
   expect flows_in(text, [0, 0, 0], [1_000_000_000]) == [999_999_000, 1000, 0]
 }
 
+test "a canal that's all but shut doesn't carry what the others round off" {
+  text = """
+    water sea 30000
+    water lake 100
+    junction farm
+    canal seep sea farm 1 100 1000000
+    canal north lake farm 1 100
+    canal middle lake farm 1 100
+    canal south lake farm 1 100
+    intake bulbs farm
+    """
+  expect flows_in(text, [0, 0, 0, 0], [each(1, 40, 41)])[0] == 0
+}
+
 test "a loop inside a closed polder divides its water too" {
   expect flows_in(closed_polder + "\ncanal drain low high 1 100 4", [10, 0, 10, 0], [])
     == [10, 8, 10, -2]

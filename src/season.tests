@@ -158,6 +158,15 @@ test "the first row's mix counts toward the peak, but only a step's water can be
     == "farm: never over 500 mg/L, peak 4550.0 mg/L"
 }
 
+// Ten like canals feed the farm, so a tenth of its water comes from the sea.
+test "salt reaches an intake by one of many ways, whichever water is declared first" {
+  var network = each("water sea 30000\nwater lake 150\n", "water lake 150\nwater sea 30000\n")
+  network += "junction end\nintake farm end\ncanal gap sea end 100 150\n"
+  for k in 0..9 { network += "canal ditch{k} lake end 100 150\n" }
+  expect verdict_of(network, "2027-04-01 intake farm 45\n2027-04-02 end")
+    .starts_with("farm: first over 500 mg/L at 2027-04-01T0")
+}
+
 // README.md's example. The river swings with the tide as it slowly turns brackish, and its water
 // takes 20 days to reach the farm.
 fn verdict_on_tidal_river(days: Int, capacity: Capacity) -> Text {
