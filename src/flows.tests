@@ -198,20 +198,24 @@ fn exact_flows(network: Network, rates: Rates) -> List<F64> {
   })
 }
 
+// Within a L/s, no canal can run against the levels, or stand still where it should carry a litre.
+// With few loops to round, it has to be nearer still.
 fn expect_flows_to_follow_levels(network: Network, rates: Rates) {
   routes = Routes(network)
   flows = routes.flows(network, rates.pumping, rates.draws)
   for id, exact in exact_flows(network, rates) {
-    is_shortcut = routes.shortcuts.any(shortcut => shortcut.canal == id)
-    loops = if is_shortcut { 1 } else { routes.shortcuts.size }
-    expect (F64(flows[id]) - exact).abs() <= 0.5 * F64(loops) + 0.01
+    error = (F64(flows[id]) - exact).abs()
+    expect error < 1.0
+    expect error <= 1.0 - 0.5.powi(routes.shortcuts.size) + 0.001
   }
 }
 
-test "flows follow the levels, to within the rounding of the shortcuts" (seed: u32) {
+test "every canal is within a L/s of its exact flow, however many loops there are" (seed: u32) {
   var rng = random.new(seed)
-  network = random_network(edit rng, 0, 1000)
-  for most in [10_000, 1_000_000_000] {
-    expect_flows_to_follow_levels(network, possible_rates(edit rng, network, most))
+  for most_extra in [7, 30] {
+    network = random_network(edit rng, 0, 1000, most_extra)
+    for most in [10, 10_000, 1_000_000_000] {
+      expect_flows_to_follow_levels(network, possible_rates(edit rng, network, most))
+    }
   }
 }

@@ -13,8 +13,13 @@ pub fn network_of(text: Str) -> Network {
 const resistances = [1, 1, 2, 3, 5, 999, 999_983, 1_000_000]
 
 // A connected network with loops and up to three open waters. Some of its areas may be reached only
-// by pumps, and a junction has up to three intakes.
-pub fn random_network(edit rng: random.Rng, low_salinity: Int, high_salinity: Int) -> Network {
+// by pumps, and a junction has up to three intakes. Each extra stretch closes a loop.
+pub fn random_network(
+  edit rng: random.Rng,
+  low_salinity: Int,
+  high_salinity: Int,
+  most_extra: Int = 7,
+) -> Network {
   water_count = [0, 1, 1, 2, 2, 2, 2, 3][rng.below(8)]
   node_count = max(water_count + 1 + rng.below(8), 2)
   var text = ""
@@ -31,7 +36,7 @@ pub fn random_network(edit rng: random.Rng, low_salinity: Int, high_salinity: In
   }
 
   // The first stretches join each junction to an earlier node, and the rest close loops.
-  for id in max(water_count, 1)..node_count + rng.below(8) {
+  for id in max(water_count, 1)..node_count + rng.below(most_extra + 1) {
     one = if id < node_count { id } else { 1 + rng.below(node_count - 1) }
     other = rng.below(one)
     ends = if rng.below(2) == 0 { "n{one} n{other}" } else { "n{other} n{one}" }
