@@ -25,7 +25,7 @@ SPEC.md is a brief, so these were decided without the owner.
 - A step is cut short at a row, at a line of the schedule, and so that no water passes through a whole canal within it. So one small, fast canal slows the whole run, and `--every` can change the results slightly.
 - A flow that would empty a canal in less than a second is refused. So is one that brings a junction over a billion m³ in a second.
 - Where no free canal leads to open water, the pumps and intakes have to balance exactly, once all the lines for one time have been read. If two lines set the same thing at one time, the later wins.
-- Flows around loops are rounded to whole L/s, so a canal may be off by up to half a L/s for each loop that it's in. Junctions still balance exactly.
+- Where water divides, each canal's flow is rounded up or down to whole L/s, so it's off by less than 1 L/s and never runs the wrong way. Which way it's rounded can depend on the order of the network's lines. Junctions still balance exactly.
 - An intake sees the water at its junction, even while it's off. If nothing flows there, it sees the last water that did, or before any has, an equal mix of the canals that meet there.
 - An intake is first over its limit at the start of the first step whose water is above it. Water that's just at the limit isn't over.
 - There are rows at the start, at every interval from then on, and at the end. A row shows the water of the step that has just ended.

@@ -91,7 +91,7 @@ Checked on every run: no parcel, canal or junction is asked for more water than 
 
 Also only tested: reading the files, how water divides around loops, the length of a step, water age, the rows and the summary. Three plain versions are compared with the program on generated inputs:
 - A list stands in for a ring, with its volumes, salt and ages.
-- An exact solution checks the flows, up to the largest rates and resistances, and in areas that only pumps can reach.
+- An exact solution checks that every canal's flow is right to within 1 L/s, up to the largest rates and resistances, and in areas that only pumps can reach.
 - A plain season, which is given the program's flows, checks every row and the summary: salinities, peaks, ages, the first time over a limit, the hours over it and the accounts.
 
 Nothing bounds how far merging moves a warning, and nothing has been compared with measurements from a real canal.

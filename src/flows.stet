@@ -8,6 +8,7 @@ part flows_terms
 import ./balance { carried_to, drawn_at, is_balanced }
 import ./levels { Levels }
 import ./network { Network }
+import ./rounding { Rounding }
 
 // More water is pumped into a junction, and those that free canals join it to, than out of them.
 // The surplus is negative if it's the other way around.
@@ -15,9 +16,6 @@ pub data Unbalanced { junction: Size, surplus: Int }
 
 // A free canal, which links a junction to a node that's nearer the root of their tree.
 type Branch { canal: Size, junction: Size, parent: Size }
-
-// A free canal that's in no tree, as it closes a loop or gives a second way to open water.
-type Shortcut { canal: Size, resistance: Int }
 
 // The free canals, as trees that grow out from open water. Levels, which are floats, decide what
 // the shortcuts carry. The trees carry the rest, so rounding never unbalances a junction.
@@ -27,7 +25,9 @@ pub type Routes {
 
   // A junction from each group that only pumps can reach, which is the root of that group's tree.
   closed_roots: List<Size>,
-  shortcuts: List<Shortcut>,
+
+  // The free canals that are in no tree, as they close a loop or give a second way to open water.
+  shortcuts: List<Size>,
   levels: Levels,
 }
 
@@ -61,15 +61,13 @@ pub fn Routes.new(network: Network) -> Routes {
   Routes { branches, closed_roots, shortcuts, levels: Levels(network, is_root) }
 }
 
-fn shortcuts_beside(network: Network, branches: [Branch]) -> List<Shortcut> {
-  claim every shortcut in result { is_free(network, shortcut.canal) }
+fn shortcuts_beside(network: Network, branches: [Branch]) -> List<Size> {
+  claim every shortcut in result { is_free(network, shortcut) }
 
   in_trees = Set.of(branches.map(branch => branch.canal))
-  var shortcuts = List<Shortcut>()
+  var shortcuts = List<Size>()
   for id, canal in network.canals {
-    if canal.drive is :free(resistance) and not in_trees.has(id) {
-      shortcuts.push(Shortcut { canal: id, resistance })
-    }
+    if canal.drive is :free(_) and not in_trees.has(id) { shortcuts.push(id) }
   }
 
   shortcuts
@@ -127,11 +125,11 @@ pub fn Routes.flows(self, network: Network, pumping: [Int], draws: [Int]) -> Lis
   claim if succeeds { follows_pumps(network, result, pumping) }
 
   var flows = copy pumping, surplus = surplus_of(network, pumping, draws)
-  drops = @levels.drops(network, surplus)
+  var rounding = Rounding(network, @levels.flows(network, surplus))
+  for branch in @branches { rounding.add_branch(branch.canal, branch.junction) }
+  for shortcut in @shortcuts { rounding.close_loop(shortcut) }
   for shortcut in @shortcuts {
-    flow = (drops[shortcut.canal] / F64(shortcut.resistance)).round().to_int()
-      else panic("no canal carries more than all the pumps")
-    add_flow(network, shortcut.canal, flow, edit flows, edit surplus)
+    add_flow(network, shortcut, rounding.whole_flow(shortcut), edit flows, edit surplus)
   }
 
   // From the leaves inward, each junction passes its surplus on to its parent.

@@ -5,7 +5,7 @@ part of flows
 // These routes take in every junction of this network, and use none of its pumps.
 pub spec fn Routes.fits(self, network: Network) -> Bool {
   are_trees(network, @branches)
-    and (every shortcut in @shortcuts { is_free(network, shortcut.canal) })
+    and (every shortcut in @shortcuts { is_free(network, shortcut) })
     and every id, node in network.nodes {
       if node.kind is :junction {
         has_branch(@branches, id) or any root in @closed_roots { root == id }

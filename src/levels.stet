@@ -5,7 +5,7 @@
 // which keeps the work small for a network that's nearly flat. That's done once, and each change of
 // the pumps then takes just two passes over the links.
 
-import ./network { Network }
+import ./network { Canal, Network }
 
 // Up to here, a float holds a level finely enough to give a flow to a millionth of a L/s.
 const max_precise_level = 1e9
@@ -78,24 +78,29 @@ fn eliminate(edit stars: [Star], junction: Size) -> Elimination {
   }
 }
 
-// Returns the drop in level along each canal, given how much more is pumped into each node than out
-// of it.
-pub fn Levels.drops(self, network: Network, surplus: [Int]) -> List<F64> {
+// Returns what each free canal carries, given how much more is pumped into each node than out of
+// it.
+pub fn Levels.flows(self, network: Network, surplus: [Int]) -> List<F64> {
   var inflow = surplus.map(litres => F64(litres))
   levels = @solve(inflow)
-  var drops = network.canals.map(canal => levels[canal.from] - levels[canal.to])
-  if levels.all(level => level.abs() <= max_precise_level) { return drops }
+  var flows = network.canals.map(canal => flow_along(canal, levels))
+  if levels.all(level => level.abs() <= max_precise_level) { return flows }
 
-  // Whatever these drops leave unbalanced is small, so solving for that restores the lost digits.
+  // Whatever these flows leave unbalanced is small, so solving for that restores the lost digits.
   for id, canal in network.canals {
-    :free(resistance) = canal.drive else continue
-    inflow[canal.from] -= drops[id] / F64(resistance)
-    inflow[canal.to] += drops[id] / F64(resistance)
+    inflow[canal.from] -= flows[id]
+    inflow[canal.to] += flows[id]
   }
 
   corrections = @solve(inflow)
-  for id, canal in network.canals { drops[id] += corrections[canal.from] - corrections[canal.to] }
-  drops
+  for id, canal in network.canals { flows[id] += flow_along(canal, corrections) }
+  flows
+}
+
+// Levels move no water through a pump.
+fn flow_along(canal: Canal, levels: [F64]) -> F64 {
+  :free(resistance) = canal.drive else return 0.0
+  (levels[canal.from] - levels[canal.to]) / F64(resistance)
 }
 
 // Returns the level of each node.
