@@ -30,5 +30,11 @@ expect_text err 'day:1: expected water, junction, canal, pump or intake'
 expect_exit 2 "$PROGRAM" net missing
 expect_text err 'no such file or folder'
 
+# Neither the rows nor the summary, which has the warnings, may be lost unnoticed.
+expect_exit 2 sh -c '"$PROGRAM" net day > /dev/full'
+expect_text err 'the disk is full'
+expect_exit 2 sh -c '"$PROGRAM" net day 2> /dev/full'
+expect_exit 2 sh -c '"$PROGRAM" net day 2>&-'
+
 expect_exit 0 "$PROGRAM" --help
 expect_text out usage
