@@ -51,6 +51,9 @@ fn read_network(file: cli.File) -> Network {
 }
 
 fn run(options: Options) {
+  // A run that has lost its warnings never passes for a good one.
+  claim if succeeds { Stderr.write returned :done }
+
   settings = Settings {
     capacity: options.parcels,
     longest_step: options.step.seconds(),
