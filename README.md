@@ -28,7 +28,7 @@ The rows go to standard output, and the summary to standard error. A row's peak 
 
 With the defaults, half a year of a thousand canals takes about 7 seconds and 4 MB.
 
-It exits with 1 for a mistake in an input, and with 2 for a wrong option or a file that it can't read or write. The schedule is read as it's simulated, so rows may have been printed before a mistake is found.
+It exits with 1 for a mistake in an input, and with 2 for a wrong option or a file that it can't read or write, which includes the summary. If the reader of the rows goes away, as `head` does, it exits with 141 and no summary. The schedule is read as it's simulated, so rows may have been printed before a mistake is found.
 
 ## What merging can do to a warning
 A merge replaces two parcels with their average. When a canal holds more rises and falls in salinity than it has parcels for, whole peaks are averaged away, though no salt is lost. A warning can then come late, come early or never come, a peak can be too low, and ages are blurred too. The output doesn't say when this has happened.

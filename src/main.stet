@@ -25,6 +25,9 @@ Options is cli.Cli { network as "NETWORK", schedule as "SCHEDULE" }
 // Something wrong with an input. The place is the file's name, and the line if there is one.
 type BadInput { place: Text, message: Text }
 
+// Standard error can't be written, so only the exit code can say so.
+type LostSummary {}
+
 fn each_line(
   take reader: io.Reader,
   name: Str,
@@ -67,7 +70,7 @@ fn run(options: Options) {
   })
 
   season.check_ended() catch e { fail BadInput { place: name, message: e.message } }
-  io.print_error(season.summary())
+  if Stderr.write("{season.summary()}\n") is :failed(_) { fail LostSummary {} }
 }
 
 fn main() -> u8 {
@@ -76,6 +79,7 @@ fn main() -> u8 {
     return match failure {
       BadInput(bad) => io.report(1, system.unquoted_line("parcels: {bad.place}: {bad.message}"))
       io.Error(error) => io.report(2, "parcels: {error}")
+      LostSummary(_) => 2
     }
   }
 
