@@ -81,7 +81,7 @@ Proved of a parcel and of a canal:
 Proved of the whole network:
 - After every step, the canals hold just the water and salt that they began with, plus what's counted as let in, less what's counted as let out or drawn. Printing those accounts is only tested.
 - What flows into a junction flows out of it. No water is left at one after a step, and every canal stays full.
-- A step drains each flowing canal at its downstream end, and fills it at its upstream end.
+- A step drains each flowing canal of its flow at its downstream end, and fills it at its upstream end. It leaves a still canal just as it was.
 - In every step, each pump moves water at the rate and in the direction that it has been set to, and each intake draws its rate. That a line of the schedule sets the right rate at the right time is only tested, and so is that possible rates aren't refused.
 - If all the canals, open waters and intakes are between two whole-number salinities, they still are after a step. That's one range for the whole network. That a junction mixes just the water that reaches it, and that its intakes see that mix, is only tested.
 - An intake's warning begins with the first step in which it sees water over its limit, and counts the time of every such step. Showing it the right water and the right times is only tested.

@@ -205,19 +205,31 @@ pub fn Waterways.step(edit self, seconds: Int, now: Int) {
   require 1 <= seconds <= @longest_step
   claim never allocates
 
-  // Every canal stays full, and the intakes get just what they ask for.
+  // A flowing canal is drained and filled at its rate, and nothing stirs a still one.
+  claim every stream in old @streams { stream.has_flowed(old @rings, @rings, seconds) }
+  claim are_still_untouched(old @streams, old @rings, @rings)
+
+  // Every canal stays full, every place stays as it was, and the intakes get just what they ask
+  // for.
   claim every id, ring in @rings { ring.volume == (old @rings)[id].volume }
+  claim every id, place in @places { place.has_gained((old @places)[id], 0) }
   claim @ledger.drawn.litres == old @ledger.drawn.litres + @taps.sum(tap => tap.rate) * seconds
 
   prove water_at(@places) == 0 and salt_at(@places) == 0
 
   drain_canals(@streams, seconds, edit @rings, edit @places, edit @ledger.let_out)
+  spec drained = @rings
 
   // Sampling comes first, so that intakes at the same junction see the same water.
   take_samples(edit @taps, @places)
   draw_at_intakes(@taps, seconds, edit @places, edit @ledger.drawn)
   fill_canals(@streams, seconds, now, edit @rings, edit @places, edit @ledger.let_in)
   proof empty_junctions_hold_nothing(@places)
+  prove every at, stream in @streams {
+    stream.has_flowed_through(old @rings, drained[stream.canal], @rings, seconds)
+  } by {
+    one_stream_to_a_canal(@streams, at)
+  }
 }
 
 fn drain_canals(
@@ -229,6 +241,7 @@ fn drain_canals(
 ) {
   proved require are_in_canal_order(streams)
   claim every stream in streams { stream.has_drained(old rings, rings) }
+  claim are_still_untouched(streams, old rings, rings)
   claim every id, ring in rings {
     ring.volume == (old rings)[id].volume - rate_through(streams, id) * seconds
   }
@@ -316,6 +329,7 @@ fn fill_canals(
 ) {
   proved require are_in_canal_order(streams)
   claim every stream in streams { stream.has_filled(old rings, rings) }
+  claim are_still_untouched(streams, old rings, rings)
   claim every id, ring in rings {
     ring.volume == (old rings)[id].volume + rate_through(streams, id) * seconds
   }

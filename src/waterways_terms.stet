@@ -76,6 +76,32 @@ spec fn Stream.has_filled(self, before: [Ring], after: [Ring]) -> Bool {
     and any water: Parcel { after[@canal].has_received(before[@canal], @inlet, water) }
 }
 
+// Some seconds of its flow have left at its outlet, and then water has come in at its inlet.
+spec fn Stream.has_flowed(self, before: [Ring], after: [Ring], seconds: Int) -> Bool {
+  any drained: Ring { @has_flowed_through(before, drained, after, seconds) }
+}
+
+spec fn Stream.has_flowed_through(
+  self,
+  before: [Ring],
+  drained: Ring,
+  after: [Ring],
+  seconds: Int,
+) -> Bool {
+  @canal < before.size
+    and @canal < after.size
+    and drained.has_drained(before[@canal], @outlet)
+    and drained.volume == before[@canal].volume - @rate * seconds
+    and any water: Parcel { after[@canal].has_received(drained, @inlet, water) }
+}
+
+// Every canal without a stream is just as it was.
+spec fn are_still_untouched(streams: [Stream], before: [Ring], after: [Ring]) -> Bool {
+  after.size == before.size and every id, ring in after {
+    identical(ring, before[id]) or any stream in streams { stream.canal == id }
+  }
+}
+
 spec fn Stream.has_waited(self, before: [Ring], after: [Ring]) -> Bool {
   identical(after.get(@canal), before.get(@canal))
 }
@@ -134,6 +160,14 @@ spec fn places_between(places: [Place], low: Int, high: Int) -> Bool {
 
 spec fn samples_between(taps: [Tap], low: Int, high: Int) -> Bool {
   every tap in taps { tap.sample.is_between(low, high) }
+}
+
+proof fn one_stream_to_a_canal(streams: [Stream], at: Int) {
+  require are_in_canal_order(streams), 0 <= at < streams.size
+  claim rate_through(streams, streams[at].canal) == streams[at].rate
+
+  prove rate_through(streams[..at], streams[at].canal) == 0
+  prove rate_through(streams[at + 1..], streams[at].canal) == 0
 }
 
 proof fn empty_junctions_hold_nothing(places: [Place]) {
