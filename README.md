@@ -84,7 +84,7 @@ Proved of the whole network:
 - A step drains each flowing canal of its flow at its downstream end, and fills it at its upstream end. It leaves a still canal just as it was.
 - In every step, each pump moves water at the rate and in the direction that it has been set to, and each intake draws its rate. That a line of the schedule sets the right rate at the right time is only tested, and so is that possible rates aren't refused.
 - If all the canals, open waters and intakes are between two whole-number salinities, they still are after a step. That's one range for the whole network. That a junction mixes just the water that reaches it, and that its intakes see that mix, is only tested.
-- An intake's warning begins with the first step in which it sees water over its limit, and counts the time of every such step. Showing it the right water and the right times is only tested.
+- An intake's warning begins with the first step in which it sees water over its limit, and counts the time of every such step. Nothing else changes the warning. Giving it the right limit, water and times is only tested.
 - A step allocates no memory. That memory doesn't grow between steps is only tested.
 
 Checked on every run: no parcel, canal or junction is asked for more water than it has, and no number overflows. The accounts are also counted once more before the summary.

@@ -13,8 +13,17 @@ pub type Gauge {
   pub readonly first_over: Int? = none,
   pub readonly seconds_over: Int = 0,
 }
+  // The limit stays as it was given, and only water can change a warning.
+  claim every method { @limit == old @limit }
+  claim every method except [observe] {
+    @first_over == old @first_over and @seconds_over == old @seconds_over
+  }
 
-pub fn Gauge.new(limit: Salinity) -> Gauge { Gauge { limit } }
+pub fn Gauge.new(limit: Salinity) -> Gauge {
+  claim result.limit == limit and result.first_over is none and result.seconds_over == 0
+
+  Gauge { limit }
+}
 
 // Notes the water that was at the intake for some seconds, beginning at `start`.
 pub fn Gauge.observe(edit self, water: Parcel, start: Int, seconds: Int) {
