@@ -79,6 +79,7 @@ Proved of a parcel and of a canal:
 - If water is between two whole-number salinities, so is whatever is split, merged or drained from it.
 
 Proved of the whole network:
+- Every canal begins with the water and salt that it was declared with, and keeps the room for parcels that it was given. Passing on `--parcels` is only tested.
 - After every step, the canals hold just the water and salt that they began with, plus what's counted as let in, less what's counted as let out or drawn. Printing those accounts is only tested.
 - What flows into a junction flows out of it. No water is left at one after a step, and every canal stays full.
 - A step drains each flowing canal of its flow at its downstream end, and fills it at its upstream end. It leaves a still canal just as it was.

@@ -23,6 +23,8 @@ pub type Ring {
   claim @volume == water_in(@row.items())
 
 pub fn Ring.new(capacity: Capacity) -> Ring {
+  claim result.capacity() == capacity and result.volume == 0 and result.salt() == 0
+
   Ring { row: Circle(capacity + 1, Parcel.empty()), ranks: Circle(capacity, 0), volume: 0 }
 }
 

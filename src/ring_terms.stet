@@ -4,6 +4,9 @@ part of ring
 
 pub spec fn Ring.salt(self) -> Int { salt_in(@row.items()) }
 
+// The most parcels that it keeps.
+pub spec fn Ring.capacity(self) -> Int { @row.capacity() - 1 }
+
 pub spec fn Ring.is_between(self, low: Int, high: Int) -> Bool {
   all_between(@row.items(), low, high)
 }
@@ -13,7 +16,7 @@ pub spec fn Ring.is_between(self, low: Int, high: Int) -> Bool {
 pub spec fn Ring.has_received(self, before: Ring, end: End, water: Parcel) -> Bool {
   opaque
   arrived = with_parcel(before.row.items(), end, water)
-  if arrived.size < @row.capacity() {
+  if arrived.size <= @capacity() {
     identical(@row.items(), arrived)
   } else {
     any at in 0..arrived.size - 1 {

@@ -56,6 +56,13 @@ pub type Waterways {
       rate_into(@streams, id) == rate_out_of(@streams, id) + rate_drawn(@taps, id)
     }
   }
+  // The accounts can't be made to add up by changing what they began with.
+  claim every method { @ledger.at_start == old @ledger.at_start }
+  // No ring ever has more or less room than it was given.
+  claim every method {
+    @rings.size == (old @rings).size
+      and every id, ring in @rings { ring.capacity() == (old @rings)[id].capacity() }
+  }
   // Only new water from outside can widen the range of salinities.
   claim every method except [set_salinity] {
     every low: Salinity, high: Salinity {
@@ -69,12 +76,16 @@ type Tap { junction: Size, rate: Int = 0, sample: Parcel }
 // Every canal starts full and still.
 pub fn Waterways.new(network: Network, capacity: Capacity) -> Waterways {
   claim result.fits(network)
+  claim every id, ring in result.rings { starts_as(ring, network.canals[id], capacity) }
+  claim result.ledger == Ledger { at_start: result.ledger.at_start }  // Nothing has crossed yet.
   claim every low: Salinity, high: Salinity {
     if starts_between(network, low, high) { result.is_between(low, high) }
   }
 
   var rings = List<Ring>(), samples = List.filled(network.nodes.size, Parcel.empty())
   for canal in network.canals {
+    invariant rings.size <= network.canals.size
+      and every id, ring in rings { starts_as(ring, network.canals[id], capacity) }
     invariant every low: Salinity, high: Salinity {
       if starts_between(network, low, high) {
         rings_between(rings, low, high) and every sample in samples { sample.is_between(low, high) }
@@ -143,6 +154,11 @@ fn total_in(rings: [Ring]) -> Amount {
 
 pub fn Waterways.set_salinity(edit self, open_water: Size, salinity: Salinity) {
   require @places[open_water] is :open_water(_)
+  claim identical(self, Waterways {
+    ..old self,
+    places: (old @places).with_item_at(open_water, :open_water(salinity)),
+  })
+
   claim every low: Salinity, high: Salinity {
     if (old self).is_between(low, high) and low <= salinity <= high { @is_between(low, high) }
   }

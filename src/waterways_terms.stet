@@ -38,6 +38,11 @@ pub spec fn Waterways.fits(self, network: Network) -> Bool {
     and every id, tap in @taps { tap.junction == network.intakes[id].junction }
 }
 
+// It has the salt that was declared, and room for just so many parcels.
+spec fn starts_as(ring: Ring, canal: Canal, capacity: Int) -> Bool {
+  ring.salt() == canal.volume * canal.salinity and ring.capacity() == capacity
+}
+
 // One canal's water is set to move at the rate of this flow, and in its direction.
 pub spec fn Waterways.carries(self, id: Int, canal: Canal, flow: Int) -> Bool {
   rate_through(@streams, id) == flow.abs() and every stream in @streams {
