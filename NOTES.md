@@ -8,7 +8,9 @@ SPEC.md is a brief, so these were decided without the owner.
 - **How does water divide around a loop, or between two open waters?** Here it goes by a resistance that the network gives each canal, with flow in proportion to the drop in level, and all open waters at one level. A tide has to be given as a pump.
 - **Does an arriving parcel count when a full ring looks for its closest pair?** Here it does. Otherwise a sharp front could be blurred to make room for water that's just like its neighbor.
 - **Is 64 parcels a safe default?** The spec's merge rule can put off a warning by a month, or hide it, and the output gives no sign of that. README.md has an example. The default is still 64, since more costs time and memory on a large network.
-- **Should the water in the first row count as over a limit?** Here it counts toward the peak, but only a step's water can be over. So beside a salty canal that never flows, the summary can say `never over` with a peak above the limit. Counting it would put the season's start in place of the date when salt really arrives.
+- **Is five minutes a safe default step?** Each junction averages a step's water, so a long row of them can hide a pulse that lasts several steps. README.md has an example. A step of one minute shows that one, but there are five times as many steps to run.
+- **Are whole L/s fine enough?** A seep of sea water under 1 L/s becomes 0 or 1, which can decide a small intake's warning. README.md has an example. The alternative is to keep flows in finer units, and carry the fractions of a litre from step to step.
+- **What does an intake see before any water has flowed at its junction?** Here it's an equal mix of the stretches that meet there, even a shut lock's. If water flows from the first second, that mix counts only toward the peak, so the summary can say `never over` with a peak above the limit. If it starts a second later, the mix counts as over, and the season's start takes the place of the date when salt really arrives. The alternatives are to leave shut pumps out of the mix, or to count only water that has flowed. Both give fewer warnings, and the second gives none for a ditch that's brackish and still.
 - **Is rule 4 meant to a fraction of a mg/L?** Here it's read as being about whole-number salinities, as the inputs and limits are. With whole milligrams it can't be finer: 3 L with 10 mg splits into 1 L with 3 mg, and 2 L with 7.
 
 ## Rules that must always hold

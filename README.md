@@ -43,7 +43,14 @@ Take one canal of 1,728,000 m³ at 150 mg/L, from a river to an intake that draw
 
 If that season ends on 1 July, the default says `never over`, although without merging the intake is over for 215 hours.
 
-Two small settings can agree and both be wrong. So before you rely on a date or on a `never over`, run again with more parcels than the season has steps. A step adds at most one parcel to a canal, so then nothing merges. Half a year is about 53,000 steps of five minutes, or more if a fast canal, the schedule or `--every` cuts them short, and 100,000 parcels take up to about 3 MB for each canal. The water that reaches a junction within one step is averaged too, so try a shorter `--step` for a pulse that's briefer than that.
+Two small settings can agree and both be wrong. So before you rely on a date or on a `never over`, run again with more parcels than the season has steps. A step adds at most one parcel to a canal, so then nothing merges. Half a year is about 53,000 steps of five minutes, or more if a fast canal, the schedule or `--every` cuts them short, and 100,000 parcels take up to about 3 MB for each canal.
+
+## What else can move a warning
+More parcels help with none of these, and the output gives no sign of them.
+
+- **Junctions blur a pulse.** The water that reaches a junction within one step is averaged, and that adds up from one junction to the next. Take 40 canals of 3,150 m³ in a row, at 150 mg/L and 1,000 L/s. Twenty minutes of 800 mg/L arrive with a peak of 454, so the default says `never over`. With `--step 1m` the peak is 799. So also run again with a shorter `--step`, even for a pulse that lasts several steps.
+- **Flows are whole L/s,** and a litre of sea water counts at a small intake. If 1 part in 61 should come from a sea at 30,000 mg/L and the rest from a lake at 150, that makes 639. But an intake that draws 30 L/s sees 150, and one that draws 31 sees 1,113.
+- **A junction starts as an equal mix of the stretches that meet there,** even a shut sea lock. Its intakes see that mix until water flows there. If it's over the limit, `first over` is the start of the season, and only the rows show when salt really arrives.
 
 ## The network
 Each line declares one thing, above any line that names it. `#` begins a comment. Numbers are whole: volumes in m³, from 1 to a billion, and salinities in mg/L, from 0 to a million.
@@ -95,4 +102,4 @@ Also only tested: reading the files, how water divides around loops, the length 
 - An exact solution checks that every canal's flow is right to within 1 L/s, up to the largest rates and resistances, and in areas that only pumps can reach.
 - A plain season, which is given the program's flows, checks every row and the summary: salinities, peaks, ages, the first time over a limit, the hours over it and the accounts.
 
-Nothing bounds how far merging moves a warning, and nothing has been compared with measurements from a real canal.
+Nothing bounds how far merging, junctions or whole L/s move a warning, and nothing has been compared with measurements from a real canal.

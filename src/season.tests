@@ -13,8 +13,9 @@ fn follow_all(
   lines: Str,
   edit output: List<u8>,
   capacity: Capacity = 64,
+  longest_step: Seconds = 300,
 ) -> Season {
-  settings = Settings { capacity, longest_step: 300, row_interval: 7200 }
+  settings = Settings { capacity, longest_step, row_interval: 7200 }
   var season = Season(network_of(network_text), settings)
   for line in lines.lines() { season.follow(line, rows => output.extend(rows)) }
   season.check_ended()
@@ -121,9 +122,14 @@ test "a schedule has to be in order, and to stop at its end" {
   }
 }
 
-fn verdict_of(network_text: Str, lines: Str, capacity: Capacity = 64) -> Text {
+fn verdict_of(
+  network_text: Str,
+  lines: Str,
+  capacity: Capacity = 64,
+  longest_step: Seconds = 300,
+) -> Text {
   var output = List<u8>()
-  follow_all(network_text, lines, edit output, capacity).summary().lines()[0]
+  follow_all(network_text, lines, edit output, capacity, longest_step).summary().lines()[0]
 }
 
 test "the summary gives the first of two short pulses, and the time that both lasted" {
@@ -152,10 +158,26 @@ test "an intake that's off is still warned of the water at its junction" {
     == "farm: first over 99 mg/L at 2027-04-01T00:00:00Z, 24.0 hours in all, peak 100.0 mg/L"
 }
 
+const beside_shut_lock = """
+  water lake 100
+  junction end
+  canal cut lake end 1080 100
+  pump lock lake end 1 9000
+  intake farm end
+  """
+
 test "the first row's mix counts toward the peak, but only a step's water can be over" {
-  network = "water lake 100\njunction end\ncanal cut lake end 1080 100\npump lock lake end 1 9000\n"
-  expect verdict_of(network + "intake farm end", "2027-04-01 intake farm 100\n2027-04-02 end")
+  expect verdict_of(beside_shut_lock, "2027-04-01 intake farm 100\n2027-04-02 end")
     == "farm: never over 500 mg/L, peak 4550.0 mg/L"
+}
+
+test "that mix is a step's water too if the junction is still at first, and takes the warning's date" {
+  salt_comes = "2027-04-20 water lake 900\n2027-05-01 end"
+  expect verdict_of(beside_shut_lock, "2027-04-01 intake farm 100\n" + salt_comes)
+    .starts_with("farm: first over 500 mg/L at 2027-04-20T03:00:00Z")
+  a_second_late = "2027-04-01 intake farm 0\n2027-04-01T00:00:01Z intake farm 100\n"
+  expect verdict_of(beside_shut_lock, a_second_late + salt_comes)
+    .starts_with("farm: first over 500 mg/L at 2027-04-01T00:00:00Z")
 }
 
 // Ten like canals feed the farm, so a tenth of its water comes from the sea.
@@ -202,6 +224,41 @@ test "merging can bring a warning forward" {
   expect verdict_of(one_canal, lines) == "farm: never over 500 mg/L, peak 100.0 mg/L"
   expect verdict_of(one_canal, lines, capacity: 1)
     .starts_with("farm: first over 500 mg/L at 2027-04-01T00:10:00Z")
+}
+
+test "many junctions can hide a pulse that's longer than a step, and a shorter step shows it" {
+  var network = "water j0 150\n"
+  for k in 1..=40 {
+    network += "junction j{k}\ncanal c{k} j{k - 1} j{k} 3150 150\n"
+  }
+
+  network += "intake farm j40"
+  lines = """
+    2027-04-01 intake farm 1000
+    2027-04-01T01:00:00Z water j0 800
+    2027-04-01T01:20:00Z water j0 150
+    2027-04-03 end
+    """
+  expect verdict_of(network, lines, capacity: each(64, 1000))
+    == "farm: never over 500 mg/L, peak 453.7 mg/L"
+  expect verdict_of(network, lines, longest_step: 60)
+    == "farm: first over 500 mg/L at 2027-04-02T12:00:00Z, 0.3 hours in all, peak 799.1 mg/L"
+}
+
+// The sea's share is 1 part in 61, which would make 639 mg/L.
+test "whole litres a second can hide a small seep, or nearly double it" {
+  network = """
+    water lake 150
+    water sea 30000
+    junction end
+    canal ditch lake end 10 150
+    canal seep sea end 10 150 60
+    intake farm end
+    """
+  expect verdict_of(network, "2027-04-01 intake farm 30\n2027-04-02 end")
+    == "farm: never over 500 mg/L, peak 150.0 mg/L"
+  expect verdict_of(network, "2027-04-01 intake farm 31\n2027-04-02 end")
+    .ends_with("peak 1112.9 mg/L")
 }
 
 test "a season's schedule and rows can be far larger than its memory" {
