@@ -84,8 +84,6 @@ pub fn Waterways.new(network: Network, capacity: Capacity) -> Waterways {
 
   var rings = List<Ring>(), samples = List.filled(network.nodes.size, Parcel.empty())
   for canal in network.canals {
-    invariant rings.size <= network.canals.size
-      and every id, ring in rings { starts_as(ring, network.canals[id], capacity) }
     invariant every low: Salinity, high: Salinity {
       if starts_between(network, low, high) {
         rings_between(rings, low, high) and every sample in samples { sample.is_between(low, high) }

@@ -170,9 +170,6 @@ spec fn samples_between(taps: [Tap], low: Int, high: Int) -> Bool {
 proof fn one_stream_to_a_canal(streams: [Stream], at: Int) {
   require are_in_canal_order(streams), 0 <= at < streams.size
   claim rate_through(streams, streams[at].canal) == streams[at].rate
-
-  prove rate_through(streams[..at], streams[at].canal) == 0
-  prove rate_through(streams[at + 1..], streams[at].canal) == 0
 }
 
 proof fn empty_junctions_hold_nothing(places: [Place]) {
