@@ -1,5 +1,5 @@
 // These tests run the real main on a simulated machine.
-import server/scenarios { CommandResult, run_command, start_command }
+import server/scenarios { CommandResult, run_command, start_command, write_file }
 
 const one_canal = "water sea 9000\njunction end\ncanal cut sea end 1080 100\nintake farm end\n"
 const one_day = "2027-04-01 intake farm 100\n2027-04-02 end\n"
@@ -78,5 +78,76 @@ test "a reader that goes away ends the tool with 141" with scenarios {
     process = start_command("net day")
     process.close_output()
     expect process.wait_for_exit(1m) == 141
+  })
+}
+
+// The rows without their date, and each intake's line of the summary.
+data Report { rows: List<Text>, verdicts: List<Text> }
+
+// Runs a season on 1 April, so each line of the schedule begins with just a time of day.
+fn report_of(network_text: Str, lines: [Str], options: Str = "") -> Report {
+  write_file("network", network_text)
+  write_file("schedule", lines.map(line => "2027-04-01T{line}\n").join(""))
+  outcome = run_command("network schedule {options}")
+  expect outcome.exit_code == 0
+  summary = outcome.stderr.lines()
+  Report {
+    rows: outcome.stdout.lines()[1..].map(row => row.trim_prefix("2027-04-01T")),
+    verdicts: summary[..summary.size - 2].map(line => "{line}"),
+  }
+}
+
+const beside_shut_lock = """
+  water river 150
+  water sea 30000
+  junction j
+  pump lock sea j 5000 30000
+  intake farm j 500
+
+  """
+
+test "a farm that starts late beside a shut lock is warned when the salt arrives" with scenarios {
+  with_tool(() => {
+    lines = ["00:00:00Z water river 900", "00:00:01Z intake farm 1000", "03:00:00Z end"]
+    report = report_of(beside_shut_lock + "canal ditch river j 7200 150 1", lines)
+    expect report.verdicts
+      == ["farm: first over 500 mg/L at 2027-04-01T02:00:00Z, 1.0 hours in all, peak 900.0 mg/L"]
+    expect report.rows == [
+      "00:00:00Z,farm,150.0,150.0,0.0",
+      "01:00:00Z,farm,150.0,150.0,1.0",
+      "02:00:00Z,farm,150.0,150.0,2.0",
+      "03:00:00Z,farm,900.0,900.0,2.0",
+    ]
+  })
+}
+
+test "a junction with only pumps shows their mix until water flows, and no longer" with scenarios {
+  with_tool(() => {
+    report = report_of(beside_shut_lock + "pump inlet river j 7200 150", [
+      "00:00:00Z pump lock 0",
+      "01:30:00Z pump inlet 1000",
+      "01:30:00Z intake farm 1000",
+      "03:00:00Z end",
+    ])
+    expect report.verdicts == ["farm: never over 500 mg/L, peak 150.0 mg/L"]
+    expect report.rows == [
+      "00:00:00Z,farm,15075.0,15075.0,0.0",
+      "01:00:00Z,farm,15075.0,15075.0,1.0",
+      "02:00:00Z,farm,150.0,150.0,2.0",
+      "03:00:00Z,farm,150.0,150.0,3.0",
+    ]
+  })
+}
+
+test "if no water ever flows, the summary gives the mix of the free canals" with scenarios {
+  with_tool(() => {
+    canals = "canal east river j 7200 900 1\ncanal west j river 100 600 1"
+    report = report_of(beside_shut_lock + canals, ["00:00:00Z intake farm 0", "02:00:00Z end"])
+    expect report.verdicts == ["farm: no water flowed, standing at 750.0 mg/L"]
+    expect report.rows == [
+      "00:00:00Z,farm,750.0,750.0,0.0",
+      "01:00:00Z,farm,750.0,750.0,1.0",
+      "02:00:00Z,farm,750.0,750.0,2.0",
+    ]
   })
 }
