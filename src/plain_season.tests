@@ -11,8 +11,8 @@ import ./samples { Rates }
 // open water.
 pub data Period { seconds: Int, rates: Rates, salinities: List<Int> }
 
-// The last water to have reached each node by the end of a step.
-data Step { start: Int, end: Int, seen: List<Water> }
+// The water at each node by the end of a step, and whether any has flowed there yet.
+data Step { start: Int, end: Int, seen: List<Water>, has_flowed: List<Bool> }
 
 pub data Row { time: Int, intake: Text, water: Water, peak: F64 }
 
@@ -24,6 +24,7 @@ pub type PlainSeason {
   now: Int = 0,
   first_seen: List<Water>,
   pub readonly seen: List<Water>,
+  has_flowed: List<Bool>,
   steps: List<Step> = [],
   let_in: List<Water> = [],
   let_out: List<Water> = [],
@@ -45,10 +46,13 @@ pub fn PlainSeason.new(
 
   seen = List.filled_by(network.nodes.size, node => {
     meeting = network.canals.filter(canal => canal.from == node or canal.to == node)
-    mix(meeting.map(canal => new_water(1, canal.salinity)))
+    free = meeting.filter(canal => canal.drive is :free(_))
+    mixed = if free.is_empty() { meeting } else { free }
+    mix(mixed.map(canal => new_water(1, canal.salinity)))
   })
 
-  PlainSeason { network, longest_step, row_interval, canals, first_seen: seen, seen }
+  has_flowed = List.filled(network.nodes.size, false)
+  PlainSeason { network, longest_step, row_interval, canals, first_seen: seen, seen, has_flowed }
 }
 
 pub fn PlainSeason.run(edit self, period: Period) {
@@ -63,7 +67,7 @@ pub fn PlainSeason.run(edit self, period: Period) {
 
     @grow_older(end - @now)
     @move_water(period, rates, end - @now)
-    @steps.push(Step { start: @now, end, seen: @seen })
+    @steps.push(Step { start: @now, end, seen: @seen, has_flowed: @has_flowed })
     @now = end
   }
 }
@@ -88,7 +92,11 @@ fn PlainSeason.move_water(edit self, period: Period, rates: [Int], seconds: Int)
   for node, waters in arrivals {
     var pool = mix(waters)
     if @network.is_open(node) { @let_out.push(pool) }
-    if pool.volume > 0 { @seen[node] = pool }
+    if pool.volume > 0 {
+      @seen[node] = pool
+      @has_flowed[node] = true
+    }
+
     for id, intake in @network.intakes {
       if intake.junction == node { @drawn.push(pool.scoop(period.rates.draws[id] * seconds)) }
     }
@@ -116,13 +124,10 @@ pub fn PlainSeason.rows(self) -> List<Row> {
   for steps in @steps.chunks_by(step => step.start / @row_interval) {
     last = steps[steps.size - 1]
     for intake in @network.intakes {
-      peak = peak_of(steps.map(step => step.seen[intake.junction]))
-      rows.push(Row {
-        time: last.end,
-        intake: intake.name,
-        water: last.seen[intake.junction],
-        peak,
-      })
+      at = intake.junction
+      flowed = steps.filter(step => step.has_flowed[at]).map(step => step.seen[at])
+      peak = if flowed.is_empty() { @first_seen[at].salinity() } else { peak_of(flowed) }
+      rows.push(Row { time: last.end, intake: intake.name, water: last.seen[at], peak })
     }
   }
 
@@ -139,7 +144,14 @@ pub fn PlainSeason.summary(self) -> List<Text> {
   var lines = List<Text>()
   for intake in @network.intakes {
     at = intake.junction
-    over = @steps.filter(step => step.seen[at].salt > intake.limit * step.seen[at].volume)
+    steps = @steps.filter(step => step.has_flowed[at])
+    if steps.is_empty() {
+      standing = @first_seen[at].salinity().to_fixed(1)
+      lines.push("{intake.name}: no water flowed, standing at {standing} mg/L")
+      continue
+    }
+
+    over = steps.filter(step => step.seen[at].salt > intake.limit * step.seen[at].volume)
     hours = F64(over.sum(step => step.end - step.start)) / 3600.0
     verdict = if over.first() is some(first) {
       "first over {intake.limit} mg/L at {april_time(first.start)}, {hours.to_fixed(1)} hours in all"
@@ -147,7 +159,7 @@ pub fn PlainSeason.summary(self) -> List<Text> {
       "never over {intake.limit} mg/L"
     }
 
-    peak = peak_of(@steps.map(step => step.seen[at]) + [@first_seen[at]])
+    peak = peak_of(steps.map(step => step.seen[at]))
     lines.push("{intake.name}: {verdict}, peak {peak.to_fixed(1)} mg/L")
   }
 

@@ -332,36 +332,84 @@ fn expect_same_rows(printed: [Str], rows: [Row]) {
   }
 }
 
-test "a season agrees with a plain one, in every row and in its summary" (seed: u32) {
-  var rng = random.new(seed)
+// The lines are the periods written as a schedule.
+data RandomSeason { network: Network, settings: Settings, periods: List<Period>, lines: List<Text> }
+
+fn RandomSeason.new(edit rng: random.Rng) -> RandomSeason {
   saltiest = [2, 30_000, 1_000_000][rng.below(3)]  // With 2, gaps tie and water is at its limit.
   network = random_network(edit rng, 0, saltiest)
-  capacity = [1, 2, 3, 8, 64][rng.below(5)]
-  longest_step = [300, 200 + rng.below(2000), 86_400][rng.below(3)]
-  row_interval = [3600, 500 + rng.below(9000), 86_400][rng.below(3)]
-  var season = Season(network, Settings { capacity, longest_step, row_interval })
-  var plain = PlainSeason(network, capacity, longest_step, row_interval)
-  var last = before_the_season(network), now = 0, lines = List<Text>()
+  settings = Settings {
+    capacity: [1, 2, 3, 8, 64][rng.below(5)],
+    longest_step: [300, 200 + rng.below(2000), 86_400][rng.below(3)],
+    row_interval: [3600, 500 + rng.below(9000), 86_400][rng.below(3)],
+  }
+
+  var last = before_the_season(network), now = 0, periods = List<Period>(), lines = List<Text>()
   for _ in 0..rng.below(12) {
     period = random_period(edit rng, network, last, saltiest)
     var changes = changes_between(network, last, period)
     rng.shuffle(edit changes)
     for change in changes { lines.push("{april_time(now)} {change}") }
     if changes.is_empty() { continue }  // It takes a line to begin a period.
-    plain.run(period)
+    periods.push(period)
     now += period.seconds
     last = period
   }
 
   lines.push("{april_time(now)} end")
+  RandomSeason { network, settings, periods, lines }
+}
+
+fn RandomSeason.run(self, edit output: List<u8>) -> Season {
+  var season = Season(@network, @settings)
+  for line in @lines { season.follow(line, rows => output.extend(rows)) }
+  season
+}
+
+// Each intake's line of the summary.
+fn RandomSeason.verdicts(self) -> List<Text> {
   var output = List<u8>()
-  for line in lines { season.follow(line, rows => output.extend(rows)) }
+  @run(edit output).summary().lines()[..@network.intakes.size].map(line => "{line}")
+}
+
+test "a season agrees with a plain one, in every row and in its summary" (seed: u32) {
+  var rng = random.new(seed), output = List<u8>()
+  drawn = RandomSeason(edit rng)
+  Settings { capacity, longest_step, row_interval } = drawn.settings
+  var plain = PlainSeason(drawn.network, capacity, longest_step, row_interval)
+  for period in drawn.periods { plain.run(period) }
+  season = drawn.run(edit output)
   expect_same_rows(output.utf8_lossy().lines()[1..], plain.rows())
   expect season.summary() == plain.summary().join("\n")
 
   // A row only gives an age to within six minutes.
-  for id, intake in network.intakes {
+  now = drawn.periods.sum(period => period.seconds)
+  for id, intake in drawn.network.intakes {
     age = F64(now) - season.waterways.sample(id).entered
     expect (age - plain.seen[intake.junction].age).abs() < 1e-6
   }
+}
+
+test "locks that stay shut change no warning and no peak" (seed: u32) {
+  var rng = random.new(seed), drawn = RandomSeason(edit rng)
+  without_locks = drawn.verdicts()
+  for node in 1..drawn.network.nodes.size {
+    drawn.network.read_line("pump lock{node} n0 n{node} 1 {rng.below(1_000_001)}")
+  }
+
+  for id, verdict in drawn.verdicts() {
+    expect verdict.cut_text(", standing at").0 == without_locks[id].cut_text(", standing at").0
+  }
+}
+
+test "a wait before any water flows changes no warning and no peak" (seed: u32) {
+  var rng = random.new(seed), drawn = RandomSeason(edit rng)
+  intake = drawn.network.intakes.first() else return
+  without_wait = drawn.verdicts()
+
+  // It's as long as a row, so that the later steps are cut at the same times.
+  start = time.parse(april_time(0)) else panic("that's a time")
+  earlier = start - Duration.from_seconds(drawn.settings.row_interval)
+  drawn.lines.insert(0, "{time_text(earlier)} intake {intake.name} 0")
+  expect drawn.verdicts() == without_wait
 }
