@@ -1,9 +1,7 @@
 # Notes
 
 ## Open questions
-SPEC.md is a brief, so these were decided without the owner.
-
-- **What does an intake see before any water has flowed at its junction?** Here it's an equal mix of the stretches that meet there, even a shut lock's. If water flows from the first second, that mix counts only toward the peak, so the summary can say `never over` with a peak above the limit. If it starts a second later, the mix counts as over, and the season's start takes the place of the date when salt really arrives. The alternatives are to leave shut pumps out of the mix, or to count only water that has flowed. Both give fewer warnings, and the second gives none for a ditch that's brackish and still.
+None.
 
 ## Rules that must always hold
 1. No litre of water and no milligram of salt is ever made or lost, in a split, in a merge or over a season.
@@ -12,6 +10,7 @@ SPEC.md is a brief, so these were decided without the owner.
 4. No water is ever saltier than the saltiest water that it came from, or fresher than the freshest. That's for whole-number salinities, since whole milligrams allow no finer: 3 L with 10 mg splits into 1 L with 3 mg, and 2 L with 7.
 5. What flows into a junction flows out of it, and every pump and intake moves just what the schedule says.
 6. A long season takes no more memory than a short one.
+7. Only water that has flowed at an intake's junction counts toward its warning and its season's peak.
 
 ## Other rules
 - Every canal stays full, so what's pumped out at one place flows in from open water at the same moment. Storage, rain and evaporation aren't modeled.
@@ -24,7 +23,7 @@ SPEC.md is a brief, so these were decided without the owner.
 - A flow that would empty a canal in less than a second is refused. So is one that brings a junction over a billion m³ in a second.
 - Where no free canal leads to open water, the pumps and intakes have to balance exactly, once all the lines for one time have been read. If two lines set the same thing at one time, the later wins.
 - Where water divides, each canal's flow is rounded up or down to whole L/s, so it's off by less than 1 L/s and never runs the wrong way. Which way it's rounded can depend on the order of the network's lines. Junctions still balance exactly.
-- An intake sees the water at its junction, even while it's off. If nothing flows there, it sees the last water that did, or before any has, an equal mix of the canals that meet there.
+- An intake sees the water at its junction, even while it's off. If nothing flows there, it sees the last water that did.
 - An intake is first over its limit at the start of the first step whose water is above it. Water that's just at the limit isn't over.
 - There are rows at the start, at every interval from then on, and at the end. A row shows the water of the step that has just ended.
 - A name is a letter, and then letters, digits, `-`, `_` or `.`. No two things share one.

@@ -20,6 +20,8 @@ Build it with `stet release -o out/parcels`. Then:
 
 The rows go to standard output, and the summary to standard error. A row's peak is the highest salinity since the row before. Age is the average time since the water came in from open water, or since the season began. Times are printed in UTC.
 
+A junction starts as an equal mix of the free canals that meet there, or of its pumps if it has no free canal. Rows show that mix until water first flows there, but it counts toward no later row's peak and no warning. Water that stands after flowing does count. If none ever flows, the intake's line is like `farm: no water flowed, standing at 750.0 mg/L`.
+
 | Option | Default | What it sets |
 |-|-|-|
 | `--every TIME` | `1h` | The time between rows |
@@ -46,11 +48,10 @@ If that season ends on 1 July, the default says `never over`, although without m
 Two small settings can agree and both be wrong. So before you rely on a date or on a `never over`, run again with more parcels than the season has steps. A step adds at most one parcel to a canal, so then nothing merges. Half a year is about 53,000 steps of five minutes, or more if a fast canal, the schedule or `--every` cuts them short, and 100,000 parcels take up to about 3 MB for each canal.
 
 ## What else can move a warning
-More parcels help with none of these, and the output gives no sign of them.
+More parcels help with neither of these, and the output gives no sign of them.
 
 - **Junctions blur a pulse.** The water that reaches a junction within one step is averaged, and that adds up from one junction to the next. Take 40 canals of 3,150 m³ in a row, at 150 mg/L and 1,000 L/s. Twenty minutes of 800 mg/L arrive with a peak of 454, so the default says `never over`. With `--step 1m` the peak is 799. So also run again with a shorter `--step`, even for a pulse that lasts several steps.
 - **Flows are whole L/s,** and a litre of sea water counts at a small intake. If 1 part in 61 should come from a sea at 30,000 mg/L and the rest from a lake at 150, that makes 639. But an intake that draws 30 L/s sees 150, and one that draws 31 sees 1,113.
-- **A junction starts as an equal mix of the stretches that meet there,** even a shut sea lock. Its intakes see that mix until water flows there. If it's over the limit, `first over` is the start of the season, and only the rows show when salt really arrives.
 
 ## The network
 Each line declares one thing, above any line that names it. `#` begins a comment. Numbers are whole: volumes in m³, from 1 to a billion, and salinities in mg/L, from 0 to a million.
@@ -92,7 +93,8 @@ Proved of the whole network:
 - A step drains each flowing canal of its flow at its downstream end, and fills it at its upstream end. It leaves a still canal just as it was.
 - In every step, each pump moves water at the rate and in the direction that it has been set to, and each intake draws its rate. That a line of the schedule sets the right rate at the right time is only tested, and so is that possible rates aren't refused.
 - If all the canals, open waters and intakes are between two whole-number salinities, they still are after a step. That's one range for the whole network. That a junction mixes just the water that reaches it, and that its intakes see that mix, is only tested.
-- An intake's warning begins with the first step in which it sees water over its limit, and counts the time of every such step. Nothing else changes the warning. Giving it the right limit, water and times is only tested.
+- An intake's water counts as having flowed from the first step that brings any to its junction. Until then, it changes neither the warning nor the season's peak.
+- An intake's warning begins with the first step in which it sees such water over its limit, and counts the time of every such step. Nothing else changes the warning. Giving it the right limit, water and times is only tested.
 - A step allocates no memory. That memory doesn't grow between steps is only tested.
 
 Checked on every run: no parcel, canal or junction is asked for more water than it has, and no number overflows. The accounts are also counted once more before the summary.

@@ -1,11 +1,12 @@
 // Watches one intake at every step, so that a pulse of salt between two rows isn't missed.
 
 import ./parcel { Parcel, Salinity }
+import ./waterways { Sample }
 
 pub type Gauge {
   limit: Salinity,
 
-  // The highest salinity since the last row, and in any row so far.
+  // The highest salinity of water that has flowed, since the last row and since the season began.
   row_peak: F64 = 0.0,
   pub readonly season_peak: F64 = 0.0,
 
@@ -13,10 +14,12 @@ pub type Gauge {
   pub readonly first_over: Int? = none,
   pub readonly seconds_over: Int = 0,
 }
-  // The limit stays as it was given, and only water can change a warning.
+  // The limit stays as it was given, and only water can change a warning or the season's peak.
   claim every method { @limit == old @limit }
   claim every method except [observe] {
-    @first_over == old @first_over and @seconds_over == old @seconds_over
+    @first_over == old @first_over
+      and @seconds_over == old @seconds_over
+      and identical(@season_peak, old @season_peak)
   }
 
 pub fn Gauge.new(limit: Salinity) -> Gauge {
@@ -26,16 +29,21 @@ pub fn Gauge.new(limit: Salinity) -> Gauge {
 }
 
 // Notes the water that was at the intake for some seconds, beginning at `start`.
-pub fn Gauge.observe(edit self, water: Parcel, start: Int, seconds: Int) {
-  // Water that's over the limit never goes unreported, and the first warning is never put off.
-  claim (@first_over is not none)
-    == (old @first_over is not none or water.salt > @limit * water.volume)
+pub fn Gauge.observe(edit self, sample: Sample, start: Int, seconds: Int) {
+  // Only water that has flowed counts for anything.
+  claim if not sample.has_flowed { identical(self, old self) }
+
+  // If it's over the limit it never goes unreported, and the first warning is never put off.
+  spec is_over = sample.has_flowed and sample.water.salt > (old @limit) * sample.water.volume
+  claim (@first_over is not none) == (old @first_over is not none or is_over)
   claim if old @first_over is not none { @first_over == old @first_over }
   claim if old @first_over is none and @first_over is some(first) { first == start }
-  claim @seconds_over
-    == old @seconds_over + if water.salt > @limit * water.volume { seconds } else { 0 }
+  claim @seconds_over == old @seconds_over + if is_over { seconds } else { 0 }
 
+  if not sample.has_flowed { return }
+  water = sample.water
   @row_peak = max(@row_peak, water.salinity())
+  @season_peak = max(@season_peak, @row_peak)
   if water.salt > @limit * water.volume {
     if @first_over is none { @first_over = start }
     @seconds_over += seconds
@@ -44,7 +52,5 @@ pub fn Gauge.observe(edit self, water: Parcel, start: Int, seconds: Int) {
 
 // Returns the peak for a row that shows this water, and starts on the next row's.
 pub fn Gauge.finish_row(edit self, water: Parcel) -> F64 {
-  peak = max(replace(edit @row_peak, 0.0), water.salinity())
-  @season_peak = max(@season_peak, peak)
-  peak
+  max(replace(edit @row_peak, 0.0), water.salinity())
 }

@@ -154,10 +154,10 @@ fn Season.take_rows(edit self) -> Text {
   time = @time_at(@now)
   var rows = ""
   for id, intake in @network.intakes {
-    sample = @waterways.sample(id)
-    salinity = sample.salinity()
-    peak = @gauges[id].finish_row(sample)
-    hours = (F64(@now) - sample.entered) / 3600.0
+    water = @waterways.sample(id).water
+    salinity = water.salinity()
+    peak = @gauges[id].finish_row(water)
+    hours = (F64(@now) - water.entered) / 3600.0
     rows.add("{time},{intake.name},{salinity.to_fixed(1)},{peak.to_fixed(1)},{hours.to_fixed(1)}\n")
   }
 
@@ -168,21 +168,28 @@ fn Season.take_rows(edit self) -> Text {
 pub fn Season.summary(self) -> Text {
   if not @waterways.is_conserved() { panic("water or salt has been made or lost") }
   var lines = List<Text>()
-  for id, intake in @network.intakes {
-    gauge = @gauges[id]
-    verdict = if gauge.first_over is some(first) {
-      hours = F64(gauge.seconds_over) / 3600.0
-      "first over {intake.limit} mg/L at {@time_at(first)}, {hours.to_fixed(1)} hours in all"
-    } else {
-      "never over {intake.limit} mg/L"
-    }
-
-    lines.push("{intake.name}: {verdict}, peak {gauge.season_peak.to_fixed(1)} mg/L")
-  }
-
+  for id, intake in @network.intakes { lines.push("{intake.name}: {@verdict(id)}") }
   lines.push(@account("water (L)", amount => amount.litres))
   lines.push(@account("salt (mg)", amount => amount.milligrams))
   lines.join("\n")
+}
+
+fn Season.verdict(self, intake: Size) -> Text {
+  sample = @waterways.sample(intake)
+  if not sample.has_flowed {
+    return "no water flowed, standing at {sample.water.salinity().to_fixed(1)} mg/L"
+  }
+
+  gauge = @gauges[intake]
+  limit = @network.intakes[intake].limit
+  warning = if gauge.first_over is some(first) {
+    hours = F64(gauge.seconds_over) / 3600.0
+    "first over {limit} mg/L at {@time_at(first)}, {hours.to_fixed(1)} hours in all"
+  } else {
+    "never over {limit} mg/L"
+  }
+
+  "{warning}, peak {gauge.season_peak.to_fixed(1)} mg/L"
 }
 
 fn Season.account(self, title: Str, part: fn(Amount) -> i128) -> Text {

@@ -154,8 +154,20 @@ test "an intake that's off is still warned of the water at its junction" {
   day = "2027-04-01 intake other 100\n2027-04-02 end"
   expect verdict_of(one_canal + "\nintake other end", day)
     .starts_with("farm: first over 500 mg/L at 2027-04-01T03:00:00Z")
-  expect verdict_of(one_canal + " 99", "2027-04-01 intake farm 0\n2027-04-02 end")
-    == "farm: first over 99 mg/L at 2027-04-01T00:00:00Z, 24.0 hours in all, peak 100.0 mg/L"
+}
+
+test "standing water only counts once it has flowed" {
+  brackish = one_canal + " 99"
+  expect verdict_of(brackish, each("2027-04-01 intake farm 0\n2027-04-02 end", "2027-04-01 end"))
+    == "farm: no water flowed, standing at 100.0 mg/L"
+  verdict = verdict_of(brackish, """
+    2027-04-01 intake farm 0
+    2027-04-01T04:00:00Z intake farm 1
+    2027-04-01T04:00:01Z intake farm 0
+    2027-04-02 end
+    """)
+  expect verdict
+    == "farm: first over 99 mg/L at 2027-04-01T04:00:00Z, 20.0 hours in all, peak 100.0 mg/L"
 }
 
 const beside_shut_lock = """
@@ -166,18 +178,18 @@ const beside_shut_lock = """
   intake farm end
   """
 
-test "the first row's mix counts toward the peak, but only a step's water can be over" {
+test "a shut lock doesn't count toward the peak" {
   expect verdict_of(beside_shut_lock, "2027-04-01 intake farm 100\n2027-04-02 end")
-    == "farm: never over 500 mg/L, peak 4550.0 mg/L"
+    == "farm: never over 500 mg/L, peak 100.0 mg/L"
 }
 
-test "that mix is a step's water too if the junction is still at first, and takes the warning's date" {
+test "a shut lock doesn't take the warning's date, even if the junction is still at first" {
   salt_comes = "2027-04-20 water lake 900\n2027-05-01 end"
   expect verdict_of(beside_shut_lock, "2027-04-01 intake farm 100\n" + salt_comes)
     .starts_with("farm: first over 500 mg/L at 2027-04-20T03:00:00Z")
   a_second_late = "2027-04-01 intake farm 0\n2027-04-01T00:00:01Z intake farm 100\n"
   expect verdict_of(beside_shut_lock, a_second_late + salt_comes)
-    .starts_with("farm: first over 500 mg/L at 2027-04-01T00:00:00Z")
+    .starts_with("farm: first over 500 mg/L at 2027-04-20T03:00:00Z")
 }
 
 // Ten like canals feed the farm, so a tenth of its water comes from the sea.
@@ -385,7 +397,7 @@ test "a season agrees with a plain one, in every row and in its summary" (seed: 
   // A row only gives an age to within six minutes.
   now = drawn.periods.sum(period => period.seconds)
   for id, intake in drawn.network.intakes {
-    age = F64(now) - season.waterways.sample(id).entered
+    age = F64(now) - season.waterways.sample(id).water.entered
     expect (age - plain.seen[intake.junction].age).abs() < 1e-6
   }
 }

@@ -63,6 +63,11 @@ pub type Waterways {
     @rings.size == (old @rings).size
       and every id, ring in @rings { ring.capacity() == (old @rings)[id].capacity() }
   }
+  // Only a step changes what an intake sees.
+  claim every method except [step] {
+    @taps.size == (old @taps).size
+      and every id, tap in @taps { identical(tap.sample, (old @taps)[id].sample) }
+  }
   // Only new water from outside can widen the range of salinities.
   claim every method except [set_salinity] {
     every low: Salinity, high: Salinity {
@@ -70,34 +75,34 @@ pub type Waterways {
     }
   }
 
-// An intake. Its sample is the last water that flowed through its junction.
-type Tap { junction: Size, rate: Int = 0, sample: Parcel }
+// The last water that flowed through a junction, or until any has, the mix that it starts as.
+pub data Sample { water: Parcel, has_flowed: Bool }
+
+// An intake, and what it sees at its junction.
+type Tap { junction: Size, rate: Int = 0, sample: Sample }
 
 // Every canal starts full and still.
 pub fn Waterways.new(network: Network, capacity: Capacity) -> Waterways {
   claim result.fits(network)
   claim every id, ring in result.rings { starts_as(ring, network.canals[id], capacity) }
   claim result.ledger == Ledger { at_start: result.ledger.at_start }  // Nothing has crossed yet.
+  claim every tap in result.taps { not tap.sample.has_flowed }
   claim every low: Salinity, high: Salinity {
     if starts_between(network, low, high) { result.is_between(low, high) }
   }
 
-  var rings = List<Ring>(), samples = List.filled(network.nodes.size, Parcel.empty())
+  var rings = List<Ring>()
   for canal in network.canals {
     invariant every low: Salinity, high: Salinity {
-      if starts_between(network, low, high) {
-        rings_between(rings, low, high) and every sample in samples { sample.is_between(low, high) }
-      }
+      if starts_between(network, low, high) { rings_between(rings, low, high) }
     }
 
     var ring = Ring(capacity)
     ring.pour(:front, Parcel(canal.volume, canal.salinity, 0.0))
     rings.push(ring)
-
-    // Until water flows through a junction, it has an equal mix of the canals that meet there.
-    for node in [canal.from, canal.to] { samples[node].merge(Parcel(1, canal.salinity, 0.0)) }
   }
 
+  mixes = starting_mixes(network)
   Waterways {
     ledger: Ledger { at_start: total_in(rings) },
     rings,
@@ -107,12 +112,37 @@ pub fn Waterways.new(network: Network, capacity: Capacity) -> Waterways {
     }),
     taps: network.intakes.map(intake => Tap {
       junction: intake.junction,
-      sample: samples[intake.junction],
+      sample: Sample { water: mixes[intake.junction], has_flowed: false },
     }),
   }
 }
 
-pub fn Waterways.sample(self, intake: Size) -> Parcel { @taps[intake].sample }
+// For each node, an equal mix of the free canals that meet there, or of its pumps if it has none.
+fn starting_mixes(network: Network) -> List<Parcel> {
+  claim every low: Salinity, high: Salinity {
+    if starts_between(network, low, high) {
+      every mix in result { mix.is_between(low, high) }
+    }
+  }
+
+  var has_free_canal = List.filled(network.nodes.size, false)
+  for canal in network.canals {
+    if canal.drive is :pumped { continue }
+    for node in [canal.from, canal.to] { has_free_canal[node] = true }
+  }
+
+  var mixes = List.filled(network.nodes.size, Parcel.empty())
+  for canal in network.canals {
+    for node in [canal.from, canal.to] {
+      if canal.drive is :pumped and has_free_canal[node] { continue }
+      mixes[node].merge(Parcel(1, canal.salinity, 0.0))
+    }
+  }
+
+  mixes
+}
+
+pub fn Waterways.sample(self, intake: Size) -> Sample { @taps[intake].sample }
 
 pub fn Waterways.stored(self) -> Amount {
   claim result.litres == @ledger.litres_left() and result.milligrams == @ledger.milligrams_left()
@@ -229,6 +259,12 @@ pub fn Waterways.step(edit self, seconds: Int, now: Int) {
   claim every id, place in @places { place.has_gained((old @places)[id], 0) }
   claim @ledger.drawn.litres == old @ledger.drawn.litres + @taps.sum(tap => tap.rate) * seconds
 
+  // An intake's water counts as having flowed from the first step that brings any to its junction.
+  claim every id, tap in @taps {
+    tap.sample.has_flowed
+      == ((old @taps)[id].sample.has_flowed or rate_into(@streams, tap.junction) > 0)
+  }
+
   prove water_at(@places) == 0 and salt_at(@places) == 0
 
   drain_canals(@streams, seconds, edit @rings, edit @places, edit @ledger.let_out)
@@ -305,7 +341,9 @@ fn take_samples(edit taps: [Tap], places: [Place]) {
   }
 
   for edit tap in taps {
-    if places[tap.junction] is :junction(pool) and pool.volume > 0 { tap.sample = pool }
+    if places[tap.junction] is :junction(pool) and pool.volume > 0 {
+      tap.sample = Sample { water: pool, has_flowed: true }
+    }
   }
 }
 

@@ -14,7 +14,7 @@ fn Waterways.salinities(edit self, steps: Int) -> List<Int> {
   var seen = List<Int>()
   for step in 1..=steps {
     @step(100, step * 100)
-    seen.push(@sample(0).salt / @sample(0).volume)
+    seen.push(@sample(0).water.salt / @sample(0).water.volume)
   }
 
   seen
@@ -25,7 +25,7 @@ const one_canal = "water sea 9000\njunction end\ncanal cut sea end 3 100\nintake
 test "a front stays sharp, and arrives when the canal has been flushed once" {
   var waterways = flowing(one_canal, [10], [10])
   expect waterways.salinities(5) == [100, 100, 100, 9000, 9000]
-  expect waterways.sample(0).entered == 200.0
+  expect waterways.sample(0).water.entered == 200.0
 }
 
 test "a junction mixes by flow" {
@@ -48,7 +48,7 @@ test "salt that came in from the sea goes back out first when the flow turns" {
 test "pumps can drive water in a circle" {
   text = "junction a\njunction b\npump there a b 2 700\npump back b a 1 100\nintake farm b"
   var waterways = flowing(text, [10, 10], [0])
-  expect waterways.sample(0) == Parcel(2, 400, 0.0)
+  expect waterways.sample(0).water == Parcel(2, 400, 0.0)
   expect waterways.salinities(6) == [700, 700, 100, 700, 700, 100]
 }
 
@@ -63,7 +63,7 @@ test "a step is no longer than a junction takes to gather the largest parcel" {
     + "canal a sea j 1000000000 1000000\ncanal b sea j 1000000000 1000000"
   var waterways = flowing(text, [1_000_000, 1_000_000], [2_000_000])
   waterways.step(waterways.longest_step, 500_000)
-  expect waterways.sample(0) == Parcel(max_litres, 1_000_000, 0.0)
+  expect waterways.sample(0).water == Parcel(max_litres, 1_000_000, 0.0)
   expect flowing(text, [max_litres, 1], [max_litres + 1]) fails :junction(1)
 }
 
@@ -92,7 +92,7 @@ test "whatever the pumps do, nothing is made or lost, and salinity and age stay 
     expect at_start.milligrams + let_in.milligrams
       == stored.milligrams + let_out.milligrams + drawn.milligrams
     for water in waterways.rings.flat_map(ring => ring.parcels())
-        + waterways.taps.map(tap => tap.sample) {
+        + waterways.taps.map(tap => tap.sample.water) {
       expect 137 * water.volume <= water.salt <= 9001 * water.volume
       expect 0.0 <= water.entered <= F64(now)
     }

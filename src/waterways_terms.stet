@@ -164,7 +164,7 @@ spec fn places_between(places: [Place], low: Int, high: Int) -> Bool {
 }
 
 spec fn samples_between(taps: [Tap], low: Int, high: Int) -> Bool {
-  every tap in taps { tap.sample.is_between(low, high) }
+  every tap in taps { tap.sample.water.is_between(low, high) }
 }
 
 proof fn one_stream_to_a_canal(streams: [Stream], at: Int) {
