@@ -151,3 +151,118 @@ test "if no water ever flows, the summary gives the mix of the free canals" with
     ]
   })
 }
+
+// An hour of water at 600 mg/L goes into a ditch that takes four hours to pass through.
+const brackish_river = """
+  water river 600
+  junction j
+  canal ditch river j 14400 150 1
+
+  """
+
+const pulse: [Str] = [
+  "00:00:00Z intake farm 1000",
+  "01:00:00Z water river 300",
+  "02:00:00Z water river 100",
+]
+
+fn report_of_pulse(parcels: Int) -> Report {
+  lines = pulse + ["07:00:00Z end"]
+  report_of(brackish_river + "intake farm j 500", lines, "--step 1h --parcels {parcels}")
+}
+
+const rows_of_merged_pulse: List<Text> = [
+  "00:00:00Z,farm,150.0,150.0,0.0",
+  "01:00:00Z,farm,150.0,150.0,1.0",
+  "02:00:00Z,farm,150.0,150.0,2.0",
+  "03:00:00Z,farm,150.0,150.0,3.0",
+  "04:00:00Z,farm,350.0,350.0,3.0",
+  "05:00:00Z,farm,350.0,350.0,4.0",
+  "06:00:00Z,farm,350.0,350.0,5.0",
+  "07:00:00Z,farm,100.0,100.0,3.0",
+]
+
+test "the summary says when a pulse may have been merged away" with scenarios {
+  with_tool(() => {
+    report = report_of_pulse(2)
+    expect report.rows == rows_of_merged_pulse
+    expect report.verdicts == [
+      "farm: never over 500 mg/L, peak 350.0 mg/L"
+        + ", but merging may hide a warning from 2027-04-01T03:00:00Z",
+    ]
+  })
+}
+
+test "with room for every parcel, the pulse arrives and nothing is added" with scenarios {
+  with_tool(() => {
+    report = report_of_pulse(4)
+    expect report.rows == [
+      "00:00:00Z,farm,150.0,150.0,0.0",
+      "01:00:00Z,farm,150.0,150.0,1.0",
+      "02:00:00Z,farm,150.0,150.0,2.0",
+      "03:00:00Z,farm,150.0,150.0,3.0",
+      "04:00:00Z,farm,150.0,150.0,4.0",
+      "05:00:00Z,farm,600.0,600.0,4.0",
+      "06:00:00Z,farm,300.0,300.0,4.0",
+      "07:00:00Z,farm,100.0,100.0,4.0",
+    ]
+    expect report.verdicts
+      == ["farm: first over 500 mg/L at 2027-04-01T04:00:00Z, 1.0 hours in all, peak 600.0 mg/L"]
+  })
+}
+
+test "a later warning doesn't cover for one that was merged away" with scenarios {
+  with_tool(() => {
+    backward = brackish_river.replace("river j", "j river") + "intake farm j 500"
+    lines = pulse + ["06:00:00Z water river 2000", "11:00:00Z end"]
+    report = report_of(backward, lines, "--step 1h --parcels 2")
+    expect report.rows[..8] == rows_of_merged_pulse
+    expect report.rows[8..] == [
+      "08:00:00Z,farm,100.0,100.0,3.3",
+      "09:00:00Z,farm,100.0,100.0,4.3",
+      "10:00:00Z,farm,100.0,100.0,5.3",
+      "11:00:00Z,farm,2000.0,2000.0,3.0",
+    ]
+    expect report.verdicts == [
+      "farm: first over 500 mg/L at 2027-04-01T10:00:00Z, 1.0 hours in all, peak 2000.0 mg/L"
+        + ", but merging may hide a warning from 2027-04-01T03:00:00Z",
+    ]
+  })
+}
+
+// Equal parts of 600 and 150 mg/L make 375.
+test "a junction dilutes the worst salinity, and passes it on" with scenarios {
+  with_tool(() => {
+    network_text = brackish_river + """
+      water lake 150
+      junction k
+      canal feed lake j 3600 150 1
+      canal tail j k 7200 150 1
+      intake bulbs k 370
+      intake grass k 380
+      """
+    lines = [
+      "00:00:00Z intake bulbs 1000",
+      "00:00:00Z intake grass 1000",
+      "01:00:00Z water river 300",
+      "02:00:00Z water river 100",
+      "06:00:00Z end",
+    ]
+    report = report_of(network_text, lines, "--step 1h --parcels 2")
+    rows = [
+      "00:00:00Z,bulbs,150.0,150.0,0.0",
+      "01:00:00Z,bulbs,150.0,150.0,1.0",
+      "02:00:00Z,bulbs,150.0,150.0,2.0",
+      "03:00:00Z,bulbs,150.0,150.0,2.5",
+      "04:00:00Z,bulbs,150.0,150.0,3.0",
+      "05:00:00Z,bulbs,250.0,250.0,3.0",
+      "06:00:00Z,bulbs,250.0,250.0,3.5",
+    ]
+    expect report.rows == rows.flat_map(row => ["{row}", row.replace("bulbs", "grass")])
+    expect report.verdicts == [
+      "bulbs: never over 370 mg/L, peak 250.0 mg/L"
+        + ", but merging may hide a warning from 2027-04-01T04:00:00Z",
+      "grass: never over 380 mg/L, peak 250.0 mg/L",
+    ]
+  })
+}

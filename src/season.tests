@@ -216,19 +216,22 @@ fn verdict_on_tidal_river(days: Int, capacity: Capacity) -> Text {
   verdict_of(network, lines, capacity)
 }
 
-test "merging can put off a warning by a month" {
+test "merging can put off a warning by a month, and the summary says so" {
   expect verdict_on_tidal_river(122, 100_000)
     == "farm: first over 500 mg/L at 2027-06-02T01:00:00Z, 699.0 hours in all, peak 787.0 mg/L"
   expect verdict_on_tidal_river(122, 64)
     == "farm: first over 500 mg/L at 2027-07-02T09:05:00Z, 696.9 hours in all, peak 633.0 mg/L"
+      + ", but merging may hide a warning from 2027-05-29T06:05:00Z"
   expect verdict_on_tidal_river(122, 32)
     == "farm: first over 500 mg/L at 2027-07-02T22:05:00Z, 697.9 hours in all, peak 631.0 mg/L"
 }
 
-test "merging can hide a warning altogether" {
+test "merging can hide a warning altogether, and the summary says so" {
   expect verdict_on_tidal_river(91, 100_000)
     == "farm: first over 500 mg/L at 2027-06-02T01:00:00Z, 215.0 hours in all, peak 638.0 mg/L"
-  expect verdict_on_tidal_river(91, 64) == "farm: never over 500 mg/L, peak 494.2 mg/L"
+  expect verdict_on_tidal_river(91, 64)
+    == "farm: never over 500 mg/L, peak 494.2 mg/L"
+      + ", but merging may hide a warning from 2027-05-29T06:05:00Z"
 }
 
 test "merging can bring a warning forward" {
