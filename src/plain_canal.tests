@@ -4,24 +4,26 @@
 import big
 import ./circle { End }
 
-// The age is in seconds.
-pub data Water { volume: Int = 0, salt: Int = 0, age: F64 = 0.0 }
+// The worst is the salt that it would have at its worst salinity. The age is in seconds.
+pub data Water { volume: Int = 0, salt: Int = 0, worst: Int = 0, age: F64 = 0.0 }
 
 pub fn Water.salinity(self) -> F64 { F64(@salt) / F64(@volume) }
 
 pub fn Water.scoop(edit self, volume: Int) -> Water {
   if volume == 0 { return Water {} }
   salt = Int(i128(@salt) * volume / @volume)
+  worst = Int(i128(@worst) * volume / @volume)
   @volume -= volume
   @salt -= salt
-  Water { volume, salt, age: @age }
+  @worst -= worst
+  Water { volume, salt, worst, age: @age }
 }
 
 pub fn mix(waters: [Water]) -> Water {
   volume = waters.sum(water => water.volume)
   var age = 0.0
   for water in waters { age += water.age * F64(water.volume) / F64(max(volume, 1)) }
-  Water { volume, salt: waters.sum(water => water.salt), age }
+  Water { volume, salt: waters.sum(water => water.salt), worst: waters.sum(water => water.worst), age }
 }
 
 pub data PlainCanal { capacity: Int, waters: List<Water> = [] }
@@ -51,7 +53,14 @@ pub fn PlainCanal.pour(edit self, end: End, water: Water) {
   }
 
   next = @waters.remove(best + 1)
-  @waters[best] = mix([@waters[best], next])
+  pair = [@waters[best], next]
+  var merged = mix(pair)
+  for one in pair {
+    at_its_worst = (i128(one.worst) * merged.volume + one.volume - 1) / one.volume
+    merged.worst = max(merged.worst, Int(at_its_worst))
+  }
+
+  @waters[best] = merged
 }
 
 pub fn PlainCanal.drain(edit self, end: End, litres: Int) -> Water {

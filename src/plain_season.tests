@@ -31,7 +31,7 @@ pub type PlainSeason {
   drawn: List<Water> = [],
 }
 
-fn new_water(volume: Int, salinity: Int) -> Water { Water { volume, salt: volume * salinity } }
+fn new_water(volume: Int, salinity: Int) -> Water { Water { volume, salt: volume * salinity, worst: volume * salinity } }
 
 pub fn PlainSeason.new(
   network: Network,
@@ -160,7 +160,13 @@ pub fn PlainSeason.summary(self) -> List<Text> {
     }
 
     peak = peak_of(steps.map(step => step.seen[at]))
-    lines.push("{intake.name}: {verdict}, peak {peak.to_fixed(1)} mg/L")
+    var line = "{intake.name}: {verdict}, peak {peak.to_fixed(1)} mg/L"
+    suspect = steps.filter(step => step.seen[at].worst > intake.limit * step.seen[at].volume)
+    if suspect.first() is some(first) and over.all(step => first.start < step.start) {
+      line += ", but merging may hide a warning from {april_time(first.start)}"
+    }
+
+    lines.push(line)
   }
 
   lines.push("water (L): {@account(water => water.volume)}")

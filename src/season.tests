@@ -350,8 +350,12 @@ fn expect_same_rows(printed: [Str], rows: [Row]) {
 // The lines are the periods written as a schedule.
 data RandomSeason { network: Network, settings: Settings, periods: List<Period>, lines: List<Text> }
 
-fn RandomSeason.new(edit rng: random.Rng) -> RandomSeason {
-  saltiest = [2, 30_000, 1_000_000][rng.below(3)]  // With 2, gaps tie and water is at its limit.
+// Its salinities go up to one of the ceilings. With 2, gaps tie and water is at its limit.
+fn RandomSeason.new(
+  edit rng: random.Rng,
+  ceilings: [Int] = [2, 30_000, 1_000_000],
+) -> RandomSeason {
+  saltiest = ceilings[rng.below(ceilings.size)]
   network = random_network(edit rng, 0, saltiest)
   settings = Settings {
     capacity: [1, 2, 3, 8, 64][rng.below(5)],
@@ -427,4 +431,28 @@ test "a wait before any water flows changes no warning and no peak" (seed: u32) 
   earlier = start - Duration.from_seconds(drawn.settings.row_interval)
   drawn.lines.insert(0, "{time_text(earlier)} intake {intake.name} 0")
   expect drawn.verdicts() == without_wait
+}
+
+// A random season has fewer steps than this.
+const room_for_every_parcel = 10_000
+
+fn earliest_time_in(verdict: Str) -> Moment? {
+  verdict.words().filter_map(word => time.parse(word.trim_suffix(","))).min()
+}
+
+// The rule leaves aside the rounding of milligrams, which can decide for water of 0 to 2 mg/L.
+test "an intake is told of salt no later than it would be without merging" (seed: u32) {
+  var rng = random.new(seed), drawn = RandomSeason(edit rng, [30_000, 1_000_000])
+  merged = drawn.verdicts()
+  drawn.settings.capacity = room_for_every_parcel
+  for id, verdict in drawn.verdicts() {
+    arrival = earliest_time_in(verdict) else continue
+    expect earliest_time_in(merged[id]) is some(told) and told <= arrival
+  }
+}
+
+test "a season in which nothing merges never blames merging" (seed: u32) {
+  var rng = random.new(seed), drawn = RandomSeason(edit rng)
+  drawn.settings.capacity = room_for_every_parcel
+  for verdict in drawn.verdicts() { expect not verdict.contains("merging") }
 }
