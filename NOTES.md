@@ -11,6 +11,7 @@ None.
 5. What flows into a junction flows out of it, and every pump and intake moves just what the schedule says.
 6. A long season takes no more memory than a short one.
 7. Only water that has flowed at an intake's junction counts toward its warning and its season's peak.
+8. Rounding of milligrams aside, if the same run with room for every parcel is first over at some time, the intake's line gives that time or an earlier one. A run in which nothing merges never says that merging may hide a warning.
 
 ## Other rules
 - Every canal stays full, so what's pumped out at one place flows in from open water at the same moment. Storage, rain and evaporation aren't modeled.
@@ -19,6 +20,7 @@ None.
 - By default a canal keeps 64 parcels, and a step is at most five minutes. Flows are always whole L/s. README.md has to say what each of these can do to a warning.
 - Of equally close pairs, the one with the least water merges, and then the one nearest the canal's FROM end.
 - A split's share of salt is rounded down to a milligram, and the rest stays behind.
+- A worst salinity is kept as whole milligrams in a parcel. A split rounds it as it does the salt, and a full ring's merge rounds it up.
 - A step is cut short at a row, at a line of the schedule, and so that no water passes through a whole canal within it. So one small, fast canal slows the whole run, and `--every` can change the results slightly.
 - A flow that would empty a canal in less than a second is refused. So is one that brings a junction over a billion m³ in a second.
 - Where no free canal leads to open water, the pumps and intakes have to balance exactly, once all the lines for one time have been read. If two lines set the same thing at one time, the later wins.

@@ -2,7 +2,7 @@
 
 Tells a water authority when brackish water will reach its farm intakes. It takes a canal network and a pumping schedule, and prints the salinity and the age of the water at each intake over time.
 
-Each canal is a ring of parcels, with a volume in whole litres and salt in whole milligrams. Water is poured in at one end and drained from the other, whichever way it's flowing. Parcels split at outlets and mix at junctions, and a full ring merges its two most similar neighbors, so that a season runs in fixed memory. That keeps a lone front sharp, but [it can put off a warning by weeks, or hide it](#what-merging-can-do-to-a-warning).
+Each canal is a ring of parcels, with a volume in whole litres and salt in whole milligrams. Water is poured in at one end and drained from the other, whichever way it's flowing. Parcels split at outlets and mix at junctions, and a full ring merges its two most similar neighbors, so that a season runs in fixed memory. That keeps a lone front sharp, but [it can put off a warning by weeks, or hide it](#what-merging-can-do-to-a-warning). The summary says when that may have happened.
 
 ## Running it
 Build it with `stet release -o out/parcels`. Then:
@@ -33,22 +33,28 @@ With the defaults, half a year of a thousand canals takes about 7 seconds and 4 
 It exits with 1 for a mistake in an input, and with 2 for a wrong option or a file that it can't read or write, which includes the summary. If the reader of the rows goes away, as `head` does, it exits with 141 and no summary. The schedule is read as it's simulated, so rows may have been printed before a mistake is found.
 
 ## What merging can do to a warning
-A merge replaces two parcels with their average. When a canal holds more rises and falls in salinity than it has parcels for, whole peaks are averaged away, though no salt is lost. A warning can then come late, come early or never come, a peak can be too low, and ages are blurred too. The output doesn't say when this has happened.
+A merge replaces two parcels with their average. When a canal holds more rises and falls in salinity than it has parcels for, whole peaks are averaged away, though no salt is lost. A warning can then come late, come early or never come, a peak can be too low, and ages are blurred too.
 
 Take one canal of 1,728,000 m³ at 150 mg/L, from a river to an intake that draws 1,000 L/s with a limit of 500, from 1 April to 1 August 2027. In each hour h of the first 120 days, the river is at 150 + 0.2h + 150 sin(0.506h) mg/L, rounded.
 
-| `--parcels` | First over the limit | Peak in mg/L |
-|-|-|-|
-| 32 | 2 July | 631 |
-| 64, the default | 2 July | 633 |
-| 100,000, where nothing merges | 2 June | 787 |
+| `--parcels` | First over the limit | Peak in mg/L | Merging may hide a warning from |
+|-|-|-|-|
+| 32 | 2 July | 631 | 21 May |
+| 64, the default | 2 July | 633 | 29 May |
+| 100,000, where nothing merges | 2 June | 787 | |
 
-If that season ends on 1 July, the default says `never over`, although without merging the intake is over for 215 hours.
+If that season ends on 1 July, the intake is over for 215 hours without merging, and the default says:
 
-Two small settings can agree and both be wrong. So before you rely on a date or on a `never over`, run again with more parcels than the season has steps. A step adds at most one parcel to a canal, so then nothing merges. Half a year is about 53,000 steps of five minutes, or more if a fast canal, the schedule or `--every` cuts them short, and 100,000 parcels take up to about 3 MB for each canal.
+    farm: never over 500 mg/L, peak 494.2 mg/L, but merging may hide a warning from 2027-05-29T06:05:00Z
+
+**If a line ends like that, take the water to be over the limit from that time, until a run with more `--parcels` no longer says it.** Two small settings can agree and both be wrong. It's always enough to have more parcels than the season has steps. A step adds at most one parcel to a canal, so then nothing merges. Half a year is about 53,000 steps of five minutes, or more if a fast canal, the schedule or `--every` cuts them short, and 100,000 parcels take up to about 4 MB for each canal.
+
+That time comes from the *worst salinity* that all water has. At the start, and when water comes from open water, it's the water's own salinity. Both parts of a split keep it, and a full ring's merge takes the higher of the two. Water that's drained together in one step, or mixed at a junction, takes the average by volume. The line gives the start of the first step in which the intake sees a worst salinity above its limit, if that's earlier than `first over` or the intake is `never over`.
+
+So without that ending, merging hasn't put off or hidden the first warning, rounding of milligrams aside. It may still have brought the warning forward, or changed the hours and the peak.
 
 ## What else can move a warning
-More parcels help with neither of these, and the output gives no sign of them.
+`merging may hide a warning` doesn't cover the blur of a step or of whole L/s. More parcels help with neither, and the output gives no sign of them.
 
 - **Junctions blur a pulse.** The water that reaches a junction within one step is averaged, and that adds up from one junction to the next. Take 40 canals of 3,150 m³ in a row, at 150 mg/L and 1,000 L/s. Twenty minutes of 800 mg/L arrive with a peak of 454, so the default says `never over`. With `--step 1m` the peak is 799. So also run again with a shorter `--step`, even for a pulse that lasts several steps.
 - **Flows are whole L/s,** and a litre of sea water counts at a small intake. If 1 part in 61 should come from a sea at 30,000 mg/L and the rest from a lake at 150, that makes 639. But an intake that draws 30 L/s sees 150, and one that draws 31 sees 1,113.
@@ -85,6 +91,7 @@ Proved of a parcel and of a canal:
 - Salt leaves a canal with its water. A partly drained parcel gives up just its share, rounded down to a milligram.
 - A full ring merges two neighbors, and no other two are closer in salinity, compared as exact fractions. A ring with room merges nothing. Which of equally close pairs merges is only tested.
 - If water is between two whole-number salinities, so is whatever is split, merged or drained from it.
+- No water's worst salinity is below its salinity. A split keeps it and a full ring's merge takes the higher, each to within a milligram, and draining or mixing takes the average by volume.
 
 Proved of the whole network:
 - Every canal begins with the water and salt that it was declared with, and keeps the room for parcels that it was given. Passing on `--parcels` is only tested.
@@ -94,7 +101,7 @@ Proved of the whole network:
 - In every step, each pump moves water at the rate and in the direction that it has been set to, and each intake draws its rate. That a line of the schedule sets the right rate at the right time is only tested, and so is that possible rates aren't refused.
 - If all the canals, open waters and intakes are between two whole-number salinities, they still are after a step. That's one range for the whole network. That a junction mixes just the water that reaches it, and that its intakes see that mix, is only tested.
 - An intake's water counts as having flowed from the first step that brings any to its junction. Until then, it changes neither the warning nor the season's peak.
-- An intake's warning begins with the first step in which it sees such water over its limit, and counts the time of every such step. Nothing else changes the warning. Giving it the right limit, water and times is only tested.
+- An intake's warning begins with the first step in which it sees such water over its limit, and counts the time of every such step. The first step before that whose worst salinity is over the limit is noted too. Nothing else changes either. Giving them the right limit, water and times is only tested.
 - A step allocates no memory. That memory doesn't grow between steps is only tested.
 
 Checked on every run: no parcel, canal or junction is asked for more water than it has, and no number overflows. The accounts are also counted once more before the summary.
@@ -102,6 +109,8 @@ Checked on every run: no parcel, canal or junction is asked for more water than 
 Also only tested: reading the files, how water divides around loops, the length of a step, water age, the rows and the summary. Three plain versions are compared with the program on generated inputs:
 - A list stands in for a ring, with its volumes, salt and ages.
 - An exact solution checks that every canal's flow is right to within 1 L/s, up to the largest rates and resistances, and in areas that only pumps can reach.
-- A plain season, which is given the program's flows, checks every row and the summary: salinities, peaks, ages, the first time over a limit, the hours over it and the accounts.
+- A plain season, which is given the program's flows, checks every row and the summary: salinities, peaks, ages, the first time over a limit, the hours over it, what merging may hide and the accounts.
 
-Nothing bounds how far merging, junctions or whole L/s move a warning, and nothing has been compared with measurements from a real canal.
+That an intake's line gives a time no later than a run without merging does, and that such a run never blames merging, is only tested, by running generated seasons both ways.
+
+Nothing bounds how early that time can be, or how far junctions or whole L/s move a warning, and nothing has been compared with measurements from a real canal.

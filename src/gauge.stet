@@ -13,12 +13,16 @@ pub type Gauge {
   // When the first step began whose water was over the limit, in seconds since the season did.
   pub readonly first_over: Int? = none,
   pub readonly seconds_over: Int = 0,
+
+  // When the first step began whose worst salinity was over the limit, if that was any earlier.
+  pub readonly hidden_from: Int? = none,
 }
   // The limit stays as it was given, and only water can change a warning or the season's peak.
   claim every method { @limit == old @limit }
   claim every method except [observe] {
     @first_over == old @first_over
       and @seconds_over == old @seconds_over
+      and @hidden_from == old @hidden_from
       and identical(@season_peak, old @season_peak)
   }
 
@@ -40,6 +44,15 @@ pub fn Gauge.observe(edit self, sample: Sample, start: Int, seconds: Int) {
   claim if old @first_over is none and @first_over is some(first) { first == start }
   claim @seconds_over == old @seconds_over + if is_over { seconds } else { 0 }
 
+  // The first water that may be over it is reported too, unless there's a warning by then.
+  spec may_be_over =
+    sample.has_flowed and sample.water.worst_salt > (old @limit) * sample.water.volume
+  claim if may_be_over and @first_over is none and old @hidden_from is none {
+    @hidden_from == start
+  } else {
+    @hidden_from == old @hidden_from
+  }
+
   if not sample.has_flowed { return }
   water = sample.water
   @row_peak = max(@row_peak, water.salinity())
@@ -47,6 +60,8 @@ pub fn Gauge.observe(edit self, sample: Sample, start: Int, seconds: Int) {
   if water.salt > @limit * water.volume {
     if @first_over is none { @first_over = start }
     @seconds_over += seconds
+  } else if water.worst_salt > @limit * water.volume {
+    if @first_over is none and @hidden_from is none { @hidden_from = start }
   }
 }
 

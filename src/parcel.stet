@@ -1,5 +1,5 @@
 // A parcel is a well-mixed body of water. Every move of water or salt in the program is one of the
-// two operations here, a split or a merge.
+// operations here, a split or a merge.
 
 must not panic
 
@@ -17,18 +17,23 @@ pub type Parcel {
   pub readonly volume: Litres,
   pub readonly salt: Milligrams,
 
+  // The salt that it would have at its worst salinity, which allows for what full rings have
+  // averaged away. It's rounded just as the salt is, so the two are equal until a ring merges.
+  pub readonly worst_salt: Milligrams,
+
   // When its water entered the network, on average, in seconds since the season began.
   pub readonly entered: F64,
 }
-  claim @salt <= @volume * max_salinity
+  claim @salt <= @worst_salt <= @volume * max_salinity
 
 pub fn Parcel.new(volume: Litres, salinity: Salinity, entered: F64) -> Parcel {
   claim result.volume == volume and result.salt == volume * salinity
+  claim result.worst_salt == result.salt
 
-  Parcel { volume, salt: volume * salinity, entered }
+  Parcel { volume, salt: volume * salinity, worst_salt: volume * salinity, entered }
 }
 
-pub fn Parcel.empty() -> Parcel { Parcel { volume: 0, salt: 0, entered: 0.0 } }
+pub fn Parcel.empty() -> Parcel { Parcel { volume: 0, salt: 0, worst_salt: 0, entered: 0.0 } }
 
 // In milligrams to the litre. It's rounded, so it's only for display.
 pub fn Parcel.salinity(self) -> F64 { F64(@salt) / F64(@volume) }
@@ -41,31 +46,42 @@ pub fn Parcel.split_off(edit self, volume: Litres) -> Parcel {
   claim result.volume == volume and @volume + volume == old @volume
   claim @salt + result.salt == old @salt
   claim if volume > 0 { result.salt == old @salt * volume / old @volume }
+  claim @worst_salt + result.worst_salt == old @worst_salt
+  claim if volume > 0 { result.worst_salt == old @worst_salt * volume / old @volume }
 
   // Rounding never takes either part outside a range of salinities that the whole was in.
   claim every low: Salinity, high: Salinity {
     if (old self).is_between(low, high) { @is_between(low, high) and result.is_between(low, high) }
   }
 
-  salt = if volume == @volume { @salt } else { Int(i128(@salt) * volume / @volume) }
-
-  // The last claim has two halves. Neither part is fresher.
-  prove every level: Salinity {
-    if @salt >= level * @volume {
-      salt >= level * volume and @salt - salt >= level * (@volume - volume)
-    }
-  }
-
-  // And neither is saltier.
-  prove every level: Salinity {
-    if @salt <= level * @volume {
-      salt <= level * volume and @salt - salt <= level * (@volume - volume)
-    }
-  }
-
+  salt = share(@salt, volume, @volume)
+  worst_salt = share(@worst_salt, volume, @volume)
   @volume -= volume
   @salt -= salt
-  Parcel { volume, salt, entered: @entered }
+  @worst_salt -= worst_salt
+  Parcel { volume, salt, worst_salt, entered: @entered }
+}
+
+// The salt that goes with a part of some water.
+fn share(salt: Milligrams, part: Litres, whole: Litres) -> Milligrams {
+  require part <= whole
+
+  claim result <= salt
+
+  // Neither the part nor the rest is fresher than the whole, and neither is saltier.
+  claim every level: Salinity {
+    if salt >= level * whole {
+      result >= level * part and salt - result >= level * (whole - part)
+    }
+  }
+
+  claim every level: Salinity {
+    if salt <= level * whole {
+      result <= level * part and salt - result <= level * (whole - part)
+    }
+  }
+
+  if part == whole { salt } else { Int(i128(salt) * part / whole) }
 }
 
 pub fn Parcel.merge(edit self, other: Parcel) {
@@ -73,6 +89,7 @@ pub fn Parcel.merge(edit self, other: Parcel) {
 
   claim @volume == old @volume + other.volume
   claim @salt == old @salt + other.salt
+  claim @worst_salt == old @worst_salt + other.worst_salt
   claim every low: Salinity, high: Salinity {
     if (old self).is_between(low, high) and other.is_between(low, high) { @is_between(low, high) }
   }
@@ -84,7 +101,36 @@ pub fn Parcel.merge(edit self, other: Parcel) {
 
   @volume += other.volume
   @salt += other.salt
+  @worst_salt += other.worst_salt
   @entered += (other.entered - @entered) * F64(other.volume) / F64(@volume)
+}
+
+// A full ring's merge. These waters haven't really mixed, so any part of the result may be as salty
+// as the worse of them.
+pub fn Parcel.merge_keeping_worst(edit self, other: Parcel) {
+  require @volume > 0, other.volume > 0, @volume + other.volume <= max_litres
+
+  claim @volume == old @volume + other.volume
+  claim @salt == old @salt + other.salt
+  claim @has_worst_of(old self, other)
+
+  is_other_worse = i128(other.worst_salt) * @volume > i128(@worst_salt) * other.volume
+  worse = if is_other_worse { other } else { self }
+  @merge(other)
+  @worst_salt = Int((i128(worse.worst_salt) * @volume + worse.volume - 1) / worse.volume)
+}
+
+// Its worst salinity is the higher of theirs, rounded up by less than a milligram in all.
+pub spec fn Parcel.has_worst_of(self, a: Parcel, b: Parcel) -> Bool {
+  opaque
+  covers(@worst_salt, @volume, a)
+    and covers(@worst_salt, @volume, b)
+    and not (covers(@worst_salt - 1, @volume, a) and covers(@worst_salt - 1, @volume, b))
+}
+
+// So much salt in so many litres is no fresher than this water at its worst.
+spec fn covers(salt: Int, litres: Int, water: Parcel) -> Bool {
+  salt * water.volume >= water.worst_salt * litres
 }
 
 pub spec fn Parcel.is_between(self, low: Int, high: Int) -> Bool {

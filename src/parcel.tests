@@ -1,7 +1,7 @@
 test "a split leaves the odd milligram behind" {
-  var water = Parcel { volume: 3, salt: 10, entered: 5.0 }
-  expect water.split_off(1) == Parcel { volume: 1, salt: 3, entered: 5.0 }
-  expect water == Parcel { volume: 2, salt: 7, entered: 5.0 }
+  var water = Parcel { volume: 3, salt: 10, worst_salt: 20, entered: 5.0 }
+  expect water.split_off(1) == Parcel { volume: 1, salt: 3, worst_salt: 6, entered: 5.0 }
+  expect water == Parcel { volume: 2, salt: 7, worst_salt: 14, entered: 5.0 }
   expect water.split_off(2).salt == 7 and water.salt == 0
 }
 
@@ -12,11 +12,20 @@ test "a merge weighs each age by its volume" {
   expect water == Parcel(4, 200, 50.0)
 }
 
+test "a ring's merge keeps the higher worst salinity, even if that's the fresher water's" {
+  var water = Parcel(9, 100, 0.0)
+  water.merge_keeping_worst(Parcel(1, 600, 0.0))
+  water.merge_keeping_worst(Parcel(10, 250, 0.0))
+  expect water.salt == 20 * 200 and water.worst_salt == 20 * 600
+  water.merge(Parcel(60, 200, 0.0))
+  expect water.salt == 80 * 200 and water.worst_salt == 80 * 300
+}
+
 test "the largest and saltiest parcel splits and merges again" {
   whole = Parcel(max_litres, max_salinity, 0.0)
   var water = copy whole
   part = water.split_off(max_litres - 1)
   expect water == Parcel(1, max_salinity, 0.0)
-  water.merge(part)
+  if each(true, false) { water.merge(part) } else { water.merge_keeping_worst(part) }
   expect water == whole
 }

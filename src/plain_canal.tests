@@ -23,7 +23,12 @@ pub fn mix(waters: [Water]) -> Water {
   volume = waters.sum(water => water.volume)
   var age = 0.0
   for water in waters { age += water.age * F64(water.volume) / F64(max(volume, 1)) }
-  Water { volume, salt: waters.sum(water => water.salt), worst: waters.sum(water => water.worst), age }
+  Water {
+    volume,
+    salt: waters.sum(water => water.salt),
+    worst: waters.sum(water => water.worst),
+    age,
+  }
 }
 
 pub data PlainCanal { capacity: Int, waters: List<Water> = [] }

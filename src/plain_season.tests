@@ -31,7 +31,9 @@ pub type PlainSeason {
   drawn: List<Water> = [],
 }
 
-fn new_water(volume: Int, salinity: Int) -> Water { Water { volume, salt: volume * salinity, worst: volume * salinity } }
+fn new_water(volume: Int, salinity: Int) -> Water {
+  Water { volume, salt: volume * salinity, worst: volume * salinity }
+}
 
 pub fn PlainSeason.new(
   network: Network,

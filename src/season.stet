@@ -189,7 +189,9 @@ fn Season.verdict(self, intake: Size) -> Text {
     "never over {limit} mg/L"
   }
 
-  "{warning}, peak {gauge.season_peak.to_fixed(1)} mg/L"
+  verdict = "{warning}, peak {gauge.season_peak.to_fixed(1)} mg/L"
+  hidden_from = gauge.hidden_from else return verdict
+  "{verdict}, but merging may hide a warning from {@time_at(hidden_from)}"
 }
 
 fn Season.account(self, title: Str, part: fn(Amount) -> i128) -> Text {

@@ -224,6 +224,7 @@ test "merging can put off a warning by a month, and the summary says so" {
       + ", but merging may hide a warning from 2027-05-29T06:05:00Z"
   expect verdict_on_tidal_river(122, 32)
     == "farm: first over 500 mg/L at 2027-07-02T22:05:00Z, 697.9 hours in all, peak 631.0 mg/L"
+      + ", but merging may hide a warning from 2027-05-21T00:05:00Z"
 }
 
 test "merging can hide a warning altogether, and the summary says so" {
