@@ -64,6 +64,16 @@ test "a mistake in an input exits with 1, and says where it is" with scenarios {
   })
 }
 
+const too_long = "the line is longer than 10,000 bytes"
+
+test "a line may have 10,000 bytes, and no more" with scenarios {
+  with_tool(() => {
+    write_file("network", "{"#".repeat(10_000)}\n{"#".repeat(10_001)}\n{one_canal}")
+    expect run_command("network day")
+      == CommandResult { exit_code: 1, stderr: "parcels: network:2: {too_long}\n" }
+  })
+}
+
 test "a missing file or a wrong option exits with 2" with scenarios {
   with_tool(() => {
     expect refusal(2, "net x") == "parcels: \"x\": no such file or folder"

@@ -30,6 +30,12 @@ expect_text err 'day:1: expected water, junction, canal, pump or intake'
 expect_exit 2 "$PROGRAM" net missing
 expect_text err 'no such file or folder'
 
+# A wrong file isn't echoed.
+head -c 30000000 /dev/zero | tr '\0' x > wrong
+expect_exit 1 "$PROGRAM" net wrong
+[ "$(wc -c < err)" -lt 100 ] || { echo "the error has $(wc -c < err) bytes"; exit 1; }
+expect_text err 'wrong:1: the line is longer than 10,000 bytes'
+
 # Neither the rows nor the summary, which has the warnings, may be lost unnoticed.
 expect_exit 2 sh -c '"$PROGRAM" net day > /dev/full'
 expect_text err 'the disk is full'
