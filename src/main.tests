@@ -74,6 +74,33 @@ test "a line may have 10,000 bytes, and no more" with scenarios {
   })
 }
 
+// A comment of two-byte letters brings a line up to this many bytes.
+fn padded(line: Str, size: Int) -> Text {
+  room = size - line.size - 1
+  "{line}#{"é".repeat(room / 2)}{"e".repeat(room % 2)}"
+}
+
+test "the limit is the same for any line of any input, however it ends" with scenarios {
+  (arguments, name, text) =
+    each(("long day", "long", one_canal), ("net long", "long", one_day), ("net -", "-", one_day))
+  var lines = text.lines().map(line => "{line}")
+  at = each(0, lines.size - 1)
+  size = each(10_000, 10_001, 20_000)
+  lines[at] = padded(lines[at], size)
+  ending = each("\n", "\r\n")
+  byte_order_mark = each("", "\u{feff}")
+  input = byte_order_mark + lines.join(ending) + each("", ending)
+  with_tool(() => {
+    write_file("long", input)
+    if size <= 10_000 {
+      expect run_command("{arguments} --every 12h", input: input)
+        == CommandResult { stdout: half_day_rows, stderr: one_day_summary }
+    } else {
+      expect refusal(1, arguments, input) == "parcels: {name}:{at + 1}: {too_long}"
+    }
+  })
+}
+
 test "a missing file or a wrong option exits with 2" with scenarios {
   with_tool(() => {
     expect refusal(2, "net x") == "parcels: \"x\": no such file or folder"

@@ -36,9 +36,19 @@ expect_exit 1 "$PROGRAM" net wrong
 [ "$(wc -c < err)" -lt 100 ] || { echo "the error has $(wc -c < err) bytes"; exit 1; }
 expect_text err 'wrong:1: the line is longer than 10,000 bytes'
 
+# Nor is it held in memory: nearly all of it is left in the pipe.
+for inputs in 'net -' '/dev/stdin day'; do
+  cat wrong | {
+    expect_exit 1 "$PROGRAM" $inputs
+    [ "$(wc -c)" -gt 29800000 ] || { echo "$inputs: the rest of the line was read"; exit 1; }
+  }
+  expect_text err ':1: the line is longer than 10,000 bytes'
+done
+
 # Neither the rows nor the summary, which has the warnings, may be lost unnoticed.
 expect_exit 2 sh -c '"$PROGRAM" net day > /dev/full'
 expect_text err 'the disk is full'
+expect_exit 2 sh -c 'trap "" XFSZ; ulimit -f 1; "$PROGRAM" net day --every 1m > rows'
 expect_exit 2 sh -c '"$PROGRAM" net day 2> /dev/full'
 expect_exit 2 sh -c '"$PROGRAM" net day 2>&-'
 
