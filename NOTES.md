@@ -30,3 +30,4 @@ None.
 - There are rows at the start, at every interval from then on, and at the end. A row shows the water of the step that has just ended.
 - A name is a letter, and then letters, digits, `-`, `_` or `.`. No two things share one.
 - A network needs a canal, a canal joins two different places, and every junction has a canal.
+- A byte-order mark at the start of an input doesn't count toward the first line's 10,000 bytes.

@@ -32,6 +32,8 @@ With the defaults, half a year of a thousand canals takes about 7 seconds and 4 
 
 It exits with 1 for a mistake in an input, and with 2 for a wrong option or a file that it can't read or write, which includes the summary. If the reader of the rows goes away, as `head` does, it exits with 141 and no summary. The schedule is read as it's simulated, so rows may have been printed before a mistake is found.
 
+In either input, a line of over 10,000 bytes is a mistake. That counts its comment, but not its line ending.
+
 ## What merging can do to a warning
 A merge replaces two parcels with their average. When a canal holds more rises and falls in salinity than it has parcels for, whole peaks are averaged away, though no salt is lost. A warning can then come late, come early or never come, a peak can be too low, and ages are blurred too.
 

@@ -6,7 +6,12 @@ import system
 import ./network { Network }
 import ./ring { Capacity }
 import ./season { ImpossibleFlow, Season, Settings }
-import ./syntax { Mistake }
+import ./syntax { Mistake, mistake }
+
+const max_line_bytes = 10_000
+
+// A Reader's own limit also counts what it strips from a line.
+const max_raw_line_bytes = max_line_bytes + "\u{feff}\r\n".size
 
 type Interval = Duration
   where it >= 1s and it.micros() % 1_000_000 == 0, "has to be a whole number of seconds, from 1s up"
@@ -33,14 +38,21 @@ fn each_line(
   name: Str,
   handle: fn([u8]) fails Mistake | ImpossibleFlow | io.Error,
 ) {
+  too_long = "the line is longer than {max_line_bytes.with_commas()} bytes"
   var line_number = 0
-  reader.each_line(line => {
+  reader.each_line(max_raw_line_bytes, line => {
     line_number += 1
+    if line.size > max_line_bytes { fail mistake(too_long) }
     handle(line)
   }) catch failure {
     match failure {
       Mistake(mistake) => fail BadInput { place: "{name}:{line_number}", message: mistake.message }
       ImpossibleFlow(flow) => fail BadInput { place: name, message: flow.message }
+      // Only a line that's too long gives an error with a line number.
+      io.Error(error) if error.line_number > 0 => fail BadInput {
+        place: "{name}:{error.line_number}",
+        message: too_long,
+      }
       io.Error(error) => fail error
     }
   }
