@@ -93,7 +93,7 @@ Proved of a parcel and of a canal:
 - Salt leaves a canal with its water. A partly drained parcel gives up just its share, rounded down to a milligram.
 - A full ring merges two neighbors, and no other two are closer in salinity, compared as exact fractions. A ring with room merges nothing. Which of equally close pairs merges is only tested.
 - If water is between two whole-number salinities, so is whatever is split, merged or drained from it.
-- No water's worst salinity is below its salinity. A split keeps it and a full ring's merge takes the higher, each to within a milligram, and draining or mixing takes the average by volume.
+- No water's worst salinity is below its salinity. A split keeps it and a full ring's merge takes the higher, each to within a milligram, and draining takes the average by volume. That a junction does so too is only tested.
 
 Proved of the whole network:
 - Every canal begins with the water and salt that it was declared with, and keeps the room for parcels that it was given. Passing on `--parcels` is only tested.
@@ -108,7 +108,7 @@ Proved of the whole network:
 
 Checked on every run: no parcel, canal or junction is asked for more water than it has, and no number overflows. The accounts are also counted once more before the summary.
 
-Also only tested: reading the files, how water divides around loops, the length of a step, water age, the rows and the summary. Three plain versions are compared with the program on generated inputs:
+Also only tested: reading the files, how water divides around loops, a junction's starting mix, the length of a step, water age, the rows and the summary. Three plain versions are compared with the program on generated inputs:
 - A list stands in for a ring, with its volumes, salt and ages.
 - An exact solution checks that every canal's flow is right to within 1 L/s, up to the largest rates and resistances, and in areas that only pumps can reach.
 - A plain season, which is given the program's flows, checks every row and the summary: salinities, peaks, ages, the first time over a limit, the hours over it, what merging may hide and the accounts.

@@ -28,6 +28,7 @@ pub type Gauge {
 
 pub fn Gauge.new(limit: Salinity) -> Gauge {
   claim result.limit == limit and result.first_over is none and result.seconds_over == 0
+  claim result.hidden_from is none
 
   Gauge { limit }
 }
