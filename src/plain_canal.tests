@@ -4,8 +4,9 @@
 import big
 import ./circle { End }
 
-// The worst is the salt that it would have at its worst salinity. The age is in seconds.
-pub data Water { volume: Int = 0, salt: Int = 0, worst: Int = 0, age: F64 = 0.0 }
+// The worst and the best are the salt that it would have at those salinities. The age is in
+// seconds.
+pub data Water { volume: Int = 0, salt: Int = 0, worst: Int = 0, best: Int = 0, age: F64 = 0.0 }
 
 pub fn Water.salinity(self) -> F64 { F64(@salt) / F64(@volume) }
 
@@ -13,10 +14,12 @@ pub fn Water.scoop(edit self, volume: Int) -> Water {
   if volume == 0 { return Water {} }
   salt = Int(i128(@salt) * volume / @volume)
   worst = Int(i128(@worst) * volume / @volume)
+  best = Int(i128(@best) * volume / @volume)
   @volume -= volume
   @salt -= salt
   @worst -= worst
-  Water { volume, salt, worst, age: @age }
+  @best -= best
+  Water { volume, salt, worst, best, age: @age }
 }
 
 pub fn mix(waters: [Water]) -> Water {
@@ -27,6 +30,7 @@ pub fn mix(waters: [Water]) -> Water {
     volume,
     salt: waters.sum(water => water.salt),
     worst: waters.sum(water => water.worst),
+    best: waters.sum(water => water.best),
     age,
   }
 }
@@ -63,6 +67,7 @@ pub fn PlainCanal.pour(edit self, end: End, water: Water) {
   for one in pair {
     at_its_worst = (i128(one.worst) * merged.volume + one.volume - 1) / one.volume
     merged.worst = max(merged.worst, Int(at_its_worst))
+    merged.best = min(merged.best, Int(i128(one.best) * merged.volume / one.volume))
   }
 
   @waters[best] = merged

@@ -32,7 +32,7 @@ pub type PlainSeason {
 }
 
 fn new_water(volume: Int, salinity: Int) -> Water {
-  Water { volume, salt: volume * salinity, worst: volume * salinity }
+  Water { volume, salt: volume * salinity, worst: volume * salinity, best: volume * salinity }
 }
 
 pub fn PlainSeason.new(

@@ -63,6 +63,7 @@ pub fn Ring.drain(edit self, end: End, volume: Litres) -> Parcel {
   claim result.volume == volume and @volume == old @volume - volume
   claim salt_in(@row.items()) + result.salt == salt_in(old @row.items())
   claim worst_salt_in(@row.items()) + result.worst_salt == worst_salt_in(old @row.items())
+  claim best_salt_in(@row.items()) + result.best_salt == best_salt_in(old @row.items())
   claim @has_drained(old self, end)
   claim @row.capacity() == old @row.capacity()
   claim every low: Salinity, high: Salinity {
@@ -108,6 +109,7 @@ fn take_outermost(
   claim water_in(row.items()) + result.volume == water_in(old row.items())
   claim salt_in(row.items()) + result.salt == salt_in(old row.items())
   claim worst_salt_in(row.items()) + result.worst_salt == worst_salt_in(old row.items())
+  claim best_salt_in(row.items()) + result.best_salt == best_salt_in(old row.items())
   claim is_drained(old row.items(), end, row.items())
   claim result.volume == wanted or is_shortened(old row.items(), end, row.items())
   claim row.capacity() == old row.capacity() and ranks.capacity() == old ranks.capacity()
@@ -142,7 +144,7 @@ fn merge_pair(edit row: Circle<Parcel>, edit ranks: Circle<Int>, position: Size)
   }
 
   var merged = row.get(position)
-  merged.merge_keeping_worst(row.get(position + 1))
+  merged.merge_keeping_extremes(row.get(position + 1))
   row.remove(position + 1)
   ranks.remove(position)
   replace_parcel(edit row, edit ranks, position, merged)

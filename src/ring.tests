@@ -49,7 +49,8 @@ test "a near tie that the ranks can't settle goes to the closer pair" {
 
 // At time 0, an age is the opposite of a time of entry.
 fn expect_same_water(real: Parcel, plain: Water) {
-  expect real.volume == plain.volume and real.salt == plain.salt and real.worst_salt == plain.worst
+  expect real.volume == plain.volume and real.salt == plain.salt
+  expect real.worst_salt == plain.worst and real.best_salt == plain.best
   expect (real.entered + plain.age).abs() < 1e-6
 }
 
@@ -75,7 +76,8 @@ test "a ring agrees with a plain list" (seed: u32, extra_slots: u8, scale: Scale
       var water = Parcel(rng.below(scale.litres), rng.below(scale.salinities), -age)
       water.merge(Parcel(1, rng.below(3), -age))
       ring.pour(end, water)
-      plain.pour(end, Water { volume: water.volume, salt: water.salt, worst: water.salt, age })
+      salt = water.salt
+      plain.pour(end, Water { volume: water.volume, salt, worst: salt, best: salt, age })
     }
 
     parcels = ring.parcels()

@@ -36,6 +36,8 @@ spec fn salt_in(row: [Parcel]) -> Int { row.sum(water => water.salt) }
 
 spec fn worst_salt_in(row: [Parcel]) -> Int { row.sum(water => water.worst_salt) }
 
+spec fn best_salt_in(row: [Parcel]) -> Int { row.sum(water => water.best_salt) }
+
 spec fn all_between(row: [Parcel], low: Int, high: Int) -> Bool {
   every water in row { water.is_between(low, high) }
 }
@@ -55,14 +57,15 @@ spec fn is_closest(row: [Parcel], at: Int) -> Bool {
   0 <= at < row.size - 1 and every i in 0..row.size - 1 { is_pair_as_close(row, at, i) }
 }
 
-// One parcel has all the water and salt of two neighbors, and the higher of their worst salinities.
-// The others are as they were, in order.
+// One parcel has all the water and salt of two neighbors, the higher of their worst salinities and
+// the lower of their best. The others are as they were, in order.
 spec fn is_merged(before: [Parcel], at: Int, after: [Parcel]) -> Bool {
   0 <= at < after.size
     and after.size == before.size - 1
     and after[at].volume == before[at].volume + before[at + 1].volume
     and after[at].salt == before[at].salt + before[at + 1].salt
     and after[at].has_worst_of(before[at], before[at + 1])
+    and after[at].has_best_of(before[at], before[at + 1])
     and every i in 0..after.size {
       i == at or identical(after[i], before[if i < at { i } else { i + 1 }])
     }
@@ -82,13 +85,15 @@ spec fn is_drained(before: [Parcel], end: End, after: [Parcel]) -> Bool {
   }
 }
 
-// Some of a parcel's water has gone, with just its share of the salt and of the worst salt, rounded
-// down.
+// Some of a parcel's water has gone, with just its share of the salt, the worst salt and the best,
+// rounded down.
 spec fn is_rest_of(rest: Parcel, whole: Parcel) -> Bool {
   rest.volume < whole.volume
     and whole.salt - rest.salt == whole.salt * (whole.volume - rest.volume) / whole.volume
     and whole.worst_salt - rest.worst_salt
       == whole.worst_salt * (whole.volume - rest.volume) / whole.volume
+    and whole.best_salt - rest.best_salt
+      == whole.best_salt * (whole.volume - rest.volume) / whole.volume
 }
 
 // Only whole parcels have gone, from one end.
