@@ -44,7 +44,7 @@ pub fn Parcel.salinity(self) -> F64 { F64(@salt) / F64(@volume) }
 
 // Takes some of the water away, with its share of the salt. The share is rounded down, and the
 // fraction of a milligram stays behind.
-pub fn Parcel.split_off(edit self, volume: Litres) -> Parcel {
+pub inline fn Parcel.split_off(edit self, volume: Litres) -> Parcel {
   require volume <= @volume
 
   claim result.volume == volume and @volume + volume == old @volume
