@@ -64,6 +64,16 @@ test "a mistake in an input exits with 1, and says where it is" with scenarios {
   })
 }
 
+test "a mistake in a rule says where it is" with scenarios {
+  with_tool(() => {
+    write_file("network", one_canal + "rule stop end 400 401 0 farm 0\n")
+    expect run_command("network day") == CommandResult {
+      exit_code: 1,
+      stderr: "parcels: network:5: 'stop' has a LOW that's above its HIGH\n",
+    }
+  })
+}
+
 const too_long = "the line is longer than 10,000 bytes"
 
 test "a line may have 10,000 bytes, and no more" with scenarios {

@@ -12,6 +12,8 @@ const default_limit = 500
 // Only the ratios of resistances matter. With wider ones, floats would lose track of small flows.
 const max_resistance = 1_000_000
 
+const max_wait_minutes = 1_000_000
+
 // A place where canals end. Open water gives or takes any amount, and a junction holds none.
 pub data Node { name: Text, kind: NodeKind }
 pub type NodeKind = junction | open_water(Salinity)
@@ -30,13 +32,28 @@ pub type Drive = pumped | free(resistance: Int)
 
 pub data Intake { name: Text, junction: Size, limit: Salinity }
 
+// Overrules the schedule while the water at a node is salty. It turns on above `high`, and off at
+// or below `low`, once it has been on for `wait` seconds.
+pub data Rule {
+  name: Text,
+  node: Size,
+  high: Salinity,
+  low: Salinity,
+  wait: Int,
+  rates: Map<Target, Int>,
+}
+
+// Something that can be given a rate.
+pub type Target = pump(canal: Size) | intake(Size)
+
 // What a name stands for, as a position in one of the network's lists.
-pub type Part = node(Size) | canal(Size) | intake(Size)
+pub type Part = node(Size) | canal(Size) | intake(Size) | rule(Size)
 
 pub type Network {
   pub readonly nodes: List<Node> = [],
   pub readonly canals: List<Canal> = [],
   pub readonly intakes: List<Intake> = [],
+  pub readonly rules: List<Rule> = [],
   parts: Map<Text, Part> = Map(),
 }
   claim every intake in @intakes {
@@ -67,6 +84,8 @@ pub fn Network.read_line(edit self, line: [u8]) {
       @add_canal(name, from, to, volume, salinity, :pumped)
     ["intake", name, junction] => @add_intake(name, junction, default_limit)
     ["intake", name, junction, limit] => @add_intake(name, junction, syntax.salinity(limit))
+    ["rule", name, place, high, low, minutes, _, _, ..] if words.size % 2 == 0 =>
+      @add_rule(name, place, high, low, minutes, words[6..])
     [keyword, ..] => fail mistake("expected {form_of(keyword)}")
   }
 }
@@ -77,6 +96,7 @@ table form_of(keyword: Str) -> Str {
   "canal"    => "canal NAME FROM TO VOLUME SALINITY [RESISTANCE]"
   "pump"     => "pump NAME FROM TO VOLUME SALINITY"
   "intake"   => "intake NAME JUNCTION [LIMIT]"
+  "rule"     => "rule NAME PLACE HIGH LOW MINUTES TARGET RATE [TARGET RATE ...]"
   else       => "water, junction, canal, pump or intake"
 }
 
@@ -129,6 +149,47 @@ fn Network.add_intake(edit self, name: Str, place: Str, limit: Salinity) {
 
   @declare(name, :intake(@intakes.size))
   @intakes.push(Intake { name, junction, limit })
+}
+
+fn Network.add_rule(
+  edit self,
+  name: Str,
+  place: Str,
+  high: Str,
+  low: Str,
+  minutes: Str,
+  rates: [Str],
+) {
+  rule = Rule {
+    name,
+    node: @find_node(place),
+    high: syntax.salinity(high),
+    low: syntax.salinity(low),
+    wait: syntax.whole_number(minutes, "a wait in minutes", 0, max_wait_minutes) * 60,
+    rates: @read_rates(rates),
+  }
+
+  if rule.low > rule.high { fail mistake("'{name}' has a LOW that's above its HIGH") }
+  @declare(name, :rule(@rules.size))
+  @rules.push(rule)
+}
+
+// The words are in pairs of a target's name and its rate.
+fn Network.read_rates(self, words: [Str]) -> Map<Target, Int> {
+  var rates = Map<Target, Int>()
+  for pair in words.chunks(2) {
+    name = pair[0]
+    (target, rate) = match @find(name) {
+      :canal(id) if @canals[id].drive is :pumped => (Target.pump(id), syntax.pump_rate(pair[1]))
+      :intake(id) => (Target.intake(id), syntax.intake_rate(pair[1]))
+      else => fail mistake("'{name}' isn't a pump or an intake")
+    }
+
+    if rates.has(target) { fail mistake("the rule names '{name}' twice") }
+    rates[target] = rate
+  }
+
+  rates
 }
 
 fn Network.find_node(self, name: Str) -> Size {

@@ -59,3 +59,54 @@ test "numbers are checked at the ends of their ranges" {
   expect mistake_in("water a {salinity}")
     == "a salinity in mg/L has to be a whole number from 0 to 1,000,000, and not '{salinity}'"
 }
+
+const mill_and_farm = "pump mill weir sea 5 100\nintake farm weir\n"
+
+test "a rule is read, up to the ends of its ranges" {
+  network = network_of(
+    "water sea 30000\njunction weir\n" + mill_and_farm + """
+      rule shut sea 0 0 0 farm 0
+      rule flush weir 1000000 500 1000000 farm 1000000000 mill -1000000000
+      """
+  )
+  shut = Map.of_pairs([(Target.intake(0), 0)])
+  flush = Map.of_pairs([(Target.intake(0), 1_000_000_000), (Target.pump(0), -1_000_000_000)])
+  expect network.rules == [
+    Rule { name: "shut", node: 0, high: 0, low: 0, wait: 0, rates: shut },
+    Rule { name: "flush", node: 1, high: 1_000_000, low: 500, wait: 60_000_000, rates: flush },
+  ]
+}
+
+fn mistake_in_rule(rest: Str) -> Text { mistake_in("{mill_and_farm}rule {rest}") }
+
+test "a mistake in a rule is explained" {
+  expect mistake_in_rule(each("", "a sea 2 1 0", "a sea 2 1 0 mill", "a sea 2 1 0 mill 0 farm"))
+    == "expected rule NAME PLACE HIGH LOW MINUTES TARGET RATE [TARGET RATE ...]"
+  expect mistake_in_rule("a farm 2 1 0 mill 0") == "'farm' isn't a junction or open water"
+  expect mistake_in_rule("a sea 1 2 0 mill 0") == "'a' has a LOW that's above its HIGH"
+  expect mistake_in_rule("a sea 2 1 0 mill 0 farm 0 mill 0") == "the rule names 'mill' twice"
+  expect mistake_in_rule("a sea 2 1 0 cut 0") == "'cut' isn't a pump or an intake"
+  expect mistake_in_rule("a sea 2 1 0 sea 0") == "'sea' isn't a pump or an intake"
+}
+
+test "a rule's numbers are checked" {
+  (rest, what) = each(
+    ("1000001 1 0 mill 0", "a salinity in mg/L"),
+    ("2 -1 0 mill 0", "a salinity in mg/L"),
+    ("2 1 -1 mill 0", "a wait in minutes"),
+    ("2 1 0.5 mill 0", "a wait in minutes"),
+    ("2 1 1000001 mill 0", "a wait in minutes"),
+    ("2 1 0 mill -1000000001", "a pump's L/s"),
+    ("2 1 0 farm -1", "an intake's L/s"),
+  )
+  expect mistake_in_rule("a sea {rest}").starts_with("{what} has to be a whole number")
+}
+
+test "a rule's name works like any other" {
+  rest = "sea 2 1 0 mill 0"
+  expect mistake_in_rule("1a {rest}").starts_with("'1a' isn't a name")
+  expect mistake_in_rule("farm {rest}") == "'farm' has already been declared"
+  expect mistake_in_rule("a {rest}\nwater a 0") == "'a' has already been declared"
+  expect mistake_in_rule("a {rest} b 0\nintake b weir") == "nothing named 'b' has been declared"
+  expect mistake_in_rule("a {rest}\nrule b {rest} a 0") == "'a' isn't a pump or an intake"
+}

@@ -6,9 +6,6 @@ import ./network { Network }
 import ./parcel { Salinity }
 import ./syntax { mistake }
 
-// In litres a second. It's five times the Amazon, and low enough that no sum of rates overflows.
-const max_rate = 1_000_000_000
-
 pub data Entry { time: Moment, event: Event }
 
 pub type Event =
@@ -28,14 +25,14 @@ fn read_event(network: Network, words: [Str]) -> Event {
   match words {
     ["pump", name, rate] => {
       if network.find(name) is :canal(id) and network.canals[id].drive is :pumped {
-        return :pump(id, syntax.whole_number(rate, "a pump's L/s", -max_rate, max_rate))
+        return :pump(id, syntax.pump_rate(rate))
       }
 
       fail mistake("'{name}' isn't a pump")
     }
     ["intake", name, rate] => {
       :intake(id) = network.find(name) else fail mistake("'{name}' isn't an intake")
-      :intake(id, syntax.whole_number(rate, "an intake's L/s", 0, max_rate))
+      :intake(id, syntax.intake_rate(rate))
     }
     ["water", name, salinity] => {
       if network.find(name) is :node(id) and network.is_open(id) {

@@ -2,6 +2,9 @@
 
 import ./parcel { Salinity, max_salinity }
 
+// In litres a second. It's five times the Amazon, and low enough that no sum of rates overflows.
+const max_rate = 1_000_000_000
+
 // Something wrong with the input. The caller knows the file and the line, and adds them.
 pub data Mistake { message: Text }
 
@@ -22,3 +25,7 @@ pub fn whole_number(word: Str, what: Str, low: Int, high: Int) -> Int {
 }
 
 pub fn salinity(word: Str) -> Salinity { whole_number(word, "a salinity in mg/L", 0, max_salinity) }
+
+pub fn pump_rate(word: Str) -> Int { whole_number(word, "a pump's L/s", -max_rate, max_rate) }
+
+pub fn intake_rate(word: Str) -> Int { whole_number(word, "an intake's L/s", 0, max_rate) }
