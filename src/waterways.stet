@@ -39,6 +39,7 @@ pub type Waterways {
   places: List<Place>,
   streams: List<Stream> = [],
   taps: List<Tap>,
+  samples: List<Sample>,  // By node. That of open water is never read.
   pub readonly ledger: Ledger,
 
   // In seconds. Within a step this long, no water can pass through a whole canal.
@@ -49,6 +50,7 @@ pub type Waterways {
   claim water_in(@rings) == @ledger.litres_left() and salt_in(@rings) == @ledger.milligrams_left()
   claim every place in @places { place.litres() == 0 }
   claim every tap in @taps { @places.get(tap.junction) is some(:junction(_)) }
+  claim @samples.size == @places.size
   claim are_in_canal_order(@streams)
   // What flows into a junction flows out of it.
   claim every id, place in @places {
@@ -63,10 +65,11 @@ pub type Waterways {
     @rings.size == (old @rings).size
       and every id, ring in @rings { ring.capacity() == (old @rings)[id].capacity() }
   }
-  // Only a step changes what an intake sees.
+  // Only a step changes what an intake or a rule sees at a junction.
   claim every method except [step] {
-    @taps.size == (old @taps).size
-      and every id, tap in @taps { identical(tap.sample, (old @taps)[id].sample) }
+    identical(@samples, old @samples)
+      and @taps.size == (old @taps).size
+      and every id, tap in @taps { tap.junction == (old @taps)[id].junction }
   }
   // Only new water from outside can widen the range of salinities.
   claim every method except [set_salinity] {
@@ -78,15 +81,15 @@ pub type Waterways {
 // The last water that flowed through a junction, or until any has, the mix that it starts as.
 pub data Sample { water: Parcel, has_flowed: Bool }
 
-// An intake, and what it sees at its junction.
-type Tap { junction: Size, rate: Int = 0, sample: Sample }
+// An intake, and what it draws in litres a second.
+type Tap { junction: Size, rate: Int = 0 }
 
 // Every canal starts full and still.
 pub fn Waterways.new(network: Network, capacity: Capacity) -> Waterways {
   claim result.fits(network)
   claim every id, ring in result.rings { starts_as(ring, network.canals[id], capacity) }
   claim result.ledger == Ledger { at_start: result.ledger.at_start }  // Nothing has crossed yet.
-  claim every tap in result.taps { not tap.sample.has_flowed }
+  claim every sample in result.samples { not sample.has_flowed }
   claim every low: Salinity, high: Salinity {
     if starts_between(network, low, high) { result.is_between(low, high) }
   }
@@ -102,7 +105,6 @@ pub fn Waterways.new(network: Network, capacity: Capacity) -> Waterways {
     rings.push(ring)
   }
 
-  mixes = starting_mixes(network)
   Waterways {
     ledger: Ledger { at_start: total_in(rings) },
     rings,
@@ -110,10 +112,8 @@ pub fn Waterways.new(network: Network, capacity: Capacity) -> Waterways {
       :open_water(salinity) => Place.open_water(salinity)
       :junction => Place.junction(Parcel.empty())
     }),
-    taps: network.intakes.map(intake => Tap {
-      junction: intake.junction,
-      sample: Sample { water: mixes[intake.junction], has_flowed: false },
-    }),
+    taps: network.intakes.map(intake => Tap { junction: intake.junction }),
+    samples: starting_mixes(network).map(water => Sample { water, has_flowed: false }),
   }
 }
 
@@ -142,7 +142,14 @@ fn starting_mixes(network: Network) -> List<Parcel> {
   mixes
 }
 
-pub fn Waterways.sample(self, intake: Size) -> Sample { @taps[intake].sample }
+pub fn Waterways.sample(self, intake: Size) -> Sample { @samples[@taps[intake].junction] }
+
+// What a rule reads: a litre of open water, or the last water that flowed at a junction, if any
+// has.
+pub fn Waterways.reading(self, node: Size) -> Parcel? {
+  if @places[node] is :open_water(salinity) { return Parcel(1, salinity, 0.0) }
+  if @samples[node].has_flowed { @samples[node].water } else { none }
+}
 
 pub fn Waterways.stored(self) -> Amount {
   claim result.litres == @ledger.litres_left() and result.milligrams == @ledger.milligrams_left()
@@ -259,10 +266,11 @@ pub fn Waterways.step(edit self, seconds: Int, now: Int) {
   claim every id, place in @places { place.has_gained((old @places)[id], 0) }
   claim @ledger.drawn.litres == old @ledger.drawn.litres + @taps.sum(tap => tap.rate) * seconds
 
-  // An intake's water counts as having flowed from the first step that brings any to its junction.
-  claim every id, tap in @taps {
-    tap.sample.has_flowed
-      == ((old @taps)[id].sample.has_flowed or rate_into(@streams, tap.junction) > 0)
+  // A junction's water counts as having flowed from the first step that brings any to it.
+  claim every id, sample in @samples {
+    if @places[id] is :junction(_) {
+      sample.has_flowed == ((old @samples)[id].has_flowed or rate_into(@streams, id) > 0)
+    }
   }
 
   prove water_at(@places) == 0 and salt_at(@places) == 0
@@ -271,7 +279,7 @@ pub fn Waterways.step(edit self, seconds: Int, now: Int) {
   spec drained = @rings
 
   // Sampling comes first, so that intakes at the same junction see the same water.
-  take_samples(edit @taps, @places)
+  take_samples(@streams, @places, edit @samples)
   draw_at_intakes(@taps, seconds, edit @places, edit @ledger.drawn)
   fill_canals(@streams, seconds, now, edit @rings, edit @places, edit @ledger.let_in)
   proof empty_junctions_hold_nothing(@places)
@@ -333,16 +341,16 @@ fn drain_canals(
   }
 }
 
-fn take_samples(edit taps: [Tap], places: [Place]) {
+fn take_samples(streams: [Stream], places: [Place], edit samples: [Sample]) {
   claim every low: Salinity, high: Salinity {
-    if samples_between(old taps, low, high) and places_between(places, low, high) {
-      samples_between(taps, low, high)
+    if samples_between(old samples, low, high) and places_between(places, low, high) {
+      samples_between(samples, low, high)
     }
   }
 
-  for edit tap in taps {
-    if places[tap.junction] is :junction(pool) and pool.volume > 0 {
-      tap.sample = Sample { water: pool, has_flowed: true }
+  for stream in streams {
+    if places[stream.target] is :junction(pool) and pool.volume > 0 {
+      samples[stream.target] = Sample { water: pool, has_flowed: true }
     }
   }
 }

@@ -28,6 +28,19 @@ test "a front stays sharp, and arrives when the canal has been flushed once" {
   expect waterways.sample(0).water.entered == 200.0
 }
 
+test "open water can be read at once, and a junction with no intake once water has flowed" {
+  text = "water sea 9000\njunction bend\npump up sea bend 1 100\ncanal down bend sea 1 700"
+  var waterways = flowing(text, [10, 10], [])
+  waterways.set_salinity(0, 8000)
+  expect waterways.reading(0)?.salinity() == 8000.0 and waterways.reading(1) is none
+  waterways.step(100, 100)
+  expect waterways.reading(1)?.salinity() == 100.0
+  waterways.step(100, 200)
+  waterways.set_flows(network_of(text), [0, 0], [])
+  waterways.step(100, 300)
+  expect waterways.reading(1)?.salinity() == 8000.0
+}
+
 test "a junction mixes by flow" {
   text = one_canal + "\nwater lake 1000\npump feed end lake 3 100"
   var waterways = flowing(text, [10, -30], [40])
@@ -92,7 +105,7 @@ test "whatever the pumps do, nothing is made or lost, and salinity and age stay 
     expect at_start.milligrams + let_in.milligrams
       == stored.milligrams + let_out.milligrams + drawn.milligrams
     for water in waterways.rings.flat_map(ring => ring.parcels())
-        + waterways.taps.map(tap => tap.sample.water) {
+        + waterways.samples.map(sample => sample.water) {
       expect 137 * water.volume <= water.salt <= 9001 * water.volume
       expect 0.0 <= water.entered <= F64(now)
     }

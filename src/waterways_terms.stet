@@ -143,11 +143,11 @@ spec fn starts_between(network: Network, low: Int, high: Int) -> Bool {
     }
 }
 
-// All the water in the canals, in open water and at the intakes has a salinity in this range.
+// All the water in the canals, in open water and at the junctions has a salinity in this range.
 spec fn Waterways.is_between(self, low: Int, high: Int) -> Bool {
   rings_between(@rings, low, high)
     and places_between(@places, low, high)
-    and samples_between(@taps, low, high)
+    and samples_between(@samples, low, high)
 }
 
 spec fn rings_between(rings: [Ring], low: Int, high: Int) -> Bool {
@@ -163,8 +163,8 @@ spec fn places_between(places: [Place], low: Int, high: Int) -> Bool {
   }
 }
 
-spec fn samples_between(taps: [Tap], low: Int, high: Int) -> Bool {
-  every tap in taps { tap.sample.water.is_between(low, high) }
+spec fn samples_between(samples: [Sample], low: Int, high: Int) -> Bool {
+  every sample in samples { sample.water.is_between(low, high) }
 }
 
 proof fn one_stream_to_a_canal(streams: [Stream], at: Int) {
