@@ -1,0 +1,33 @@
+fn rule_with(wait: Int) -> Rule {
+  Rule { name: "shut", node: 0, high: 400, low: 250, wait, rates: Map() }
+}
+
+// Takes a step of a minute for each salinity, and returns a 1 for each that it was on for.
+fn Switch.states(edit self, rule: Rule, salinities: [Int]) -> Text {
+  var states = ""
+  for minute, salinity in salinities {
+    @judge(rule, Parcel(10, salinity, 0.0), minute * 60)
+    @count_step(60)
+    states += "{Int(@is_on())}"
+  }
+
+  states
+}
+
+test "a rule turns on above HIGH, and off at LOW" {
+  var switch = Switch()
+  expect switch.states(rule_with(0), [400, 401, 251, 250, 400, 900, 0]) == "0110010"
+  expect switch.first_on == 60 and switch.seconds_on == 180 and switch.starts == 2
+}
+
+test "the wait counts from each start, and not from the last salty water" {
+  var switch = Switch()
+  expect switch.states(rule_with(each(121, 180)), [900, 0, 900, 0, 900, 0, 0, 0]) == "11101110"
+}
+
+test "one milligram decides, however much water there is" {
+  var switch = Switch(), water = Parcel(parcel.max_litres - 1, 400, 0.0)
+  water.merge(Parcel(1, 401, 0.0))
+  switch.judge(rule_with(0), water, 0)
+  expect switch.is_on()
+}
