@@ -1,6 +1,7 @@
 import big { Integer }
 import random
-import ./samples { Rates, gain_at, network_of, possible_rates, random_network, random_rates }
+import ./rates { Rates }
+import ./samples { gain_at, network_of, possible_rates, random_network, random_rates }
 
 fn flows_in(text: Str, pumping: [Int], draws: [Int]) -> List<Int> {
   network = network_of(text)

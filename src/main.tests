@@ -132,14 +132,22 @@ test "a reader that goes away ends the tool with 141" with scenarios {
 data Report { rows: List<Text>, verdicts: List<Text> }
 
 // Runs a season on 1 April, so each line of the schedule begins with just a time of day.
-fn report_of(network_text: Str, lines: [Str], options: Str = "") -> Report {
+fn run_in_april(network_text: Str, lines: [Str], options: Str) -> CommandResult {
   write_file("network", network_text)
   write_file("schedule", lines.map(line => "2027-04-01T{line}\n").join(""))
-  outcome = run_command("network schedule {options}")
+  run_command("network schedule {options}")
+}
+
+fn without_date(output: Str) -> List<Text> {
+  output.lines().map(line => line.trim_prefix("2027-04-01T"))
+}
+
+fn report_of(network_text: Str, lines: [Str], options: Str = "") -> Report {
+  outcome = run_in_april(network_text, lines, options)
   expect outcome.exit_code == 0
   summary = outcome.stderr.lines()
   Report {
-    rows: outcome.stdout.lines()[1..].map(row => row.trim_prefix("2027-04-01T")),
+    rows: without_date(outcome.stdout)[1..],
     verdicts: summary[..summary.size - 2].map(line => "{line}"),
   }
 }
@@ -310,6 +318,38 @@ test "a junction dilutes the worst salinity, and passes it on" with scenarios {
       "bulbs: never over 370 mg/L, peak 250.0 mg/L"
         + ", but merging may hide a warning from 2027-04-01T04:00:00Z",
       "grass: never over 380 mg/L, peak 250.0 mg/L",
+    ]
+  })
+}
+
+test "a refused flow names the rules that are on" with scenarios {
+  with_tool(() => {
+    network_text = """
+      water river 100
+      junction j
+      pump inlet river j 60 100
+      intake farm j 500
+      rule shut river 1000 900 0 inlet 0
+      rule ration river 400 300 0 inlet 50 farm 50
+      """
+    lines = [
+      "00:00:00Z pump inlet 100",
+      "00:00:00Z intake farm 100",
+      "00:20:00Z water river 450",
+      "00:40:00Z intake farm 70",
+      "01:10:00Z water river 2000",
+      "02:00:00Z end",
+    ]
+    outcome = run_in_april(network_text, lines, "--every 20m")
+    expect outcome.exit_code == 1
+    expect outcome.stderr
+      == "parcels: schedule: at 2027-04-01T01:10:00Z, the area around 'j' would lose 50 L/s, "
+        + "and no free canal joins it to open water (rules on: shut, ration)\n"
+    expect without_date(outcome.stdout)[1..] == [
+      "00:00:00Z,farm,100.0,100.0,0.0",
+      "00:20:00Z,farm,100.0,100.0,0.2",
+      "00:40:00Z,farm,100.0,100.0,0.3",
+      "01:00:00Z,farm,450.0,450.0,0.3",
     ]
   })
 }

@@ -5,7 +5,7 @@
 import ./flows { Routes }
 import ./network { Network }
 import ./plain_canal { PlainCanal, Water, mix }
-import ./samples { Rates }
+import ./rates { Rates }
 
 // A stretch of time in which nothing is changed. Each node has a salinity, which only matters for
 // open water.

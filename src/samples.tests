@@ -2,6 +2,7 @@
 
 import random
 import ./network { Network }
+import ./rates { Rates }
 
 pub fn network_of(text: Str) -> Network {
   var network = Network()
@@ -48,9 +49,6 @@ pub fn random_network(
 
   network_of(text)
 }
-
-// A rate for each canal, which is 0 for a free one, and a rate for each intake.
-pub data Rates { pumping: List<Int>, draws: List<Int> }
 
 // A third of them are off. They needn't balance in an area that only pumps can reach.
 pub fn random_rates(edit rng: random.Rng, network: Network, most: Int) -> Rates {

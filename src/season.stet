@@ -4,8 +4,10 @@
 import ./flows { Routes, Unbalanced }
 import ./gauge { Gauge }
 import ./network { Network }
+import ./rates { Rates }
 import ./ring { Capacity }
 import ./schedule { Entry, time_text }
+import ./switch { Switch }
 import ./syntax { mistake }
 import ./waterways { Amount, TooFast, Waterways }
 
@@ -26,20 +28,27 @@ pub type Season {
   settings: Settings,
   waterways: Waterways,
   gauges: List<Gauge>,
+  switches: List<Switch>,
   stage: Stage = :not_begun,
   start: Moment = Moment.epoch(),
 
   // Seconds since the start.
   now: Int = 0,
 
-  // The rates that the schedule has set, by canal and by intake, and whether the water has yet to
-  // follow them. They only have to balance once time moves on.
-  pumping: List<Int>,
-  draws: List<Int>,
+  // The rates that the schedule has set, those that the water follows, and whether a line or a
+  // switch has put the latter out of date. They only have to balance once time moves on.
+  scheduled: Rates,
+  in_force: Rates,
   has_new_rates: Bool = false,
 }
   claim @routes.fits(@network) and @waterways.fits(@network)
-  claim @has_new_rates or has_rates(@waterways, @network, @pumping, @draws)
+  claim @has_new_rates or @follows_rules()
+
+// The water is set to move at the schedule's rates, as overruled by the rules that are on.
+spec fn Season.follows_rules(self) -> Bool {
+  @in_force.are_in_force(@scheduled, @network.rules, @switches)
+    and has_rates(@waterways, @network, @in_force.pumping, @in_force.draws)
+}
 
 // Every pump and every intake is set to move just this much.
 spec fn has_rates(waterways: Waterways, network: Network, pumping: [Int], draws: [Int]) -> Bool {
@@ -55,18 +64,22 @@ pub fn Season.new(take network: Network, settings: Settings) -> Season {
     routes: Routes(network),
     settings,
     waterways: Waterways(network, settings.capacity),
-    pumping: List.filled(network.canals.size, 0),
-    draws: List.filled(network.intakes.size, 0),
+    scheduled: Rates.all_off(network),
+    in_force: Rates.all_off(network),
     gauges: network.intakes.map(intake => Gauge(intake.limit)),
+    switches: List.filled(network.rules.size, Switch()),
     network,
   }
 }
 
 // Runs up to the time on a line of the schedule, and then does what the line says.
 pub fn Season.follow<E>(edit self, line: [u8], write: fn([u8]) fails E) {
-  // Water only ever moves at the rates that the earlier lines have set.
-  claim before Waterways.step(moved, _, _) {
-    has_rates(moved, old @network, old @pumping, old @draws)
+  // Water only ever moves at the rates that the earlier lines have set, as the rules overrule them.
+  claim never uses Waterways.step except [Season.step]
+  claim before Season.step(season, _) {
+    season.follows_rules()
+      and identical(season.network, old @network)
+      and season.scheduled == old @scheduled
   }
 
   entry = schedule.read_entry(@network, line) else return
@@ -83,11 +96,11 @@ pub fn Season.follow<E>(edit self, line: [u8], write: fn([u8]) fails E) {
 
   match entry.event {
     :pump(canal, rate) => {
-      @pumping[canal] = rate
+      @scheduled.pumping[canal] = rate
       @has_new_rates = true
     }
     :intake(intake, rate) => {
-      @draws[intake] = rate
+      @scheduled.draws[intake] = rate
       @has_new_rates = true
     }
     :water(node, salinity) => @waterways.set_salinity(node, salinity)
@@ -110,25 +123,43 @@ fn Season.run_until<E>(edit self, until: Int, write: fn([u8]) fails E) {
     fail mistake("the time goes back from {@time_at(@now)} to {@time_at(until)}")
   }
 
-  if until > @now and @has_new_rates { @apply_rates() }
   while @now < until {
-    invariant @now >= until or has_rates(@waterways, old @network, old @pumping, old @draws)
-
+    @judge_rules()
+    if @has_new_rates { @apply_rates() }
     until_row = @settings.row_interval - @now % @settings.row_interval
     seconds =
       min(min(@settings.longest_step, @waterways.longest_step), min(until_row, until - @now))
-    @now += seconds
-    @waterways.step(seconds, @now)
-    for intake in 0..@gauges.size {
-      @gauges[intake].observe(@waterways.sample(intake), @now - seconds, seconds)
-    }
-
+    @step(seconds)
     if seconds == until_row { write(@take_rows()) }
   }
 }
 
+fn Season.judge_rules(edit self) {
+  for id, rule in @network.rules {
+    was_on = @switches[id].is_on()
+    @switches[id].judge(rule, @waterways.reading(rule.node), @now)
+    if @switches[id].is_on() != was_on { @has_new_rates = true }
+  }
+}
+
+fn Season.step(edit self, seconds: Int) {
+  claim before Waterways.step(moved, _, _) { identical(moved, old @waterways) }
+
+  @now += seconds
+  @waterways.step(seconds, @now)
+  for intake in 0..@gauges.size {
+    @gauges[intake].observe(@waterways.sample(intake), @now - seconds, seconds)
+  }
+
+  for edit switch in @switches { switch.count_step(seconds) }
+}
+
 fn Season.apply_rates(edit self) {
-  @waterways.set_flows(@network, @routes.flows(@network, @pumping, @draws), @draws) catch e {
+  require @has_new_rates
+
+  @in_force = @scheduled.overruled(@network.rules, @switches)
+  Rates { pumping, draws } = @in_force
+  @waterways.set_flows(@network, @routes.flows(@network, pumping, draws), draws) catch e {
     reason = match e {
       Unbalanced(unbalanced) => @explain_unbalanced(unbalanced)
       TooFast(:canal(id)) =>
@@ -137,7 +168,7 @@ fn Season.apply_rates(edit self) {
         "more water would reach '{@network.nodes[id].name}' in a second than a parcel can hold"
     }
 
-    fail ImpossibleFlow { message: "at {@time_at(@now)}, {reason}" }
+    fail ImpossibleFlow { message: "at {@time_at(@now)}, {reason}{@note_of_rules_on()}" }
   }
 
   @has_new_rates = false
@@ -147,6 +178,15 @@ fn Season.explain_unbalanced(self, unbalanced: Unbalanced) -> Text {
   change = if unbalanced.surplus > 0 { "gain" } else { "lose" }
   "the area around '{@network.nodes[unbalanced.junction].name}' would {change} "
     + "{unbalanced.surplus.abs()} L/s, and no free canal joins it to open water"
+}
+
+fn Season.note_of_rules_on(self) -> Text {
+  var names = List<Text>()
+  for id, rule in @network.rules {
+    if @switches[id].is_on() { names.push(rule.name) }
+  }
+
+  if names.is_empty() { "" } else { " (rules on: {names.join(", ")})" }
 }
 
 // Returns a row for each intake, and starts their peaks afresh.

@@ -2,7 +2,7 @@ import random
 import tasks
 import time
 import ./plain_season { Period, PlainSeason, Row, april_time }
-import ./samples { Rates, network_of, possible_rates, random_network }
+import ./samples { network_of, possible_rates, random_network }
 import ./syntax { Mistake }
 
 // At 100 L/s, water takes three hours to pass through the cut.
@@ -105,6 +105,26 @@ test "a junction takes a billion cubic metres a second of the saltiest water, an
 test "a canal has to hold a second of its flow" {
   expect rows_of(one_canal, "2027-04-01 intake farm 1080001\n2027-04-02 end") fails ImpossibleFlow {
     message: "at 2027-04-01T00:00:00Z, the flow would empty 'cut' in less than a second",
+  }
+}
+
+test "only the rates in force have to be possible" {
+  network = one_canal + "\nrule ration sea 500 500 0 farm 100"
+  too_fast = "2027-04-01 intake farm 1080001\n"
+  expect rows_of(network, too_fast + "2027-04-02 end")
+    == rows_of(one_canal, "2027-04-01 intake farm 100\n2027-04-02 end")
+  expect rows_of(
+    network,
+    too_fast + "2027-04-02 water sea 0\n2027-04-03 end",
+  ) fails ImpossibleFlow {
+    message: "at 2027-04-02T00:00:00Z, the flow would empty 'cut' in less than a second",
+  }
+}
+
+test "a rule can be refused between two lines of the schedule" {
+  network = one_canal + "\nrule idle end 9000 0 0 farm 0\nrule gulp end 500 500 0 farm 1080001"
+  expect rows_of(network, "2027-04-01 intake farm 100\n2027-04-02 end") fails ImpossibleFlow {
+    message: "at 2027-04-01T03:05:00Z, the flow would empty 'cut' in less than a second (rules on: gulp)",
   }
 }
 

@@ -1,6 +1,7 @@
 import random
 import ./flows { Routes }
-import ./samples { Rates, network_of, possible_rates, random_network }
+import ./rates { Rates }
+import ./samples { network_of, possible_rates, random_network }
 
 fn flowing(text: Str, flows: [Int], draws: [Int]) -> Waterways {
   network = network_of(text)
