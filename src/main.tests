@@ -353,3 +353,79 @@ test "a refused flow names the rules that are on" with scenarios {
     ]
   })
 }
+
+const guarded_inlet = """
+  water river 200
+  water lake 300
+  junction j
+  pump inlet river j 60 200
+  canal ring lake j 60 300 1
+  intake farm j 500
+  rule shut river 400 250 0 inlet 0
+  """
+
+const salty_hour: [Str] = [
+  "00:00:00Z intake farm 100",
+  "00:00:00Z pump inlet 100",
+  "00:20:00Z water river 400",
+  "00:30:00Z water river 900",
+  "00:47:00Z pump inlet 50",
+  "01:00:00Z water river 251",
+  "01:30:00Z water river 250",
+  "02:00:00Z water river 900",
+  "02:00:00Z end",
+]
+
+const salty_hour_summary = """
+  farm: never over 500 mg/L, peak 350.0 mg/L
+  shut: first on at 2027-04-01T00:30:00Z, 1.0 hours in all, starts 1
+  inlet: moved 270000 L, scheduled 501000 L
+  water (L): 120000 at start + 720000 in - 0 out - 720000 drawn = 120000 at end
+  salt (mg): 30000000 at start + 205500000 in - 0 out - 202500000 drawn = 33000000 at end
+  """
+
+test "a rule shuts an inlet, which reopens at the schedule's latest rate" with scenarios {
+  with_tool(() => {
+    outcome = run_in_april(guarded_inlet, salty_hour, "--every 40m")
+    expect outcome.exit_code == 0
+    expect without_date(outcome.stdout)[1..] == [
+      "00:00:00Z,farm,300.0,300.0,0.0",
+      "00:40:00Z,farm,300.0,300.0,0.7",
+      "01:20:00Z,farm,300.0,300.0,0.2",
+      "02:00:00Z,farm,275.0,350.0,0.3",
+    ]
+    expect outcome.stderr.trim_end() == salty_hour_summary
+  })
+}
+
+test "a rule waits for water to flow, and standing water then holds it on" with scenarios {
+  with_tool(() => {
+    network_text = """
+      water river 100
+      junction j
+      junction k
+      canal c river j 30 900 1
+      canal d river k 30 900 1
+      intake farm j 500
+      rule stop j 500 400 0 farm 0
+      rule idle k 500 400 0 farm 7
+      """
+    lines = ["00:00:00Z water river 100", "00:25:00Z intake farm 100", "01:30:00Z end"]
+    outcome = run_in_april(network_text, lines, "--every 30m")
+    expect outcome.exit_code == 0
+    expect without_date(outcome.stdout)[1..] == [
+      "00:00:00Z,farm,900.0,900.0,0.0",
+      "00:30:00Z,farm,900.0,900.0,0.5",
+      "01:00:00Z,farm,900.0,900.0,1.0",
+      "01:30:00Z,farm,900.0,900.0,1.5",
+    ]
+    expect outcome.stderr.trim_end() == """
+      farm: first over 500 mg/L at 2027-04-01T00:25:00Z, 1.1 hours in all, peak 900.0 mg/L
+      stop: first on at 2027-04-01T00:30:00Z, 1.0 hours in all, starts 1
+      idle: never on
+      farm: moved 30000 L, scheduled 390000 L
+      water (L): 60000 at start + 30000 in - 0 out - 30000 drawn = 60000 at end
+      salt (mg): 54000000 at start + 3000000 in - 0 out - 27000000 drawn = 30000000 at end
+      """
+  })
+}

@@ -68,6 +68,13 @@ pub fn Network.find(self, name: Str) -> Part {
 
 pub fn Network.is_open(self, node: Size) -> Bool { @nodes[node].kind is :open_water(_) }
 
+pub fn Network.name_of(self, target: Target) -> Str {
+  match target {
+    :pump(canal) => @canals[canal].name
+    :intake(intake) => @intakes[intake].name
+  }
+}
+
 pub fn Network.read_line(edit self, line: [u8]) {
   words = syntax.words(line)
   match words[..] {

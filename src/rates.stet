@@ -14,6 +14,13 @@ pub fn Rates.all_off(network: Network) -> Rates {
   }
 }
 
+pub fn Rates.of(self, target: Target) -> Int {
+  match target {
+    :pump(canal) => @pumping[canal]
+    :intake(intake) => @draws[intake]
+  }
+}
+
 fn Rates.set(edit self, target: Target, rate: Int) {
   match target {
     :pump(canal) => @pumping[canal] = rate

@@ -3,6 +3,7 @@
 
 import ./flows { Routes, Unbalanced }
 import ./gauge { Gauge }
+import ./meter { Meter, meters_for }
 import ./network { Network }
 import ./rates { Rates }
 import ./ring { Capacity }
@@ -29,6 +30,7 @@ pub type Season {
   waterways: Waterways,
   gauges: List<Gauge>,
   switches: List<Switch>,
+  meters: List<Meter>,
   stage: Stage = :not_begun,
   start: Moment = Moment.epoch(),
 
@@ -68,6 +70,7 @@ pub fn Season.new(take network: Network, settings: Settings) -> Season {
     in_force: Rates.all_off(network),
     gauges: network.intakes.map(intake => Gauge(intake.limit)),
     switches: List.filled(network.rules.size, Switch()),
+    meters: meters_for(network),
     network,
   }
 }
@@ -152,6 +155,7 @@ fn Season.step(edit self, seconds: Int) {
   }
 
   for edit switch in @switches { switch.count_step(seconds) }
+  for edit meter in @meters { meter.count_step(@in_force, @scheduled, seconds) }
 }
 
 fn Season.apply_rates(edit self) {
@@ -204,11 +208,18 @@ fn Season.take_rows(edit self) -> Text {
   rows
 }
 
-// Says when brackish water reached each intake, and accounts for all the water and salt.
+// Says when brackish water reached each intake and what the rules did, and accounts for all the
+// water and salt.
 pub fn Season.summary(self) -> Text {
   if not @waterways.is_conserved() { panic("water or salt has been made or lost") }
   var lines = List<Text>()
   for id, intake in @network.intakes { lines.push("{intake.name}: {@verdict(id)}") }
+  for id, rule in @network.rules { lines.push("{rule.name}: {@history(@switches[id])}") }
+  for meter in @meters {
+    name = @network.name_of(meter.target)
+    lines.push("{name}: moved {meter.moved} L, scheduled {meter.scheduled} L")
+  }
+
   lines.push(@account("water (L)", amount => amount.litres))
   lines.push(@account("salt (mg)", amount => amount.milligrams))
   lines.join("\n")
@@ -223,8 +234,7 @@ fn Season.verdict(self, intake: Size) -> Text {
   gauge = @gauges[intake]
   limit = @network.intakes[intake].limit
   warning = if gauge.first_over is some(first) {
-    hours = F64(gauge.seconds_over) / 3600.0
-    "first over {limit} mg/L at {@time_at(first)}, {hours.to_fixed(1)} hours in all"
+    "first over {limit} mg/L at {@time_at(first)}, {hours_in_all(gauge.seconds_over)}"
   } else {
     "never over {limit} mg/L"
   }
@@ -233,6 +243,13 @@ fn Season.verdict(self, intake: Size) -> Text {
   hidden_from = gauge.hidden_from else return verdict
   "{verdict}, but merging may hide a warning from {@time_at(hidden_from)}"
 }
+
+fn Season.history(self, switch: Switch) -> Text {
+  first = switch.first_on else return "never on"
+  "first on at {@time_at(first)}, {hours_in_all(switch.seconds_on)}, starts {switch.starts}"
+}
+
+fn hours_in_all(seconds: Int) -> Text { "{(F64(seconds) / 3600.0).to_fixed(1)} hours in all" }
 
 fn Season.account(self, title: Str, part: fn(Amount) -> i128) -> Text {
   ledger = @waterways.ledger

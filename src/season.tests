@@ -164,6 +164,17 @@ test "the summary gives the first of two short pulses, and the time that both la
     == "farm: first over 500 mg/L at 2027-04-01T03:00:00Z, 0.5 hours in all, peak 9000.0 mg/L"
 }
 
+test "the litres that were scheduled can be more than an Int holds" {
+  ages = 1 << 40
+  settings = Settings { capacity: 1, longest_step: ages, row_interval: ages }
+  var season = Season(network_of(one_canal + "\nrule shut sea 0 0 0 farm 0"), settings)
+  for line in ["2000-01-01 intake farm 1000000000", "2400-01-01 end"] {
+    season.follow(line, _ => {})
+  }
+
+  expect season.summary().lines()[2] == "farm: moved 0 L, scheduled 12622780800000000000 L"
+}
+
 test "water that's just at an intake's limit isn't over it" {
   day = "2027-04-01 intake farm 100\n2027-04-02 end"
   expect verdict_of(one_canal + " 9000", day) == "farm: never over 9000 mg/L, peak 9000.0 mg/L"
