@@ -429,3 +429,32 @@ test "a rule waits for water to flow, and standing water then holds it on" with 
       """
   })
 }
+
+test "the summary says when merging may have moved a switch, either way" with scenarios {
+  with_tool(() => {
+    network_text = """
+      water river 2100
+      junction j
+      canal c river j 120 100 1
+      intake farm j 3000
+      rule ration j 500 400 0 farm 50
+      rule stop j 2000 400 0 farm 0
+      """
+    lines = ["00:00:00Z intake farm 100", "00:40:00Z end"]
+    outcome = run_in_april(network_text, lines, "--every 20m --parcels 1")
+    expect outcome.exit_code == 0
+    expect without_date(outcome.stdout)[1..] == [
+      "00:00:00Z,farm,100.0,100.0,0.0",
+      "00:20:00Z,farm,1115.6,1115.6,0.3",
+      "00:40:00Z,farm,1523.0,1523.0,0.4",
+    ]
+    expect outcome.stderr.trim_end() == """
+      farm: never over 3000 mg/L, peak 1523.0 mg/L
+      ration: first on at 2027-04-01T00:10:00Z, 0.5 hours in all, starts 1, but merging may move a switch from 2027-04-01T00:10:00Z
+      stop: never on, but merging may move a switch from 2027-04-01T00:10:00Z
+      farm: moved 150000 L, scheduled 240000 L
+      water (L): 120000 at start + 150000 in - 0 out - 150000 drawn = 120000 at end
+      salt (mg): 12000000 at start + 315000000 in - 0 out - 135587366 drawn = 191412634 at end
+      """
+  })
+}

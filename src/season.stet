@@ -245,8 +245,14 @@ fn Season.verdict(self, intake: Size) -> Text {
 }
 
 fn Season.history(self, switch: Switch) -> Text {
-  first = switch.first_on else return "never on"
-  "first on at {@time_at(first)}, {hours_in_all(switch.seconds_on)}, starts {switch.starts}"
+  history = if switch.first_on is some(first) {
+    "first on at {@time_at(first)}, {hours_in_all(switch.seconds_on)}, starts {switch.starts}"
+  } else {
+    "never on"
+  }
+
+  doubtful_from = switch.doubtful_from else return history
+  "{history}, but merging may move a switch from {@time_at(doubtful_from)}"
 }
 
 fn hours_in_all(seconds: Int) -> Text { "{(F64(seconds) / 3600.0).to_fixed(1)} hours in all" }

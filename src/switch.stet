@@ -9,12 +9,16 @@ pub type Switch {
   pub readonly first_on: Int? = none,
   pub readonly seconds_on: Int = 0,
   pub readonly starts: Int = 0,
+
+  // The first judging at which the worst or the best salinity would have decided otherwise.
+  pub readonly doubtful_from: Int? = none,
 }
   // Nothing but judging turns it on or off.
   claim every method except [judge] { self == Switch { ..old self, seconds_on: @seconds_on } }
 
 pub fn Switch.new() -> Switch {
   claim not result.is_on() and result.first_on is none and result.starts == 0
+  claim result.doubtful_from is none
 
   Switch {}
 }
@@ -36,8 +40,28 @@ pub fn Switch.judge(edit self, rule: Rule, reading: Parcel?, now: Int) {
     }
   }
 
+  // Until a doubt is noted, any salinity from the best to the worst would have decided the same.
+  claim if reading is some(read) and @doubtful_from is none {
+    every salt in read.best_salt..=read.worst_salt {
+      (old self).would_be_on(rule, salt, read.volume, now) == @is_on()
+    }
+  }
+
+  // Only the first doubt is noted, and never for water whose best and worst are the same.
+  claim if @doubtful_from != old @doubtful_from {
+    old @doubtful_from is none
+      and @doubtful_from == now
+      and reading is some(read)
+      and read.best_salt < read.worst_salt
+  }
+
   water = reading else return
-  if not @would_be_on(rule, water.salt, water.volume, now) {
+  will_be_on = @would_be_on(rule, water.salt, water.volume, now)
+  is_doubtful = [water.best_salt, water.worst_salt].any(
+    salt => @would_be_on(rule, salt, water.volume, now) != will_be_on
+  )
+  if is_doubtful and @doubtful_from is none { @doubtful_from = now }
+  if not will_be_on {
     @on_since = none
   } else if not @is_on() {
     @on_since = now

@@ -31,3 +31,23 @@ test "one milligram decides, however much water there is" {
   switch.judge(rule_with(0), water, 0)
   expect switch.is_on()
 }
+
+// Judges water of one salinity, and then twice a full ring's merge of two others.
+fn doubt_after(first: Int, fresh: Int, salty: Int, wait: Int = 0) -> Int? {
+  var switch = Switch(), merged = Parcel(1, fresh, 0.0)
+  merged.merge_keeping_extremes(Parcel(1, salty, 0.0))
+  switch.judge(rule_with(wait), Parcel(1, first, 0.0), 0)
+  for now in [60, 120] { switch.judge(rule_with(wait), merged, now) }
+  switch.doubtful_from
+}
+
+test "a rule that's off doubts water that may be on either side of HIGH" {
+  expect doubt_after(0, each(0, 400), 401) == 60
+  expect doubt_after(0, 0, 400) is none and doubt_after(0, 401, 900) is none
+}
+
+test "a rule that's on doubts water that may be on either side of LOW, once it has waited" {
+  expect doubt_after(900, each(0, 250), 251) == 60
+  expect doubt_after(900, 0, 250) is none and doubt_after(900, 251, 900) is none
+  expect doubt_after(900, 0, 900, wait: 120) == 120
+}
