@@ -3,16 +3,28 @@
 // a plain version of their own.
 
 import ./flows { Routes }
-import ./network { Network }
+import ./network { Network, Target }
 import ./plain_canal { PlainCanal, Water, mix }
 import ./rates { Rates }
 
-// A stretch of time in which nothing is changed. Each node has a salinity, which only matters for
-// open water.
+// A stretch of time in which the schedule changes nothing. Each node has a salinity, which only
+// matters for open water.
 pub data Period { seconds: Int, rates: Rates, salinities: List<Int> }
 
-// The water at each node by the end of a step, and whether any has flowed there yet.
-data Step { start: Int, end: Int, seen: List<Water>, has_flowed: List<Bool> }
+data Step {
+  start: Int,
+  end: Int,
+  judgments: List<Judgment>,
+  scheduled: Rates,
+  in_force: Rates,
+
+  // The water at each node by the end of the step, and whether any has flowed there yet.
+  seen: List<Water>,
+  has_flowed: List<Bool>,
+}
+
+// Whether a rule is on, and whether the worst or the best salinity would have decided otherwise.
+data Judgment { is_on: Bool, is_doubtful: Bool }
 
 pub data Row { time: Int, intake: Text, water: Water, peak: F64 }
 
@@ -58,9 +70,12 @@ pub fn PlainSeason.new(
 }
 
 pub fn PlainSeason.run(edit self, period: Period) {
-  rates = Routes(@network).flows(@network, period.rates.pumping, period.rates.draws)
+  routes = Routes(@network)
   until = @now + period.seconds
   while @now < until {
+    judgments = List.filled_by(@network.rules.size, id => @judge(id, period))
+    in_force = @rates_in_force(period.rates, judgments)
+    rates = routes.flows(@network, in_force.pumping, in_force.draws)
     next_row = (@now / @row_interval + 1) * @row_interval
     var end = min(@now + @longest_step, min(next_row, until))
     for id, canal in @network.canals {
@@ -68,10 +83,55 @@ pub fn PlainSeason.run(edit self, period: Period) {
     }
 
     @grow_older(end - @now)
-    @move_water(period, rates, end - @now)
-    @steps.push(Step { start: @now, end, seen: @seen, has_flowed: @has_flowed })
+    @move_water(period, rates, in_force.draws, end - @now)
+    @steps.push(Step {
+      start: @now,
+      end,
+      judgments,
+      scheduled: period.rates,
+      in_force,
+      seen: @seen,
+      has_flowed: @has_flowed,
+    })
+
     @now = end
   }
+}
+
+fn PlainSeason.judge(self, id: Int, period: Period) -> Judgment {
+  at = @network.rules[id].node
+  if not @network.is_open(at) and not @has_flowed[at] {
+    return Judgment { is_on: false, is_doubtful: false }
+  }
+
+  water = if @network.is_open(at) { new_water(1, period.salinities[at]) } else { @seen[at] }
+  answers = [water.salt, water.worst, water.best].map(salt => @is_on_at(id, salt, water.volume))
+  Judgment { is_on: answers[0], is_doubtful: answers.has(true) and answers.has(false) }
+}
+
+fn PlainSeason.is_on_at(self, id: Int, salt: Int, volume: Int) -> Bool {
+  rule = @network.rules[id]
+  if salt > rule.high * volume { return true }
+  was_on = @steps.last() is some(last) and last.judgments[id].is_on
+  if not was_on or salt > rule.low * volume { return was_on }
+  turned_on = @steps.last_where(step => not step.judgments[id].is_on)?.end else 0
+  @now < turned_on + rule.wait
+}
+
+fn PlainSeason.rates_in_force(self, scheduled: Rates, judgments: [Judgment]) -> Rates {
+  Rates { pumping, draws } = scheduled
+  Rates {
+    pumping: List.filled_by(pumping.size, id => @ruled(:pump(id), judgments) else pumping[id]),
+    draws: List.filled_by(draws.size, id => @ruled(:intake(id), judgments) else draws[id]),
+  }
+}
+
+fn PlainSeason.ruled(self, target: Target, judgments: [Judgment]) -> Int? {
+  for id, rule in @network.rules {
+    if judgments[id].is_on and rule.rates.get(target) is some(rate) { return rate }
+  }
+
+  none
 }
 
 fn PlainSeason.grow_older(edit self, seconds: Int) {
@@ -81,7 +141,7 @@ fn PlainSeason.grow_older(edit self, seconds: Int) {
   }
 }
 
-fn PlainSeason.move_water(edit self, period: Period, rates: [Int], seconds: Int) {
+fn PlainSeason.move_water(edit self, period: Period, rates: [Int], draws: [Int], seconds: Int) {
   var arrivals = List.filled(@network.nodes.size, List<Water>())
   for id, canal in @network.canals {
     litres = rates[id] * seconds
@@ -100,7 +160,7 @@ fn PlainSeason.move_water(edit self, period: Period, rates: [Int], seconds: Int)
     }
 
     for id, intake in @network.intakes {
-      if intake.junction == node { @drawn.push(pool.scoop(period.rates.draws[id] * seconds)) }
+      if intake.junction == node { @drawn.push(pool.scoop(draws[id] * seconds)) }
     }
 
     for id, canal in @network.canals {
@@ -171,9 +231,47 @@ pub fn PlainSeason.summary(self) -> List<Text> {
     lines.push(line)
   }
 
+  for id, rule in @network.rules { lines.push("{rule.name}: {@history(id)}") }
+  for id, canal in @network.canals {
+    if @is_named(:pump(id)) {
+      lines.push("{canal.name}: {@totals(rates => rates.pumping[id])}")
+    }
+  }
+
+  for id, intake in @network.intakes {
+    if @is_named(:intake(id)) {
+      lines.push("{intake.name}: {@totals(rates => rates.draws[id])}")
+    }
+  }
+
   lines.push("water (L): {@account(water => water.volume)}")
   lines.push("salt (mg): {@account(water => water.salt)}")
   lines
+}
+
+fn PlainSeason.history(self, id: Int) -> Text {
+  var spells = List<(Int, Int)>(), line = "never on"
+  for steps in @steps.chunks_by(step => step.judgments[id].is_on) {
+    if steps[0].judgments[id].is_on { spells.push((steps[0].start, steps[steps.size - 1].end)) }
+  }
+
+  if spells.first() is some((first, _)) {
+    hours = F64(spells.sum(((start, end)) => end - start)) / 3600.0
+    line = "first on at {april_time(first)}, {hours.to_fixed(1)} hours in all, starts {spells.size}"
+  }
+
+  doubted = @steps.first_where(step => step.judgments[id].is_doubtful) else return line
+  "{line}, but merging may move a switch from {april_time(doubted.start)}"
+}
+
+fn PlainSeason.is_named(self, target: Target) -> Bool {
+  @network.rules.any(rule => rule.rates.has(target))
+}
+
+fn PlainSeason.totals(self, rate_in: fn(Rates) -> Int) -> Text {
+  moved = @steps.sum(step => rate_in(step.in_force).abs() * (step.end - step.start))
+  scheduled = @steps.sum(step => rate_in(step.scheduled).abs() * (step.end - step.start))
+  "moved {moved} L, scheduled {scheduled} L"
 }
 
 fn PlainSeason.account(self, part: fn(Water) -> Int) -> Text {

@@ -1,6 +1,7 @@
 // Networks for the tests of several modules.
 
 import random
+import ./flows { Routes }
 import ./network { Network }
 import ./rates { Rates }
 
@@ -78,6 +79,41 @@ pub fn possible_rates(edit rng: random.Rng, network: Network, most: Int) -> Rate
   }
 
   rates
+}
+
+// A rule's line for a network from `random_network`. Of the targets that could unbalance an area by
+// themselves it names all or none, so the network can carry whichever rules are on.
+pub fn random_rule(edit rng: random.Rng, network: Network, saltiest: Int) -> Text? {
+  chosen = possible_rates(edit rng, network, 30)
+  names_closed_areas = rng.below(2) == 0
+  var pairs = List<Text>()
+  for id, canal in network.canals {
+    if canal.drive is not :pumped { continue }
+    var alone = Rates.all_off(network)
+    alone.pumping[id] = 1
+    is_named = if can_carry(network, alone) { rng.below(2) == 0 } else { names_closed_areas }
+    if is_named { pairs.push("{canal.name} {chosen.pumping[id]}") }
+  }
+
+  for id, intake in network.intakes {
+    var alone = Rates.all_off(network)
+    alone.draws[id] = 1
+    is_named = if can_carry(network, alone) { rng.below(2) == 0 } else { names_closed_areas }
+    if is_named { pairs.push("{intake.name} {chosen.draws[id]}") }
+  }
+
+  if pairs.is_empty() { return none }
+  rng.shuffle(edit pairs)
+  place = rng.below(network.nodes.size)
+  high = rng.below(saltiest + 1)
+  low = [high, rng.below(high + 1)][rng.below(2)]
+  minutes = [0, 5, rng.below(200)][rng.below(3)]
+  "rule r{network.rules.size} n{place} {high} {low} {minutes} {pairs.join(" ")}"
+}
+
+fn can_carry(network: Network, rates: Rates) -> Bool {
+  _ = Routes(network).flows(network, rates.pumping, rates.draws) catch _ { return false }
+  true
 }
 
 // How much more flows into a node than out of it.

@@ -2,7 +2,7 @@ import random
 import tasks
 import time
 import ./plain_season { Period, PlainSeason, Row, april_time }
-import ./samples { network_of, possible_rates, random_network }
+import ./samples { network_of, possible_rates, random_network, random_rule }
 import ./syntax { Mistake }
 
 // At 100 L/s, water takes three hours to pass through the cut.
@@ -386,9 +386,14 @@ data RandomSeason { network: Network, settings: Settings, periods: List<Period>,
 fn RandomSeason.new(
   edit rng: random.Rng,
   ceilings: [Int] = [2, 30_000, 1_000_000],
+  rule_count: Int = 0,
 ) -> RandomSeason {
   saltiest = ceilings[rng.below(ceilings.size)]
-  network = random_network(edit rng, 0, saltiest)
+  var network = random_network(edit rng, 0, saltiest)
+  for _ in 0..rule_count {
+    if random_rule(edit rng, network, saltiest) is some(line) { network.read_line(line) }
+  }
+
   settings = Settings {
     capacity: [1, 2, 3, 8, 64][rng.below(5)],
     longest_step: [300, 200 + rng.below(2000), 86_400][rng.below(3)],
@@ -423,9 +428,8 @@ fn RandomSeason.verdicts(self) -> List<Text> {
   @run(edit output).summary().lines()[..@network.intakes.size].map(line => "{line}")
 }
 
-test "a season agrees with a plain one, in every row and in its summary" (seed: u32) {
-  var rng = random.new(seed), output = List<u8>()
-  drawn = RandomSeason(edit rng)
+fn expect_same_as_plain(drawn: RandomSeason) {
+  var output = List<u8>()
   Settings { capacity, longest_step, row_interval } = drawn.settings
   var plain = PlainSeason(drawn.network, capacity, longest_step, row_interval)
   for period in drawn.periods { plain.run(period) }
@@ -439,6 +443,16 @@ test "a season agrees with a plain one, in every row and in its summary" (seed: 
     age = F64(now) - season.waterways.sample(id).water.entered
     expect (age - plain.seen[intake.junction].age).abs() < 1e-6
   }
+}
+
+test "a season agrees with a plain one, in every row and in its summary" (seed: u32) {
+  var rng = random.new(seed)
+  expect_same_as_plain(RandomSeason(edit rng))
+}
+
+test "a season with rules agrees with a plain one too" (seed: u32) {
+  var rng = random.new(seed)
+  expect_same_as_plain(RandomSeason(edit rng, rule_count: 4))
 }
 
 test "locks that stay shut change no warning and no peak" (seed: u32) {
