@@ -23,6 +23,7 @@ data Options {
   every: Interval = 1h,      // the time between rows
   step: Interval = 5m,       // the longest step of the simulation
   parcels: Capacity = 64,    // the most parcels that a canal keeps
+  as_run: Bool,              // print the schedule as it was carried out, in place of the rows
 }
 
 Options is cli.Cli { network as "NETWORK", schedule as "SCHEDULE" }
@@ -73,6 +74,7 @@ fn run(options: Options) {
     capacity: options.parcels,
     longest_step: options.step.seconds(),
     row_interval: options.every.seconds(),
+    output: if options.as_run { :as_run } else { :rows },
   }
 
   var season = Season(read_network(options.network), settings)

@@ -458,3 +458,106 @@ test "the summary says when merging may have moved a switch, either way" with sc
       """
   })
 }
+
+test "--as-run prints what was named or changed, and the same summary" with scenarios {
+  with_tool(() => {
+    outcome = run_in_april(guarded_inlet, salty_hour, "--every 40m --as-run")
+    expect outcome.exit_code == 0
+    expect without_date(outcome.stdout) == [
+      "00:00:00Z pump inlet 100",
+      "00:00:00Z intake farm 100",
+      "00:20:00Z water river 400",
+      "00:30:00Z water river 900",
+      "00:30:00Z pump inlet 0",
+      "00:47:00Z pump inlet 0",
+      "01:00:00Z water river 251",
+      "01:30:00Z water river 250",
+      "01:30:00Z pump inlet 50",
+      "02:00:00Z end",
+    ]
+    expect outcome.stderr.trim_end() == salty_hour_summary
+  })
+}
+
+test "a rule's wait cuts no step short" with scenarios {
+  with_tool(() => {
+    network_text = """
+      water sea 3000
+      water lake 100
+      junction harbour
+      junction fields
+      pump lock sea harbour 12 100
+      pump outfall harbour sea 60 100
+      canal dune harbour fields 30 100 1
+      canal ring lake fields 60 100 1
+      intake farm fields 500
+      rule flush harbour 1000 500 28 outfall 100
+      """
+    lines = ["00:00:00Z pump lock 10", "00:00:00Z intake farm 20", "02:05:00Z end"]
+    outcome = run_in_april(network_text, lines, "--every 30m --as-run")
+    expect outcome.exit_code == 0
+    expect without_date(outcome.stdout) == [
+      "00:00:00Z pump lock 10",
+      "00:00:00Z intake farm 20",
+      "00:25:00Z pump outfall 100",
+      "00:55:00Z pump outfall 0",
+      "01:00:00Z pump outfall 100",
+      "01:30:00Z pump outfall 0",
+      "01:35:00Z pump outfall 100",
+      "02:05:00Z end",
+    ]
+    expect outcome.stderr.trim_end() == """
+      farm: never over 500 mg/L, peak 100.0 mg/L
+      flush: first on at 2027-04-01T00:25:00Z, 1.5 hours in all, starts 3
+      outfall: moved 540000 L, scheduled 0 L
+      water (L): 162000 at start + 690000 in - 540000 out - 150000 drawn = 162000 at end
+      salt (mg): 16200000 at start + 286500000 in - 219300000 out - 15000000 drawn = 68400000 at end
+      """
+  })
+}
+
+test "the first rule that's on wins, and pumps are listed before intakes" with scenarios {
+  with_tool(() => {
+    network_text = """
+      water river 600
+      water lake 100
+      junction j
+      pump inlet river j 60 100
+      canal ring lake j 90 100 1
+      intake farm j 500
+      rule reverse river 1000 1000 0 inlet -40
+      rule ration river 500 500 0 farm 30 inlet 10
+      """
+    lines = [
+      "00:00:00Z intake farm 100",
+      "00:12:00Z water river 2000",
+      "00:30:00Z water river 600",
+      "00:42:00Z water river 5000",
+      "00:42:00Z water river 100",
+      "01:00:00Z end",
+    ]
+    outcome = run_in_april(network_text, lines, "--every 30m --as-run")
+    expect outcome.exit_code == 0
+    expect without_date(outcome.stdout) == [
+      "00:00:00Z pump inlet 10",
+      "00:00:00Z intake farm 30",
+      "00:12:00Z water river 2000",
+      "00:12:00Z pump inlet -40",
+      "00:30:00Z water river 600",
+      "00:30:00Z pump inlet 10",
+      "00:42:00Z water river 100",
+      "00:42:00Z pump inlet 0",
+      "00:42:00Z intake farm 100",
+      "01:00:00Z end",
+    ]
+    expect outcome.stderr.trim_end() == """
+      farm: never over 500 mg/L, peak 100.0 mg/L
+      reverse: first on at 2027-04-01T00:12:00Z, 0.3 hours in all, starts 1
+      ration: first on at 2027-04-01T00:00:00Z, 0.7 hours in all, starts 1
+      inlet: moved 57600 L, scheduled 0 L
+      farm: moved 183600 L, scheduled 360000 L
+      water (L): 150000 at start + 226800 in - 43200 out - 183600 drawn = 150000 at end
+      salt (mg): 15000000 at start + 29880000 in - 7920000 out - 18360000 drawn = 18600000 at end
+      """
+  })
+}

@@ -1,4 +1,4 @@
-// Reads the pumping schedule, a line at a time. README.md describes the format.
+// Reads and writes the pumping schedule, a line at a time. README.md describes the format.
 
 import time
 import zone
@@ -52,6 +52,17 @@ fn read_time(word: Str) -> Moment {
   if time.Date.parse(word) is some(date) { return date.start_of_day() }
   if time.parse(word) is some(moment) and moment.micros() % 1_000_000 == 0 { return moment }
   fail mistake("expected a time such as 2027-04-01 or 2027-04-01T06:30:00+02:00, and not '{word}'")
+}
+
+pub fn Entry.line(self, network: Network) -> Text {
+  event = match @event {
+    :pump(canal, rate) => "pump {network.canals[canal].name} {rate}"
+    :intake(intake, rate) => "intake {network.intakes[intake].name} {rate}"
+    :water(node, salinity) => "water {network.nodes[node].name} {salinity}"
+    :end => "end"
+  }
+
+  "{time_text(@time)} {event}\n"
 }
 
 pub fn time_text(moment: Moment) -> Text { zone.format("%Y-%m-%dT%H:%M:%SZ", moment) }

@@ -1,8 +1,10 @@
-// Follows a schedule through time, and writes what the intakes see as CSV. It keeps nothing of the
-// schedule or the output, so its memory doesn't grow with the length of the season.
+// Follows a schedule through time, and writes what the intakes see as CSV, or else the schedule as
+// it was carried out. It keeps nothing of the schedule or the output, so its memory doesn't grow
+// with the length of the season.
 
 import ./flows { Routes, Unbalanced }
 import ./gauge { Gauge }
+import ./logbook { Logbook }
 import ./meter { Meter, meters_for }
 import ./network { Network }
 import ./rates { Rates }
@@ -14,7 +16,14 @@ import ./waterways { Amount, TooFast, Waterways }
 
 pub type Seconds = Int where it >= 1
 
-pub data Settings { capacity: Capacity, longest_step: Seconds, row_interval: Seconds }
+pub type Output = rows | as_run
+
+pub data Settings {
+  capacity: Capacity,
+  longest_step: Seconds,
+  row_interval: Seconds,
+  output: Output = :rows,
+}
 
 // The schedule asks for flows that the network can't carry. No one line is at fault.
 pub data ImpossibleFlow { message: Text }
@@ -31,6 +40,7 @@ pub type Season {
   gauges: List<Gauge>,
   switches: List<Switch>,
   meters: List<Meter>,
+  logbook: Logbook,
   stage: Stage = :not_begun,
   start: Moment = Moment.epoch(),
 
@@ -71,6 +81,7 @@ pub fn Season.new(take network: Network, settings: Settings) -> Season {
     gauges: network.intakes.map(intake => Gauge(intake.limit)),
     switches: List.filled(network.rules.size, Switch()),
     meters: meters_for(network),
+    logbook: Logbook(network),
     network,
   }
 }
@@ -90,13 +101,13 @@ pub fn Season.follow<E>(edit self, line: [u8], write: fn([u8]) fails E) {
     :not_begun => {
       @stage = :running
       @start = entry.time
-      write(header)
-      write(@take_rows())
+      if @settings.output is :rows { write(header + @take_rows()) }
     }
     :running => @run_until((entry.time - @start).seconds(), write)
     :ended => fail mistake("nothing may follow the end of the season")
   }
 
+  @logbook.note(entry.event)
   match entry.event {
     :pump(canal, rate) => {
       @scheduled.pumping[canal] = rate
@@ -109,7 +120,10 @@ pub fn Season.follow<E>(edit self, line: [u8], write: fn([u8]) fails E) {
     :water(node, salinity) => @waterways.set_salinity(node, salinity)
     :end => {
       @stage = :ended
-      if @now % @settings.row_interval != 0 { write(@take_rows()) }
+      match @settings.output {
+        :rows => if @now % @settings.row_interval != 0 { write(@take_rows()) }
+        :as_run => write(entry.line(@network))
+      }
     }
   }
 }
@@ -129,11 +143,14 @@ fn Season.run_until<E>(edit self, until: Int, write: fn([u8]) fails E) {
   while @now < until {
     @judge_rules()
     if @has_new_rates { @apply_rates() }
+    if @settings.output is :as_run { write(@take_as_run_lines()) }
+
+    // Rows cut a step short even if they aren't printed, so that both outputs are of the same run.
     until_row = @settings.row_interval - @now % @settings.row_interval
     seconds =
       min(min(@settings.longest_step, @waterways.longest_step), min(until_row, until - @now))
     @step(seconds)
-    if seconds == until_row { write(@take_rows()) }
+    if seconds == until_row and @settings.output is :rows { write(@take_rows()) }
   }
 }
 
@@ -191,6 +208,12 @@ fn Season.note_of_rules_on(self) -> Text {
   }
 
   if names.is_empty() { "" } else { " (rules on: {names.join(", ")})" }
+}
+
+fn Season.take_as_run_lines(edit self) -> Text {
+  time = @start + Duration.from_seconds(@now)
+  events = @logbook.begin_step(@in_force)
+  events.map(event => Entry { time, event }.line(@network)).join("")
 }
 
 // Returns a row for each intake, and starts their peaks afresh.

@@ -14,8 +14,9 @@ fn follow_all(
   edit output: List<u8>,
   capacity: Capacity = 64,
   longest_step: Seconds = 300,
+  kind: Output = :rows,
 ) -> Season {
-  settings = Settings { capacity, longest_step, row_interval: 7200 }
+  settings = Settings { capacity, longest_step, row_interval: 7200, output: kind }
   var season = Season(network_of(network_text), settings)
   for line in lines.lines() { season.follow(line, rows => output.extend(rows)) }
   season.check_ended()
@@ -126,6 +127,16 @@ test "a rule can be refused between two lines of the schedule" {
   expect rows_of(network, "2027-04-01 intake farm 100\n2027-04-02 end") fails ImpossibleFlow {
     message: "at 2027-04-01T03:05:00Z, the flow would empty 'cut' in less than a second (rules on: gulp)",
   }
+}
+
+test "an as-run schedule has nothing that wasn't carried out" {
+  var output = List<u8>()
+  _ = follow_all(one_canal, "2027-04-01 intake farm 1\n2027-04-01 end", edit output, kind: :as_run)
+  expect output.utf8_lossy() == "2027-04-01T00:00:00Z end\n"
+  output.clear()
+  lines = "2027-04-01 intake farm 0\n2027-04-02 intake farm 1080001\n2027-04-03 end"
+  expect follow_all(one_canal, lines, edit output, kind: :as_run) fails ImpossibleFlow { .. }
+  expect output.utf8_lossy() == "2027-04-01T00:00:00Z intake farm 0\n"
 }
 
 test "a schedule has to be in order, and to stop at its end" {
@@ -380,7 +391,13 @@ fn expect_same_rows(printed: [Str], rows: [Row]) {
 }
 
 // The lines are the periods written as a schedule.
-data RandomSeason { network: Network, settings: Settings, periods: List<Period>, lines: List<Text> }
+data RandomSeason {
+  network: Network,
+  without_rules: Network,
+  settings: Settings,
+  periods: List<Period>,
+  lines: List<Text>,
+}
 
 // Its salinities go up to one of the ceilings. With 2, gaps tie and water is at its limit.
 fn RandomSeason.new(
@@ -389,7 +406,8 @@ fn RandomSeason.new(
   rule_count: Int = 0,
 ) -> RandomSeason {
   saltiest = ceilings[rng.below(ceilings.size)]
-  var network = random_network(edit rng, 0, saltiest)
+  without_rules = random_network(edit rng, 0, saltiest)
+  var network = without_rules
   for _ in 0..rule_count {
     if random_rule(edit rng, network, saltiest) is some(line) { network.read_line(line) }
   }
@@ -413,7 +431,7 @@ fn RandomSeason.new(
   }
 
   lines.push("{april_time(now)} end")
-  RandomSeason { network, settings, periods, lines }
+  RandomSeason { network, without_rules, settings, periods, lines }
 }
 
 fn RandomSeason.run(self, edit output: List<u8>) -> Season {
@@ -430,7 +448,7 @@ fn RandomSeason.verdicts(self) -> List<Text> {
 
 fn expect_same_as_plain(drawn: RandomSeason) {
   var output = List<u8>()
-  Settings { capacity, longest_step, row_interval } = drawn.settings
+  Settings { capacity, longest_step, row_interval, .. } = drawn.settings
   var plain = PlainSeason(drawn.network, capacity, longest_step, row_interval)
   for period in drawn.periods { plain.run(period) }
   season = drawn.run(edit output)
@@ -501,4 +519,30 @@ test "a season in which nothing merges never blames merging" (seed: u32) {
   var rng = random.new(seed), drawn = RandomSeason(edit rng)
   drawn.settings.capacity = room_for_every_parcel
   for verdict in drawn.verdicts() { expect not verdict.contains("merging") }
+}
+
+fn RandomSeason.as_run(take self) -> List<Text> {
+  var output = List<u8>()
+  @settings.output = :as_run
+  _ = @run(edit output)
+  output.utf8_lossy().lines().map(line => "{line}")
+}
+
+test "the as-run schedule gives the same season without the rules" (seed: u32) {
+  var rng = random.new(seed), rows = List<u8>(), replayed_rows = List<u8>()
+  drawn = RandomSeason(edit rng, rule_count: 4)
+  replay = RandomSeason { ..drawn, network: drawn.without_rules, lines: drawn.as_run() }
+  summary = drawn.run(edit rows).summary()
+  lines = summary.lines()
+  expect replay.run(edit replayed_rows).summary().lines()
+    == lines[..drawn.network.intakes.size] + lines.last_items(2)
+  expect replayed_rows == rows
+  expect replay.as_run() == replay.lines
+}
+
+test "the summary is the same for either output" (seed: u32) {
+  var rng = random.new(seed), drawn = RandomSeason(edit rng, rule_count: 4), output = List<u8>()
+  with_rows = drawn.run(edit output).summary()
+  drawn.settings.output = :as_run
+  expect drawn.run(edit output).summary() == with_rows
 }
