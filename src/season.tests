@@ -334,6 +334,40 @@ test "a season's schedule and rows can be far larger than its memory" {
   expect written > 800_000
 }
 
+// Water of 9000 and 0 mg/L goes round in a circle, so the rule switches at every step.
+test "a rule can switch far more often than its memory could note" {
+  network = """
+    junction a
+    junction b
+    pump there a b 30 9000
+    pump back b a 30 0
+    water sea 0
+    water lake 0
+    pump mill lake sea 30 0
+    rule flip b 500 500 0 mill 1
+    """
+  settings = Settings {
+    capacity: 8,
+    longest_step: 300,
+    row_interval: 600,
+    output: each(Output.all),
+  }
+
+  summary = tasks.isolated(limits: tasks.Limits { memory: 128 << 10 }, () => {
+    var season = Season(network_of(network), settings)
+    for line in ["2027-01-01 pump there 100", "2027-01-01 pump back 100", "2027-07-01 end"] {
+      season.follow(line, _ => {})
+    }
+
+    season.summary()
+  })
+
+  expect summary.lines()[..2] == [
+    "flip: first on at 2027-01-01T00:05:00Z, 2172.0 hours in all, starts 26064",
+    "mill: moved 7819200 L, scheduled 0 L",
+  ]
+}
+
 fn before_the_season(network: Network) -> Period {
   Period {
     seconds: 0,
@@ -504,15 +538,19 @@ fn earliest_time_in(verdict: Str) -> Moment? {
   verdict.words().filter_map(word => time.parse(word.trim_suffix(","))).min()
 }
 
+fn expect_no_later(merged: [Text], unmerged: [Text]) {
+  for id, verdict in unmerged {
+    arrival = earliest_time_in(verdict) else continue
+    expect earliest_time_in(merged[id]) is some(told) and told <= arrival
+  }
+}
+
 // The rule leaves aside the rounding of milligrams, which can decide for water of 0 to 2 mg/L.
 test "an intake is told of salt no later than it would be without merging" (seed: u32) {
   var rng = random.new(seed), drawn = RandomSeason(edit rng, [30_000, 1_000_000])
   merged = drawn.verdicts()
   drawn.settings.capacity = room_for_every_parcel
-  for id, verdict in drawn.verdicts() {
-    arrival = earliest_time_in(verdict) else continue
-    expect earliest_time_in(merged[id]) is some(told) and told <= arrival
-  }
+  expect_no_later(merged, drawn.verdicts())
 }
 
 test "a season in which nothing merges never blames merging" (seed: u32) {
@@ -545,4 +583,32 @@ test "the summary is the same for either output" (seed: u32) {
   with_rows = drawn.run(edit output).summary()
   drawn.settings.output = :as_run
   expect drawn.run(edit output).summary() == with_rows
+}
+
+// Ends the season at the earliest time from which its summary says that a switch may have moved.
+fn RandomSeason.end_at_first_doubt(edit self) {
+  var output = List<u8>()
+  summary = @run(edit output).summary()
+  doubts = summary.lines().filter_map(line => line.cut_text("may move a switch from ").1)
+  earliest = doubts.min() else return
+  @lines.retain(line => line < earliest)
+  @lines.push("{earliest} end")
+}
+
+// As above, the salinities are high enough that the rounding of milligrams doesn't decide.
+test "until a switch is in doubt, merging moves none, and puts off no warning" (seed: u32) {
+  var rng = random.new(seed), drawn = RandomSeason(edit rng, [30_000, 1_000_000], rule_count: 3)
+  drawn.end_at_first_doubt()
+  var roomy = copy drawn
+  roomy.settings.capacity = room_for_every_parcel
+  var output = List<u8>()
+  expect drawn.run(edit output).switches == roomy.run(edit output).switches
+  expect drawn.as_run() == roomy.as_run()
+  expect_no_later(drawn.verdicts(), roomy.verdicts())
+}
+
+test "no switch is in doubt if nothing merges" (seed: u32) {
+  var rng = random.new(seed), drawn = RandomSeason(edit rng, rule_count: 4), output = List<u8>()
+  drawn.settings.capacity = room_for_every_parcel
+  expect not drawn.run(edit output).summary().contains("merging")
 }
