@@ -21,10 +21,23 @@ pub fn Rates.of(self, target: Target) -> Int {
   }
 }
 
-fn Rates.set(edit self, target: Target, rate: Int) {
-  match target {
-    :pump(canal) => @pumping[canal] = rate
-    :intake(intake) => @draws[intake] = rate
+fn Rates.set_all(edit self, rates: Map<Target, Int>) {
+  claim every id, rate in @pumping { rate == (rates.get(:pump(id)) else (old @pumping)[id]) }
+  claim every id, rate in @draws { rate == (rates.get(:intake(id)) else (old @draws)[id]) }
+
+  for target, rate in rates {
+    invariant every id, set in @pumping {
+      _rest.has(:pump(id)) or set == (rates.get(:pump(id)) else (old @pumping)[id])
+    }
+
+    invariant every id, set in @draws {
+      _rest.has(:intake(id)) or set == (rates.get(:intake(id)) else (old @draws)[id])
+    }
+
+    match target {
+      :pump(canal) => @pumping[canal] = rate
+      :intake(intake) => @draws[intake] = rate
+    }
   }
 }
 
@@ -33,29 +46,42 @@ pub fn Rates.overruled(self, rules: [Rule], switches: [Switch]) -> Rates {
   require switches.size == rules.size
   claim result.are_in_force(self, rules, switches)
 
+  // It goes backward, so that the first rule has the last word.
   var rates = copy self
-  for id, rule in reverse rules {  // The first rule has the last word.
-    if not switches[id].is_on() { continue }
-    for target, rate in rule.rates { rates.set(target, rate) }
+  for id, rule in reverse rules {
+    invariant rates.are_ruled_from(id, self, rules, switches)
+
+    if switches[id].is_on() { rates.set_all(rule.rates) }
   }
 
   rates
 }
 
 pub spec fn Rates.are_in_force(self, scheduled: Rates, rules: [Rule], switches: [Switch]) -> Bool {
+  @are_ruled_from(0, scheduled, rules, switches)
+}
+
+spec fn Rates.are_ruled_from(
+  self,
+  first: Int,
+  scheduled: Rates,
+  rules: [Rule],
+  switches: [Switch],
+) -> Bool {
   @pumping.size == scheduled.pumping.size
     and @draws.size == scheduled.draws.size
     and (every id, rate in @pumping {
-      rate == (ruled_rate(rules, switches, :pump(id), 0) else scheduled.pumping[id])
+      rate == (ruled_rate(rules, switches, :pump(id), first) else scheduled.pumping[id])
     })
     and every id, rate in @draws {
-      rate == (ruled_rate(rules, switches, :intake(id), 0) else scheduled.draws[id])
+      rate == (ruled_rate(rules, switches, :intake(id), first) else scheduled.draws[id])
     }
 }
 
-// The rate of the first rule that's on and names the target, from this one on.
+// The rate of the first rule that's on and names the target, of those from position `first`.
 spec fn ruled_rate(rules: [Rule], switches: [Switch], target: Target, first: Int) -> Int? {
   decreases rules.size - first
+  claim result is none or any switch in switches { switch.is_on() }
 
   if first < 0 or first >= rules.size or first >= switches.size { return none }
   if switches[first].is_on() and rules[first].rates.get(target) is some(rate) { return rate }

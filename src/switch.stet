@@ -27,23 +27,19 @@ pub fn Switch.is_on(self) -> Bool { @on_since is not none }
 
 // Decides for the step that begins now. There's no reading until water has flowed.
 pub fn Switch.judge(edit self, rule: Rule, reading: Parcel?, now: Int) {
-  claim if reading is none { self == old self }
-
-  // It turns on just if the water is above HIGH, and off just if it's at or below LOW after the
-  // wait.
   claim if reading is some(read) {
-    if old @on_since is some(since) {
-      is_released = read.salt <= rule.low * read.volume and since + rule.wait <= now
-      if is_released { not @is_on() } else { @on_since == since }
-    } else {
-      if read.salt > rule.high * read.volume { @on_since == now } else { not @is_on() }
-    }
+    @is_on() == (old self).has_to_be_on(rule, read.salt, read.volume, now)
+  } else {
+    self == old self
   }
+
+  // The wait counts from the judging that turned it on.
+  claim if @is_on() { @on_since == (old @on_since else now) }
 
   // Until a doubt is noted, any salinity from the best to the worst would have decided the same.
   claim if reading is some(read) and @doubtful_from is none {
     every salt in read.best_salt..=read.worst_salt {
-      (old self).would_be_on(rule, salt, read.volume, now) == @is_on()
+      (old self).has_to_be_on(rule, salt, read.volume, now) == @is_on()
     }
   }
 
@@ -77,4 +73,11 @@ fn Switch.would_be_on(self, rule: Rule, salt: Milligrams, volume: Litres, now: I
 
 pub fn Switch.count_step(edit self, seconds: Int) {
   if @is_on() { @seconds_on += seconds }
+}
+
+// A rule turns on above HIGH, and turns off at or below LOW once it has waited.
+spec fn Switch.has_to_be_on(self, rule: Rule, salt: Int, volume: Int, now: Int) -> Bool {
+  turns_on = salt > rule.high * volume
+  turns_off = salt <= rule.low * volume and @on_since is some(since) and since + rule.wait <= now
+  if @is_on() { not turns_off } else { turns_on }
 }

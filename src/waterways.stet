@@ -342,6 +342,17 @@ fn drain_canals(
 }
 
 fn take_samples(streams: [Stream], places: [Place], edit samples: [Sample]) {
+  proved require samples.size == places.size
+  claim every id, sample in samples {
+    if places[id] is :junction(pool)
+        and pool.volume > 0
+        and any stream in streams { stream.target == id } {
+      sample.has_flowed and identical(sample.water, pool)
+    } else {
+      identical(sample, (old samples)[id])
+    }
+  }
+
   claim every low: Salinity, high: Salinity {
     if samples_between(old samples, low, high) and places_between(places, low, high) {
       samples_between(samples, low, high)
