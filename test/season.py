@@ -1,6 +1,7 @@
 #!/usr/bin/env python3
 # Runs the built program, $PROGRAM, on a water authority's whole network: a grid of about a thousand
-# canals, with tidal pumps that change every hour. It checks that half a year's accounts add up.
+# canals, with tidal pumps that change every hour. It checks that half a year's accounts add up,
+# and that with rules, a month's as-run schedule gives the same results as the rules did.
 import datetime
 import math
 import os
@@ -28,10 +29,16 @@ def write_network(out):
         print(f"intake farm{k} j{k}_{k * 5 % SIDE}", file=out)
 
 
-def write_schedule(out):
+def write_rules(out):
+    for k in range(SIDE):
+        print(f"rule flush{k} j{SIDE - 1}_{k} 9000 8000 {k} tide{k} -5000", file=out)
+        print(f"rule ration{k} river {200 + k} 180 90 farm{k} 50 tide{k} 0", file=out)
+
+
+def write_schedule(out, days):
     """Returns the litres that the intakes ask for."""
     asked = 0
-    for hour in range(DAYS * 24):
+    for hour in range(days * 24):
         when = f"{(START + datetime.timedelta(hours=hour)).isoformat()}Z"
         print(f"{when} water river {150 + hour * 37 % 90}", file=out)
         for k in range(SIDE):
@@ -39,17 +46,22 @@ def write_schedule(out):
             asked += draw * 3600
             print(f"{when} pump tide{k} {round(4000 * math.sin(hour * 0.506 + k * 0.1)) - 300}", file=out)
             print(f"{when} intake farm{k} {draw}", file=out)
-    print(f"{(START + datetime.timedelta(days=DAYS)).date()} end", file=out)
+    print(f"{(START + datetime.timedelta(days=days)).date()} end", file=out)
     return asked
+
+
+def run_program(*arguments, schedule=""):
+    run = subprocess.run([os.environ["PROGRAM"], *arguments], input=schedule, capture_output=True, text=True)
+    assert run.returncode == 0, run.stderr
+    return run
 
 
 with open("network", "w") as out:
     write_network(out)
 with open("schedule", "w") as out:
-    asked = write_schedule(out)
+    asked = write_schedule(out, DAYS)
 
-run = subprocess.run([os.environ["PROGRAM"], "network", "schedule"], capture_output=True, text=True)
-assert run.returncode == 0, run.stderr
+run = run_program("network", "schedule")
 
 accounts = run.stderr.splitlines()[-2:]
 water, salt = ([int(n) for n in re.findall(r"\d+", line)] for line in accounts)
@@ -60,3 +72,18 @@ assert water[3] == asked and water[4] == water[0], accounts
 salinities = [float(row.split(",")[2]) for row in run.stdout.splitlines()[1:]]
 assert len(salinities) == SIDE * (DAYS * 24 + 1)
 assert 150 <= min(salinities) and 500 < max(salinities) <= 30000
+
+with open("ruled", "w") as out:
+    write_network(out)
+    write_rules(out)
+with open("month", "w") as out:
+    write_schedule(out, 30)
+
+ruled = run_program("ruled", "month")
+as_run = run_program("ruled", "month", "--as-run")
+replay = run_program("network", "-", schedule=as_run.stdout)
+summary = ruled.stderr.splitlines()
+assert sum(map(int, re.findall(r"starts (\d+)", ruled.stderr))) > 1000, summary
+assert as_run.stderr == ruled.stderr
+assert replay.stdout == ruled.stdout
+assert replay.stderr.splitlines() == summary[:SIDE] + summary[-2:]
