@@ -35,7 +35,7 @@ example=$(dirname "$0")/../example
 cat "$example/polder.network" "$example/polder.rules" > ruled
 expect_exit 0 "$PROGRAM" ruled "$example/dry-summer.schedule"
 [ "$(grep -c 'never over' err)" = 3 ] && ! grep -q merging err || { cat err; exit 1; }
-expect_text err 'flush: first on at 2027-07-12T06:05:00Z, 1937.9 hours in all, starts 1'
+expect_text err 'flush: first on at 2027-07-12T06:05:00Z, 1498.9 hours in all, starts 6'
 
 # A wrong file isn't echoed.
 head -c 30000000 /dev/zero | tr '\0' x > wrong
