@@ -1,7 +1,8 @@
 # Notes
 
 ## Open questions
-None.
+- Should the message for an unknown word in a network list `rule`? It still says `expected water, junction, canal, pump or intake`, since every answer without rules has to be as before.
+- Should names have a limit? One of over 9,961 bytes can make an as-run line of over 10,000. That line is printed, but it's refused when it's read back, so there the limit on lines wins over rule 10.
 
 ## Rules that must always hold
 1. No litre of water and no milligram of salt is ever made or lost, in a split, in a merge or over a season.

@@ -1,6 +1,6 @@
 # parcels
 
-Tells a water authority when brackish water will reach its farm intakes. It takes a canal network and a pumping schedule, and prints the salinity and the age of the water at each intake over time.
+Tells a water authority when brackish water will reach its farm intakes. It takes a canal network and a pumping schedule, and prints the salinity and the age of the water at each intake over time. [Rules](#rules) can switch pumps and intakes by the salinity that they read.
 
 Each canal is a ring of parcels, with a volume in whole litres and salt in whole milligrams. Water is poured in at one end and drained from the other, whichever way it's flowing. Parcels split at outlets and mix at junctions, and a full ring merges its two most similar neighbors, so that a season runs in fixed memory. That keeps a lone front sharp, but [it can put off a warning by weeks, or hide it](#what-merging-can-do-to-a-warning). The summary says when that may have happened.
 
@@ -27,8 +27,9 @@ A junction starts as an equal mix of the free canals that meet there, or of its 
 | `--every TIME` | `1h` | The time between rows |
 | `--step TIME` | `5m` | The longest step of the simulation |
 | `--parcels N` | `64` | The most parcels that a canal keeps, up to a million |
+| `--as-run` | off | Prints [the schedule as it was carried out](#the-schedule-as-it-was-run), in place of the header and rows |
 
-With the defaults, half a year of a thousand canals takes about 7 seconds and 4 MB.
+With the defaults, half a year of a thousand canals takes about 7 seconds and 5 MB.
 
 It exits with 1 for a mistake in an input, and with 2 for a wrong option or a file that it can't read or write, which includes the summary. If the reader of the rows goes away, as `head` does, it exits with 141 and no summary. The schedule is read as it's simulated, so rows may have been printed before a mistake is found.
 
@@ -49,11 +50,11 @@ If that season ends on 1 July, the intake is over for 215 hours without merging,
 
     farm: never over 500 mg/L, peak 494.2 mg/L, but merging may hide a warning from 2027-05-29T06:05:00Z
 
-**If a line ends like that, take the water to be over the limit from that time, until a run with more `--parcels` no longer says it.** Two small settings can agree and both be wrong. It's always enough to have more parcels than the season has steps. A step adds at most one parcel to a canal, so then nothing merges. Half a year is about 53,000 steps of five minutes, or more if a fast canal, the schedule or `--every` cuts them short, and 100,000 parcels take up to about 4 MB for each canal.
+**If a line ends like that, take the water to be over the limit from that time, until a run with more `--parcels` no longer says it.** Two small settings can agree and both be wrong. It's always enough to have more parcels than the season has steps. A step adds at most one parcel to a canal, so then nothing merges. Half a year is about 53,000 steps of five minutes, or more if a fast canal, the schedule or `--every` cuts them short, and 100,000 parcels take up to about 5 MB for each canal.
 
 That time comes from the *worst salinity* that all water has. At the start, and when water comes from open water, it's the water's own salinity. Both parts of a split keep it, and a full ring's merge takes the higher of the two. Water that's drained together in one step, or mixed at a junction, takes the average by volume. The line gives the start of the first step in which the intake sees a worst salinity above its limit, if that's earlier than `first over` or the intake is `never over`.
 
-So without that ending, merging hasn't put off or hidden the first warning, rounding of milligrams aside. It may still have brought the warning forward, or changed the hours and the peak.
+So without that ending, merging hasn't put off or hidden the first warning, rounding of milligrams aside. It may still have brought the warning forward, or changed the hours and the peak. With rules, this promise only holds up to the earliest time from which [merging may move a switch](#what-merging-can-do-to-a-switch).
 
 ## What else can move a warning
 `merging may hide a warning` doesn't cover the blur of a step or of whole L/s. More parcels help with neither, and the output gives no sign of them.
@@ -71,6 +72,7 @@ Each line declares one thing, above any line that names it. `#` begins a comment
 | `pump NAME FROM TO VOLUME SALINITY` | A stretch of canal whose flow the schedule sets: a pump, a sluice or a leaking lock |
 | `canal NAME FROM TO VOLUME SALINITY [RESISTANCE]` | A stretch that flows freely, in either direction |
 | `intake NAME JUNCTION [LIMIT]` | A farm's intake, and the salinity that it's warned above, which is 500 by default |
+| `rule NAME PLACE HIGH LOW MINUTES TARGET RATE [TARGET RATE ...]` | A [rule](#rules), which overrules the schedule while the water at a place is salty |
 
 A stretch starts full, at the given salinity, and stays full. The free canals carry whatever the pumps and intakes need, to or from open water. Where there's more than one way, water divides in inverse proportion to resistance, which is from 1 (the default) to a million.
 
@@ -84,6 +86,52 @@ It's a file, or `-` for standard input, with its lines in order of time. A time 
 | `TIME water NAME SALINITY` | Changes the salinity of open water |
 | `TIME end` | Ends the season. It has to be the last line |
 
+## Rules
+A rule's PLACE is open water or any junction. HIGH and LOW are salinities, with LOW at most HIGH, and MINUTES is from 0 to a million. Each TARGET is a different pump or intake, with a RATE that the schedule could give it. These two shut the example's inlet while the river is brackish, and flush its harbour, which keeps all three farms under their limits:
+
+    $ grep ^rule example/polder.rules
+    rule shut   river    400   300   0        inlet 0
+    rule flush  harbour  3000  2400  360      outfall 4000
+    $ cat example/polder.network example/polder.rules > ruled.network
+    $ out/parcels ruled.network example/dry-summer.schedule > salinity.csv
+    trees: never over 400 mg/L, peak 250.0 mg/L
+    bulbs: never over 500 mg/L, peak 250.0 mg/L
+    grass: never over 2000 mg/L, peak 250.0 mg/L
+    shut: first on at 2027-07-10T00:00:00Z, 1368.0 hours in all, starts 1
+    flush: first on at 2027-07-12T06:05:00Z, 1498.9 hours in all, starts 6
+    inlet: moved 72057600000 L, scheduled 73224000000 L
+    outfall: moved 66395400000 L, scheduled 48816000000 L
+    water (L): 5825000000 at start + 113846400000 in - 71156160000 out - 42690240000 drawn = 5825000000 at end
+    salt (mg): 1279000000000 at start + 122947290000000 in - 114865779015658 out - 8286282412796 drawn = 1074228571546 at end
+
+Rules start off. All are judged once at the start of every step, after the schedule's lines for that time.
+- A rule reads the open water's salinity, or the last water that flowed at its junction. Until some has, it stays off. So it acts on a junction's water a step after that arrives, and `--step` can move a switch.
+- It turns on above HIGH. It turns off at or below LOW, once it has been on for MINUTES. That wait cuts no step short.
+- A target runs at the RATE of the first-declared rule that's on and names it. Otherwise it runs at the schedule's latest rate, even one that was set while it was overruled.
+- Only these rates in force have to be possible. If a flow is refused while rules are on, the message ends like ` (rules on: shut, flush)`.
+- A shut intake still sees its junction's water, and warns.
+
+In the summary, `scheduled` is what the schedule alone would have moved. Both directions count as positive.
+
+**Standing water can hold a rule on.** If a rule stops all the flow at its own junction, as by shutting the only intake there, it goes on reading the salty water that turned it on, however fresh the river gets. It can then stay on for the rest of the season. Have it read a place where water keeps moving, or leave a small flow.
+
+### What merging can do to a switch
+Merging can make a rule switch earlier or later. So water also has a *best salinity*, which is kept like the worst, except that a full ring's merge takes the lower. The first time that reading the worst or the best would have decided otherwise is added to the rule's line:
+
+    stop: never on, but merging may move a switch from 2027-04-01T00:10:00Z
+
+Before the earliest such time, or throughout if there's none, every rule switches as it would with room for every parcel, rounding of milligrams aside. After it the flows may differ, and so may any other rule or intake, whatever its own line says. Run again with more `--parcels` until no line says it.
+
+### The schedule as it was run
+`--as-run` prints a schedule for the pump crews, with the same summary. At the start of each step, there's a line for each open water, pump or intake that the schedule named at that time, or whose rate in force differs from the last step's, which is 0 at first. It gives the value in force. Open waters come first, then pumps and then intakes, each in declared order, and the last line is `end`.
+
+    $ out/parcels ruled.network example/dry-summer.schedule --as-run 2> summary | grep -e 07-10 -e end
+    2027-07-10T00:00:00Z water river 900
+    2027-07-10T00:00:00Z pump inlet 0
+    2027-10-01T00:00:00Z end
+
+Run on the network without its rules, and with the same `--every`, `--step` and `--parcels`, that schedule gives exactly the same rows, intake lines and accounts.
+
 ## What's proved, and what's tested
 The proofs cover every call that returns. They don't show that a run finishes, or that it never panics.
 
@@ -93,26 +141,32 @@ Proved of a parcel and of a canal:
 - Salt leaves a canal with its water. A partly drained parcel gives up just its share, rounded down to a milligram.
 - A full ring merges two neighbors, and no other two are closer in salinity, compared as exact fractions. A ring with room merges nothing. Which of equally close pairs merges is only tested.
 - If water is between two whole-number salinities, so is whatever is split, merged or drained from it.
-- No water's worst salinity is below its salinity. A split keeps it and a full ring's merge takes the higher, each to within a milligram, and draining takes the average by volume. That a junction does so too is only tested.
+- No water's worst salinity is below its salinity, and no water's best is above it. A split keeps both, and a full ring's merge takes the higher worst and the lower best, each to within a milligram, and draining takes the average by volume. That a junction does so too is only tested.
 
 Proved of the whole network:
 - Every canal begins with the water and salt that it was declared with, and keeps the room for parcels that it was given. Passing on `--parcels` is only tested.
 - After every step, the canals hold just the water and salt that they began with, plus what's counted as let in, less what's counted as let out or drawn. Printing those accounts is only tested.
 - What flows into a junction flows out of it. No water is left at one after a step, and every canal stays full.
 - A step drains each flowing canal of its flow at its downstream end, and fills it at its upstream end. It leaves a still canal just as it was.
-- In every step, each pump moves water at the rate and in the direction that it has been set to, and each intake draws its rate. That a line of the schedule sets the right rate at the right time is only tested, and so is that possible rates aren't refused.
-- If all the canals, open waters and intakes are between two whole-number salinities, they still are after a step. That's one range for the whole network. That a junction mixes just the water that reaches it, and that its intakes see that mix, is only tested.
-- An intake's water counts as having flowed from the first step that brings any to its junction. Until then, it changes neither the warning nor the season's peak.
+- In every step, each pump and intake moves water at its rate in force, and in that direction. That's the rate of the first-declared rule that's on and names it, or else the one that the schedule has set. That a line of the schedule sets the right rate at the right time is only tested, and so is that possible rates aren't refused.
+- If all the canals, open waters and junctions are between two whole-number salinities, they still are after a step. That's one range for the whole network. That a junction mixes just the water that reaches it, and that its intakes see that mix, is only tested.
+- A junction's water counts as having flowed from the first step that brings any to it. Until then, it changes neither an intake's warning nor its season's peak.
 - An intake's warning begins with the first step in which it sees such water over its limit, and counts the time of every such step. The first step before that whose worst salinity is over the limit is noted too. Nothing else changes either. Giving them the right limit, water and times is only tested.
-- A step allocates no memory. That memory doesn't grow between steps is only tested.
+- Moving the water in a step allocates no memory. That memory doesn't grow between steps, however often rules switch, is only tested.
+
+Proved of judging a rule:
+- It starts off, and doesn't switch without a reading. It turns on just if its reading is above HIGH, and off just if that's at or below LOW and its wait is over.
+- Until it notes that merging may move a switch, any salinity from its reading's best to its worst would have decided the same. Only the first such time is kept, and none is noted for water whose best and worst are equal.
+
+That every rule is judged at each step, with the right water and time, is only tested.
 
 Checked on every run: no parcel, canal or junction is asked for more water than it has, and no number overflows. The accounts are also counted once more before the summary.
 
-Also only tested: reading the files, how water divides around loops, a junction's starting mix, the length of a step, water age, the rows and the summary. Three plain versions are compared with the program on generated inputs:
+Also only tested: reading the files, how water divides around loops, a junction's starting mix, the length of a step, water age, the rows, the as-run schedule and the summary. Three plain versions are compared with the program on generated inputs:
 - A list stands in for a ring, with its volumes, salt and ages.
 - An exact solution checks that every canal's flow is right to within 1 L/s, up to the largest rates and resistances, and in areas that only pumps can reach.
-- A plain season, which is given the program's flows, checks every row and the summary: salinities, peaks, ages, the first time over a limit, the hours over it, what merging may hide and the accounts.
+- A plain season, which is given the program's flows, checks every row and the summary: salinities, peaks, ages, the first time over a limit, the hours over it, what merging may hide, the lines for rules and targets, and the accounts.
 
-That an intake's line gives a time no later than a run without merging does, and that such a run never blames merging, is only tested, by running generated seasons both ways.
+That an intake's line gives a time no later than a run without merging does, and that such a run never blames merging, is only tested, by running generated seasons both ways. So is that no switch moves before the earliest `may move a switch` time, and that an as-run schedule gives the same results without the rules.
 
-Nothing bounds how early that time can be, or how far junctions or whole L/s move a warning, and nothing has been compared with measurements from a real canal.
+Nothing bounds how early those times can be, or how far junctions or whole L/s move a warning, and nothing has been compared with measurements from a real canal.
