@@ -1,8 +1,7 @@
 # Notes
 
 ## Open questions
-- Should the message for an unknown word in a network list `rule`? It still says `expected water, junction, canal, pump or intake`, since every answer without rules has to be as before.
-- Should names have a limit? One of over 9,961 bytes can make an as-run line of over 10,000. That line is printed, but it's refused when it's read back, so there the limit on lines wins over rule 10.
+- May `--as-run` repeat a rate that hasn't changed? A `suspend` or `resume` can cut a step short, or begin the season, without changing any rate. With no line at that time, the as-run schedule would be run in other steps, and break rule 10. So just there, it repeats the rate in force of one of that rule's targets.
 
 ## Rules that must always hold
 1. No litre of water and no milligram of salt is ever made or lost, in a split, in a merge or over a season.
@@ -15,6 +14,8 @@
 8. Rounding of milligrams aside, if the same run with room for every parcel is first over at some time, the intake's line gives that time or an earlier one. That holds up to the earliest `may move a switch` time. A run in which nothing merges never says that merging may hide a warning.
 9. Rounding of milligrams aside, before the earliest `may move a switch` time, or throughout if there's none, every rule switches as it would with room for every parcel. A run in which nothing merges never gives such a time.
 10. The as-run schedule, run on the network without its rules and with the same `--every`, `--step` and `--parcels`, gives exactly the same rows, intake lines and accounts.
+11. A suspended rule is never on, and overrules nothing.
+12. Suspending a rule for the whole season gives the same rows, intake lines and accounts as leaving it out of the network.
 
 ## Other rules
 - Every canal stays full, so what's pumped out at one place flows in from open water at the same moment. Storage, rain and evaporation aren't modeled.
@@ -25,6 +26,7 @@
 - A split's share of salt is rounded down to a milligram, and the rest stays behind.
 - The worst and the best salinity are kept as whole milligrams in a parcel. A split rounds them as it does the salt, and a full ring's merge rounds the worst up and the best down.
 - A step is cut short at a row, at a line of the schedule, and so that no water passes through a whole canal within it. So one small, fast canal slows the whole run, and `--every` can change the results slightly.
+- The exception is a `suspend` or `resume` that leaves its rule as it is, or that a later line for the same time undoes. That cuts no step short, or repeating an order would break rule 12. It does begin the season if it's the first line.
 - A flow that would empty a canal in less than a second is refused. So is one that brings a junction over a billion m³ in a second.
 - Where no free canal leads to open water, the rates in force have to balance exactly, once all the lines for one time have been read and the rules have been judged. If two lines set the same thing at one time, the later wins.
 - Where water divides, each canal's flow is rounded up or down to whole L/s, so it's off by less than 1 L/s and never runs the wrong way. Which way it's rounded can depend on the order of the network's lines. Junctions still balance exactly.
@@ -32,8 +34,10 @@
 - An intake is first over its limit at the start of the first step whose water is above it. Water that's just at the limit isn't over.
 - No step starts at the season's end, so no rule is judged then, and `--as-run` leaves out the schedule's other lines for that time.
 - If a flow is refused, `--as-run` prints nothing for that time, and no `end` line.
+- A rule that was suspended for even a second says so in the summary, as `suspended 0.0 hours`.
 - The summary's targets are in the order of their own `pump` and `intake` lines, whatever order the rules name them in.
 - There are rows at the start, at every interval from then on, and at the end. A row shows the water of the step that has just ended.
-- A name is a letter, and then letters, digits, `-`, `_` or `.`. No two things share one.
+- A name is a letter, and then letters, digits, `-`, `_` or `.`. It has at most 200 bytes, and no two things share one.
+- A `suspend` or `resume` of a name that was never declared gets `nothing named 'x' has been declared`, like any other line.
 - A network needs a canal, a canal joins two different places, and every junction has a canal.
 - A byte-order mark at the start of an input doesn't count toward the first line's 10,000 bytes.
