@@ -63,7 +63,7 @@ So without that ending, merging hasn't put off or hidden the first warning, roun
 - **Flows are whole L/s,** and a litre of sea water counts at a small intake. If 1 part in 61 should come from a sea at 30,000 mg/L and the rest from a lake at 150, that makes 639. But an intake that draws 30 L/s sees 150, and one that draws 31 sees 1,113.
 
 ## The network
-Each line declares one thing, above any line that names it. `#` begins a comment. Numbers are whole: volumes in m³, from 1 to a billion, and salinities in mg/L, from 0 to a million.
+Each line declares one thing, above any line that names it. `#` begins a comment. A name has at most 200 bytes. Numbers are whole: volumes in m³, from 1 to a billion, and salinities in mg/L, from 0 to a million.
 
 | Line | What it declares |
 |-|-|

@@ -74,6 +74,25 @@ test "a mistake in a rule says where it is" with scenarios {
   })
 }
 
+test "a name that's too long says where it is" with scenarios {
+  with_tool(() => {
+    write_file(
+      "network",
+      """
+        water river 100
+        junction j
+        canal {"c".repeat(200)} river j 60 100
+        intake {"f".repeat(201)} j
+        """,
+    )
+    write_file("schedule", "2027-04-01 end\n")
+    expect run_command("network schedule") == CommandResult {
+      exit_code: 1,
+      stderr: "parcels: network:4: a name can't be longer than 200 bytes\n",
+    }
+  })
+}
+
 const too_long = "the line is longer than 10,000 bytes"
 
 test "a line may have 10,000 bytes, and no more" with scenarios {

@@ -14,6 +14,8 @@ const max_resistance = 1_000_000
 
 const max_wait_minutes = 1_000_000
 
+const max_name_bytes = 200
+
 // A place where canals end. Open water gives or takes any amount, and a junction holds none.
 pub data Node { name: Text, kind: NodeKind }
 pub type NodeKind = junction | open_water(Salinity)
@@ -104,7 +106,7 @@ table form_of(keyword: Str) -> Str {
   "pump"     => "pump NAME FROM TO VOLUME SALINITY"
   "intake"   => "intake NAME JUNCTION [LIMIT]"
   "rule"     => "rule NAME PLACE HIGH LOW MINUTES TARGET RATE [TARGET RATE ...]"
-  else       => "water, junction, canal, pump or intake"
+  else       => "water, junction, canal, pump, intake or rule"
 }
 
 // Checks what can only be known after the last line.
@@ -209,6 +211,10 @@ fn Network.declare(edit self, name: Str, part: Part) {
     fail mistake(
       "'{name}' isn't a name, which is a letter and then letters, digits, '-', '_' or '.'"
     )
+  }
+
+  if name.size > max_name_bytes {
+    fail mistake("a name can't be longer than {max_name_bytes} bytes")
   }
 
   if @parts.has(name) { fail mistake("'{name}' has already been declared") }

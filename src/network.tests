@@ -32,7 +32,7 @@ test "every kind of line is read" {
 }
 
 test "a mistake is explained" {
-  expect mistake_in("ditch a") == "expected water, junction, canal, pump or intake"
+  expect mistake_in("ditch a") == "expected water, junction, canal, pump, intake or rule"
   expect mistake_in("pump a sea weir 5") == "expected pump NAME FROM TO VOLUME SALINITY"
   expect mistake_in("junction cut") == "'cut' has already been declared"
   expect mistake_in("junction lost") == "no canal reaches junction 'lost'"
@@ -100,6 +100,20 @@ test "a rule's numbers are checked" {
     ("2 1 0 farm -1", "an intake's L/s"),
   )
   expect mistake_in_rule("a sea {rest}").starts_with("{what} has to be a whole number")
+}
+
+test "any kind of name may have 200 bytes, and no more" {
+  line = mill_and_farm + each(
+    "water NAME 0",
+    "junction NAME\ncanal a sea NAME 5 0",
+    "canal NAME sea weir 5 0",
+    "pump NAME sea weir 5 0",
+    "intake NAME weir",
+    "rule NAME sea 2 1 0 mill 0",
+  )
+  longest = each("n".repeat(200), "é".repeat(100))
+  expect mistake_in(line.replace("NAME", longest)) == "nothing"
+  expect mistake_in(line.replace("NAME", longest + "n")) == "a name can't be longer than 200 bytes"
 }
 
 test "a rule's name works like any other" {

@@ -25,7 +25,7 @@ expect_text out '2027-04-01T03:00:00Z,farm,100.0,100.0,3.0'
 expect_text out '2027-04-01T04:00:00Z,farm,9000.0,9000.0,3.0'
 
 expect_exit 1 "$PROGRAM" day net
-expect_text err 'day:1: expected water, junction, canal, pump or intake'
+expect_text err 'day:1: expected water, junction, canal, pump, intake or rule'
 
 expect_exit 2 "$PROGRAM" net missing
 expect_text err 'no such file or folder'
