@@ -9,25 +9,42 @@ pub type Switch {
   pub readonly first_on: Int? = none,
   pub readonly seconds_on: Int = 0,
   pub readonly starts: Int = 0,
+  pub readonly is_suspended: Bool = false,
+  pub readonly seconds_suspended: Int = 0,
 
   // The first judging at which the worst or the best salinity would have decided otherwise.
   pub readonly doubtful_from: Int? = none,
 }
-  // Nothing but judging turns it on or off.
-  claim every method except [judge] { self == Switch { ..old self, seconds_on: @seconds_on } }
+  claim not (@is_suspended and @is_on())
+
+  // Nothing but judging and suspending turns it on or off.
+  claim every method except [judge, set_suspended] {
+    self == Switch { ..old self, seconds_on: @seconds_on, seconds_suspended: @seconds_suspended }
+  }
 
 pub fn Switch.new() -> Switch {
   claim not result.is_on() and result.first_on is none and result.starts == 0
-  claim result.doubtful_from is none
+  claim result.doubtful_from is none and not result.is_suspended
 
   Switch {}
 }
 
 pub fn Switch.is_on(self) -> Bool { @on_since is not none }
 
+// Suspending turns it off at once, whatever is left of its wait. Resuming leaves the rest to
+// judging.
+pub fn Switch.set_suspended(edit self, is_suspended: Bool) {
+  claim self == Switch { ..old self, is_suspended, on_since: @on_since }
+  claim is_suspended or @on_since == old @on_since
+
+  @is_suspended = is_suspended
+  if is_suspended { @on_since = none }
+}
+
 // Decides for the step that begins now. There's no reading until water has flowed.
 pub fn Switch.judge(edit self, rule: Rule, reading: Parcel?, now: Int) {
-  claim if reading is some(read) {
+  claim @is_suspended == old @is_suspended
+  claim if reading is some(read) and not @is_suspended {
     @is_on() == (old self).has_to_be_on(rule, read.salt, read.volume, now)
   } else {
     self == old self
@@ -37,7 +54,7 @@ pub fn Switch.judge(edit self, rule: Rule, reading: Parcel?, now: Int) {
   claim if @is_on() { @on_since == (old @on_since else now) }
 
   // Until a doubt is noted, any salinity from the best to the worst would have decided the same.
-  claim if reading is some(read) and @doubtful_from is none {
+  claim if reading is some(read) and not @is_suspended and @doubtful_from is none {
     every salt in read.best_salt..=read.worst_salt {
       (old self).has_to_be_on(rule, salt, read.volume, now) == @is_on()
     }
@@ -51,6 +68,7 @@ pub fn Switch.judge(edit self, rule: Rule, reading: Parcel?, now: Int) {
       and read.best_salt < read.worst_salt
   }
 
+  if @is_suspended { return }
   water = reading else return
   will_be_on = @would_be_on(rule, water.salt, water.volume, now)
   is_doubtful = [water.best_salt, water.worst_salt].any(
@@ -73,6 +91,7 @@ fn Switch.would_be_on(self, rule: Rule, salt: Milligrams, volume: Litres, now: I
 
 pub fn Switch.count_step(edit self, seconds: Int) {
   if @is_on() { @seconds_on += seconds }
+  if @is_suspended { @seconds_suspended += seconds }
 }
 
 // A rule turns on above HIGH, and turns off at or below LOW once it has waited.

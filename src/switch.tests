@@ -3,10 +3,10 @@ fn rule_with(wait: Int) -> Rule {
 }
 
 // Takes a step of a minute for each salinity, and returns a 1 for each that it was on for.
-fn Switch.states(edit self, rule: Rule, salinities: [Int]) -> Text {
+fn Switch.states(edit self, rule: Rule, salinities: [Int], start: Int = 0) -> Text {
   var states = ""
   for minute, salinity in salinities {
-    @judge(rule, Parcel(10, salinity, 0.0), minute * 60)
+    @judge(rule, Parcel(10, salinity, 0.0), start + minute * 60)
     @count_step(60)
     states += "{Int(@is_on())}"
   }
@@ -50,4 +50,33 @@ test "a rule that's on doubts water that may be on either side of LOW, once it h
   expect doubt_after(900, each(0, 250), 251) == 60
   expect doubt_after(900, 0, 250) is none and doubt_after(900, 251, 900) is none
   expect doubt_after(900, 0, 900, wait: 120) == 120
+}
+
+test "a suspended rule is off within its wait, and has a new wait once it's resumed" {
+  var switch = Switch()
+  rule = rule_with(180)
+  expect switch.states(rule, [900]) == "1"
+  switch.set_suspended(true)
+  expect switch.states(rule, [900, 900], start: 60) == "00"
+  switch.set_suspended(false)
+  expect switch.states(rule, [300, 900, 0, 0, 0], start: 180) == "01110"
+  expect switch.starts == 2 and switch.seconds_on == 240 and switch.seconds_suspended == 120
+}
+
+test "resuming a rule that isn't suspended leaves it on" {
+  var switch = Switch()
+  expect switch.states(rule_with(0), [900]) == "1"
+  before = switch
+  switch.set_suspended(false)
+  expect switch == before
+}
+
+test "a suspended rule doubts nothing" {
+  var switch = Switch(), merged = Parcel(1, 0, 0.0)
+  merged.merge_keeping_extremes(Parcel(1, 900, 0.0))
+  switch.set_suspended(true)
+  switch.judge(rule_with(0), merged, 0)
+  switch.set_suspended(false)
+  switch.judge(rule_with(0), merged, 60)
+  expect switch.doubtful_from == 60
 }
