@@ -28,7 +28,7 @@ pub fn Logbook.note(edit self, event: Event) {
     :water(node, salinity) => @salinities[node] = salinity
     :pump(canal, _) => @pumping[canal] = none
     :intake(intake, _) => @draws[intake] = none
-    :end => {}
+    :order(_, _) | :end => {}
   }
 }
 

@@ -580,3 +580,204 @@ test "the first rule that's on wins, and pumps are listed before intakes" with s
       """
   })
 }
+
+const salty_inlet = """
+  water river 900
+  water lake 300
+  junction j
+  pump inlet river j 60 200
+  canal ring lake j 60 300 1
+  intake farm j 500
+
+  """
+
+const shut_rule = "rule shut river 400 250 0 inlet 0"
+
+test "a rule is suspended and resumed at exactly those times" with scenarios {
+  with_tool(() => {
+    lines = [
+      "00:00:00Z pump inlet 100",
+      "00:00:00Z intake farm 100",
+      "00:47:00Z suspend shut",
+      "01:13:00Z resume shut",
+      "02:00:00Z end",
+    ]
+    outcome = run_in_april(salty_inlet + shut_rule, lines, "--every 40m")
+    expect outcome.exit_code == 0
+    expect without_date(outcome.stdout)[1..] == [
+      "00:00:00Z,farm,300.0,300.0,0.0",
+      "00:40:00Z,farm,300.0,300.0,0.2",
+      "01:20:00Z,farm,300.0,900.0,0.6",
+      "02:00:00Z,farm,300.0,300.0,0.2",
+    ]
+    expect outcome.stderr.trim_end() == """
+      farm: first over 500 mg/L at 2027-04-01T00:57:00Z, 0.3 hours in all, peak 900.0 mg/L
+      shut: first on at 2027-04-01T00:00:00Z, 1.6 hours in all, starts 2, suspended 0.4 hours
+      inlet: moved 156000 L, scheduled 720000 L
+      water (L): 120000 at start + 720000 in - 0 out - 720000 drawn = 120000 at end
+      salt (mg): 30000000 at start + 309600000 in - 0 out - 267600000 drawn = 72000000 at end
+      """
+
+    as_run = run_in_april(salty_inlet + shut_rule, lines, "--every 40m --as-run")
+    expect as_run.exit_code == 0 and as_run.stderr == outcome.stderr
+    expect without_date(as_run.stdout) == [
+      "00:00:00Z pump inlet 0",
+      "00:00:00Z intake farm 100",
+      "00:47:00Z pump inlet 100",
+      "01:13:00Z pump inlet 0",
+      "02:00:00Z end",
+    ]
+  })
+}
+
+test "suspending cuts a wait short, and the next start has a new one" with scenarios {
+  with_tool(() => {
+    rule = "rule shut river 400 250 50 inlet 0"
+    lines = [
+      "00:00:00Z pump inlet 100",
+      "00:00:00Z intake farm 100",
+      "00:10:00Z water river 300",
+      "00:20:00Z suspend shut",
+      "00:40:00Z resume shut",
+      "01:00:00Z water river 900",
+      "01:10:00Z water river 200",
+      "02:20:00Z end",
+    ]
+    outcome = run_in_april(salty_inlet + rule, lines, "--every 20m")
+    expect outcome.exit_code == 0
+    expect without_date(outcome.stdout)[1..] == [
+      "00:00:00Z,farm,300.0,300.0,0.0",
+      "00:20:00Z,farm,300.0,300.0,0.2",
+      "00:40:00Z,farm,300.0,300.0,0.2",
+      "01:00:00Z,farm,300.0,300.0,0.2",
+      "01:20:00Z,farm,300.0,300.0,0.2",
+      "01:40:00Z,farm,300.0,300.0,0.2",
+      "02:00:00Z,farm,300.0,300.0,1.0",
+      "02:20:00Z,farm,200.0,200.0,0.2",
+    ]
+    expect outcome.stderr.trim_end() == """
+      farm: never over 500 mg/L, peak 300.0 mg/L
+      shut: first on at 2027-04-01T00:00:00Z, 1.2 hours in all, starts 2, suspended 0.3 hours
+      inlet: moved 420000 L, scheduled 840000 L
+      water (L): 120000 at start + 840000 in - 0 out - 840000 drawn = 120000 at end
+      salt (mg): 30000000 at start + 234000000 in - 0 out - 234000000 drawn = 30000000 at end
+      """
+  })
+}
+
+test "a suspended rule's target follows the next rule, or else the schedule" with scenarios {
+  with_tool(() => {
+    rules = """
+      rule shut river 800 700 0 inlet 0
+      rule ration river 400 300 0 inlet 20
+      """
+    lines = [
+      "00:00:00Z pump inlet 100",
+      "00:00:00Z intake farm 100",
+      "00:12:00Z suspend shut",
+      "00:24:00Z pump inlet 80",
+      "00:36:00Z suspend ration",
+      "00:48:00Z resume shut",
+      "01:00:00Z end",
+    ]
+    outcome = run_in_april(salty_inlet + rules, lines, "--every 30m --as-run")
+    expect outcome.exit_code == 0
+    expect without_date(outcome.stdout) == [
+      "00:00:00Z pump inlet 0",
+      "00:00:00Z intake farm 100",
+      "00:12:00Z pump inlet 20",
+      "00:24:00Z pump inlet 20",
+      "00:36:00Z pump inlet 80",
+      "00:48:00Z pump inlet 0",
+      "01:00:00Z end",
+    ]
+    expect outcome.stderr.trim_end() == """
+      farm: first over 500 mg/L at 2027-04-01T00:41:00Z, 0.1 hours in all, peak 780.0 mg/L
+      shut: first on at 2027-04-01T00:00:00Z, 0.4 hours in all, starts 2, suspended 0.6 hours
+      ration: first on at 2027-04-01T00:00:00Z, 0.6 hours in all, starts 1, suspended 0.4 hours
+      inlet: moved 86400 L, scheduled 316800 L
+      water (L): 120000 at start + 360000 in - 0 out - 360000 drawn = 120000 at end
+      salt (mg): 30000000 at start + 159840000 in - 0 out - 117840000 drawn = 72000000 at end
+      """
+  })
+}
+
+test "only the last order for one rule at one time counts" with scenarios {
+  with_tool(() => {
+    rules = """
+      rule idle river 400 250 0 farm 0
+      rule shut river 400 250 0 inlet 0
+      """
+    lines = [
+      "00:00:00Z pump inlet 100",
+      "00:00:00Z intake farm 100",
+      "00:00:00Z suspend idle",
+      "00:00:00Z resume shut",
+      "00:40:00Z suspend shut",
+      "00:40:00Z resume shut",
+      "00:40:00Z suspend idle",
+      "01:20:00Z resume idle",
+      "01:20:00Z suspend idle",
+      "02:00:00Z suspend shut",
+      "02:00:00Z end",
+    ]
+    outcome = run_in_april(salty_inlet + rules, lines, "--every 40m")
+    expect outcome.exit_code == 0
+    expect without_date(outcome.stdout)[1..] == [
+      "00:00:00Z,farm,300.0,300.0,0.0",
+      "00:40:00Z,farm,300.0,300.0,0.2",
+      "01:20:00Z,farm,300.0,300.0,0.2",
+      "02:00:00Z,farm,300.0,300.0,0.2",
+    ]
+    expect outcome.stderr.trim_end() == """
+      farm: never over 500 mg/L, peak 300.0 mg/L
+      idle: never on, suspended 2.0 hours
+      shut: first on at 2027-04-01T00:00:00Z, 2.0 hours in all, starts 1
+      inlet: moved 0 L, scheduled 720000 L
+      farm: moved 720000 L, scheduled 720000 L
+      water (L): 120000 at start + 720000 in - 0 out - 720000 drawn = 120000 at end
+      salt (mg): 30000000 at start + 216000000 in - 0 out - 216000000 drawn = 30000000 at end
+      """
+  })
+}
+
+test "merging can't move a switch while it's suspended" with scenarios {
+  with_tool(() => {
+    network_text = """
+      water river 2110
+      junction j
+      canal c river j 120 100 1
+      intake farm j 3000
+      rule stop j 2000 400 0 farm 0
+      """
+    lines = [
+      "00:00:00Z intake farm 100",
+      "00:00:00Z suspend stop",
+      "00:20:00Z resume stop",
+      "00:40:00Z end",
+    ]
+    outcome = run_in_april(network_text, lines, "--every 20m --parcels 1")
+    expect outcome.exit_code == 0
+    expect without_date(outcome.stdout)[1..] == [
+      "00:00:00Z,farm,100.0,100.0,0.0",
+      "00:20:00Z,farm,1262.0,1262.0,0.2",
+      "00:40:00Z,farm,1841.7,1841.7,0.3",
+    ]
+    expect outcome.stderr.trim_end() == """
+      farm: never over 3000 mg/L, peak 1841.7 mg/L
+      stop: never on, suspended 0.3 hours, but merging may move a switch from 2027-04-01T00:20:00Z
+      farm: moved 240000 L, scheduled 240000 L
+      water (L): 120000 at start + 240000 in - 0 out - 240000 drawn = 120000 at end
+      salt (mg): 12000000 at start + 506400000 in - 0 out - 289347234 drawn = 229052766 at end
+      """
+  })
+}
+
+test "suspending something else says where the mistake is" with scenarios {
+  with_tool(() => {
+    write_file("network", salty_inlet + shut_rule)
+    write_file("schedule", "2027-04-01 suspend inlet\n2027-04-02 end\n")
+    expect run_command("network schedule --as-run")
+      == CommandResult { exit_code: 1, stderr: "parcels: schedule:1: 'inlet' isn't a rule\n" }
+  })
+}

@@ -12,6 +12,7 @@ pub type Event =
   | pump(canal: Size, rate: Int)
   | intake(intake: Size, rate: Int)
   | water(node: Size, salinity: Salinity)
+  | order(rule: Size, is_suspended: Bool)  // A `suspend` or a `resume`.
   | end
 
 // Returns none for a blank line.
@@ -41,11 +42,19 @@ fn read_event(network: Network, words: [Str]) -> Event {
 
       fail mistake("'{name}' isn't open water")
     }
+    ["suspend", name] => :order(find_rule(network, name), true)
+    ["resume", name] => :order(find_rule(network, name), false)
     ["end"] => :end
     else => fail mistake(
-      "after the time, expected pump NAME RATE, intake NAME RATE, water NAME SALINITY or end"
+      "after the time, expected pump NAME RATE, intake NAME RATE, water NAME SALINITY, "
+        + "suspend NAME, resume NAME or end"
     )
   }
+}
+
+fn find_rule(network: Network, name: Str) -> Size {
+  :rule(id) = network.find(name) else fail mistake("'{name}' isn't a rule")
+  id
 }
 
 fn read_time(word: Str) -> Moment {
@@ -59,6 +68,8 @@ pub fn Entry.line(self, network: Network) -> Text {
     :pump(canal, rate) => "pump {network.canals[canal].name} {rate}"
     :intake(intake, rate) => "intake {network.intakes[intake].name} {rate}"
     :water(node, salinity) => "water {network.nodes[node].name} {salinity}"
+    :order(rule, true) => "suspend {network.rules[rule].name}"
+    :order(rule, false) => "resume {network.rules[rule].name}"
     :end => "end"
   }
 

@@ -7,6 +7,7 @@ fn entry_in(line: Str) -> Entry? {
     canal cut sea weir 5 100
     pump mill weir sea 5 100
     intake farm weir
+    rule shut sea 2 1 0 mill 0
     """)
   read_entry(network, line)
 }
@@ -21,6 +22,8 @@ test "every kind of line is read" {
   expect entry_in("2027-04-01 pump mill -1000000000")?.event == :pump(1, -1_000_000_000)
   expect entry_in("2027-04-01 intake farm 40 # irrigation")?.event == :intake(0, 40)
   expect entry_in("2027-04-01 water sea 25000")?.event == :water(0, 25_000)
+  expect entry_in("2027-04-01 suspend shut")?.event == :order(0, true)
+  expect entry_in("2027-04-01 resume shut")?.event == :order(0, false)
   expect entry_in("2027-04-01 end")?.event == :end
 }
 
@@ -42,4 +45,14 @@ test "a mistake is explained" {
   expect mistake_in("2027-04-01 pump mill 1000000001").starts_with("a pump's L/s has to be")
   expect mistake_in("2027-04-01 intake farm -1").starts_with("an intake's L/s has to be")
   expect mistake_in("2027-04-01").starts_with("after the time, expected")
+}
+
+test "only a rule can be suspended or resumed" {
+  order = "2027-04-01 {each("suspend", "resume")}"
+  name = each("sea", "weir", "cut", "mill", "farm")
+  expect mistake_in("{order} {name}") == "'{name}' isn't a rule"
+  expect mistake_in("{order} other") == "nothing named 'other' has been declared"
+  expect mistake_in(order + each("", " shut shut"))
+    == "after the time, expected pump NAME RATE, intake NAME RATE, water NAME SALINITY, "
+      + "suspend NAME, resume NAME or end"
 }

@@ -52,6 +52,10 @@ pub type Season {
   scheduled: Rates,
   in_force: Rates,
   has_new_rates: Bool = false,
+
+  // By rule, whether the last `suspend` or `resume` for the latest time was a `suspend`. They too
+  // wait until time moves on, since a later line may undo one.
+  orders: Map<Size, Bool> = Map(),
 }
   claim @routes.fits(@network) and @waterways.fits(@network)
   claim @has_new_rates or @follows_rules()
@@ -118,6 +122,7 @@ pub fn Season.follow<E>(edit self, line: [u8], write: fn([u8]) fails E) {
       @has_new_rates = true
     }
     :water(node, salinity) => @waterways.set_salinity(node, salinity)
+    :order(rule, is_suspended) => @orders[rule] = is_suspended
     :end => {
       @stage = :ended
       match @settings.output {
@@ -140,6 +145,7 @@ fn Season.run_until<E>(edit self, until: Int, write: fn([u8]) fails E) {
     fail mistake("the time goes back from {@time_at(@now)} to {@time_at(until)}")
   }
 
+  if @now < until { @carry_out_orders() }
   while @now < until {
     @judge_rules()
     if @has_new_rates { @apply_rates() }
@@ -151,6 +157,13 @@ fn Season.run_until<E>(edit self, until: Int, write: fn([u8]) fails E) {
       min(min(@settings.longest_step, @waterways.longest_step), min(until_row, until - @now))
     @step(seconds)
     if seconds == until_row and @settings.output is :rows { write(@take_rows()) }
+  }
+}
+
+fn Season.carry_out_orders(edit self) {
+  for id, is_suspended in replace(edit @orders, Map()) {
+    @has_new_rates = true
+    @switches[id].set_suspended(is_suspended)
   }
 }
 
@@ -257,7 +270,7 @@ fn Season.verdict(self, intake: Size) -> Text {
   gauge = @gauges[intake]
   limit = @network.intakes[intake].limit
   warning = if gauge.first_over is some(first) {
-    "first over {limit} mg/L at {@time_at(first)}, {hours_in_all(gauge.seconds_over)}"
+    "first over {limit} mg/L at {@time_at(first)}, {hours_text(gauge.seconds_over)} in all"
   } else {
     "never over {limit} mg/L"
   }
@@ -268,17 +281,21 @@ fn Season.verdict(self, intake: Size) -> Text {
 }
 
 fn Season.history(self, switch: Switch) -> Text {
-  history = if switch.first_on is some(first) {
-    "first on at {@time_at(first)}, {hours_in_all(switch.seconds_on)}, starts {switch.starts}"
+  var history = if switch.first_on is some(first) {
+    "first on at {@time_at(first)}, {hours_text(switch.seconds_on)} in all, starts {switch.starts}"
   } else {
     "never on"
+  }
+
+  if switch.seconds_suspended > 0 {
+    history += ", suspended {hours_text(switch.seconds_suspended)}"
   }
 
   doubtful_from = switch.doubtful_from else return history
   "{history}, but merging may move a switch from {@time_at(doubtful_from)}"
 }
 
-fn hours_in_all(seconds: Int) -> Text { "{(F64(seconds) / 3600.0).to_fixed(1)} hours in all" }
+fn hours_text(seconds: Int) -> Text { "{(F64(seconds) / 3600.0).to_fixed(1)} hours" }
 
 fn Season.account(self, title: Str, part: fn(Amount) -> i128) -> Text {
   ledger = @waterways.ledger

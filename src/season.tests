@@ -129,6 +129,14 @@ test "a rule can be refused between two lines of the schedule" {
   }
 }
 
+test "a flow that a suspended rule no longer overrules can be refused" {
+  network = one_canal + "\nrule ration sea 500 500 0 farm 100"
+  lines = "2027-04-01 intake farm 1080001\n2027-04-01T00:47:00Z suspend ration\n2027-04-02 end"
+  expect rows_of(network, lines) fails ImpossibleFlow {
+    message: "at 2027-04-01T00:47:00Z, the flow would empty 'cut' in less than a second",
+  }
+}
+
 test "an as-run schedule has nothing that wasn't carried out" {
   var output = List<u8>()
   _ = follow_all(one_canal, "2027-04-01 intake farm 1\n2027-04-01 end", edit output, kind: :as_run)
