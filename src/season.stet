@@ -44,8 +44,11 @@ pub type Season {
   stage: Stage = :not_begun,
   start: Moment = Moment.epoch(),
 
-  // Seconds since the start.
+  // Seconds since the start. The water is behind the schedule while a step has been begun, and it
+  // isn't yet known whether the last line's time cuts it short.
   now: Int = 0,
+  last_line_at: Int = 0,
+  has_begun_step: Bool = false,
 
   // The rates that the schedule has set, those that the water follows, and whether a line or a
   // switch has put the latter out of date. They only have to balance once time moves on.
@@ -53,7 +56,7 @@ pub type Season {
   in_force: Rates,
   has_new_rates: Bool = false,
 
-  // By rule, whether the last `suspend` or `resume` for the latest time was a `suspend`. They too
+  // By rule, whether the last `suspend` or `resume` at `last_line_at` was a `suspend`. They too
   // wait until time moves on, since a later line may undo one.
   orders: Map<Size, Bool> = Map(),
 }
@@ -111,6 +114,7 @@ pub fn Season.follow<E>(edit self, line: [u8], write: fn([u8]) fails E) {
     :ended => fail mistake("nothing may follow the end of the season")
   }
 
+  if entry.event is not :order(_, _) { @cut_step_short() }
   @logbook.note(entry.event)
   match entry.event {
     :pump(canal, rate) => {
@@ -140,28 +144,42 @@ pub fn Season.check_ended(self) {
   }
 }
 
+// Takes every step that ends by that time. One that would end later is only begun.
 fn Season.run_until<E>(edit self, until: Int, write: fn([u8]) fails E) {
-  if until < @now {
-    fail mistake("the time goes back from {@time_at(@now)} to {@time_at(until)}")
+  if until < @last_line_at {
+    fail mistake("the time goes back from {@time_at(@last_line_at)} to {@time_at(until)}")
   }
 
-  if @now < until { @carry_out_orders() }
+  if until > @last_line_at { @carry_out_orders() }
+  @last_line_at = until
   while @now < until {
-    @judge_rules()
-    if @has_new_rates { @apply_rates() }
-    if @settings.output is :as_run { write(@take_as_run_lines()) }
+    if not @has_begun_step { @begin_step(write) }
 
     // Rows cut a step short even if they aren't printed, so that both outputs are of the same run.
     until_row = @settings.row_interval - @now % @settings.row_interval
-    seconds =
-      min(min(@settings.longest_step, @waterways.longest_step), min(until_row, until - @now))
+    seconds = min(min(@settings.longest_step, @waterways.longest_step), until_row)
+    if seconds > until - @now { return }
     @step(seconds)
     if seconds == until_row and @settings.output is :rows { write(@take_rows()) }
   }
 }
 
+fn Season.begin_step<E>(edit self, write: fn([u8]) fails E) {
+  @judge_rules()
+  if @has_new_rates { @apply_rates() }
+  if @settings.output is :as_run { write(@take_as_run_lines()) }
+  @has_begun_step = true
+}
+
+fn Season.cut_step_short(edit self) {
+  if @has_begun_step { @step(@last_line_at - @now) }
+}
+
+// An order that leaves its rule as it is cuts no step short, so repeating one changes no result.
 fn Season.carry_out_orders(edit self) {
   for id, is_suspended in replace(edit @orders, Map()) {
+    if is_suspended == @switches[id].is_suspended { continue }
+    @cut_step_short()
     @has_new_rates = true
     @switches[id].set_suspended(is_suspended)
   }
@@ -178,6 +196,7 @@ fn Season.judge_rules(edit self) {
 fn Season.step(edit self, seconds: Int) {
   claim before Waterways.step(moved, _, _) { identical(moved, old @waterways) }
 
+  @has_begun_step = false
   @now += seconds
   @waterways.step(seconds, @now)
   for intake in 0..@gauges.size {

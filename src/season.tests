@@ -8,6 +8,9 @@ import ./syntax { Mistake }
 // At 100 L/s, water takes three hours to pass through the cut.
 const one_canal = "water sea 9000\njunction end\ncanal cut sea end 1080 100\nintake farm end"
 
+// No water there is salty enough to turn it on.
+const idle_rule = "\nrule idle sea 9000 0 0 farm 0"
+
 fn follow_all(
   network_text: Str,
   lines: Str,
@@ -159,6 +162,39 @@ test "a schedule has to be in order, and to stop at its end" {
   expect rows_of(one_canal, each("", "2027-04-01 intake farm 1")) fails Mistake {
     message: "the last line has to be a time and the word 'end'",
   }
+}
+
+test "an order takes its place in time, even if it changes nothing" {
+  var output = List<u8>()
+  lines = "2027-04-01 intake farm 100\n2027-04-01T02:47:00Z resume idle\n2027-04-01T02:46:00Z end"
+  expect follow_all(one_canal + idle_rule, lines, edit output) fails Mistake {
+    message: "the time goes back from 2027-04-01T02:47:00Z to 2027-04-01T02:46:00Z",
+  }
+
+  expect output.utf8_lossy().ends_with("2027-04-01T02:00:00Z,farm,100.0,100.0,2.0\n")
+}
+
+// With one parcel, the rows show wherever a step is cut short.
+test "an order cuts a step short just if it suspends or resumes its rule" {
+  (first, orders, is_cut) = each(
+    ("resume", "suspend", true),
+    ("resume", "resume suspend", true),
+    ("resume", "resume", false),
+    ("resume", "suspend resume", false),
+    ("suspend", "resume", true),
+    ("suspend", "suspend", false),
+    ("suspend", "resume suspend", false),
+  )
+  start = "2027-04-01 intake farm 100\n"
+  end = "2027-04-01T02:00:00Z end"
+  cut = rows_of(one_canal, start + "2027-04-01T00:47:00Z intake farm 100\n" + end, capacity: 1)
+  uncut = rows_of(one_canal, start + end, capacity: 1)
+  expect cut != uncut
+
+  var lines = start + "2027-04-01 {first} idle\n"
+  for order in orders.words() { lines += "2027-04-01T00:47:00Z {order} idle\n" }
+  expect rows_of(one_canal + idle_rule, lines + end, capacity: 1)
+    == if is_cut { cut } else { uncut }
 }
 
 fn verdict_of(
