@@ -1,6 +1,6 @@
 // Picks the lines of the schedule as it was carried out. It remembers just the last step.
 
-import ./network { Network }
+import ./network { Network, Rule, Target }
 import ./parcel { Salinity }
 import ./rates { Rates }
 import ./schedule { Event }
@@ -12,6 +12,9 @@ pub type Logbook {
   // The last step's rates in force, or none where the schedule has named that pump or intake since.
   pumping: List<Int?>,
   draws: List<Int?>,
+
+  // Whose rate to repeat, if the next step needs a line and would have none.
+  stand_in: Target? = none,
 }
 
 pub fn Logbook.new(network: Network) -> Logbook {
@@ -32,6 +35,10 @@ pub fn Logbook.note(edit self, event: Event) {
   }
 }
 
+// The next step begins only because of an order for this rule. Orders aren't printed, so it takes
+// some other line to make a replay begin a step then too.
+pub fn Logbook.need_line(edit self, rule: Rule) { @stand_in = rule.rates.keys().first() }
+
 // Returns the lines for a step that begins with these rates in force.
 pub fn Logbook.begin_step(edit self, in_force: Rates) -> List<Event> {
   var events = List<Event>()
@@ -45,6 +52,13 @@ pub fn Logbook.begin_step(edit self, in_force: Rates) -> List<Event> {
 
   for intake, rate in in_force.draws {
     if replace(edit @draws[intake], rate) != rate { events.push(:intake(intake, rate)) }
+  }
+
+  if @stand_in.take() is some(target) and events.is_empty() {
+    events.push(match target {
+      :pump(canal) => :pump(canal, in_force.of(target))
+      :intake(intake) => :intake(intake, in_force.of(target))
+    })
   }
 
   events

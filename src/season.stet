@@ -108,6 +108,7 @@ pub fn Season.follow<E>(edit self, line: [u8], write: fn([u8]) fails E) {
     :not_begun => {
       @stage = :running
       @start = entry.time
+      if entry.event is :order(rule, _) { @logbook.need_line(@network.rules[rule]) }
       if @settings.output is :rows { write(header + @take_rows()) }
     }
     :running => @run_until((entry.time - @start).seconds(), write)
@@ -179,6 +180,7 @@ fn Season.cut_step_short(edit self) {
 fn Season.carry_out_orders(edit self) {
   for id, is_suspended in replace(edit @orders, Map()) {
     if is_suspended == @switches[id].is_suspended { continue }
+    if @has_begun_step { @logbook.need_line(@network.rules[id]) }
     @cut_step_short()
     @has_new_rates = true
     @switches[id].set_suspended(is_suspended)

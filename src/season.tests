@@ -150,6 +150,30 @@ test "an as-run schedule has nothing that wasn't carried out" {
   expect output.utf8_lossy() == "2027-04-01T00:00:00Z intake farm 0\n"
 }
 
+test "an as-run schedule repeats a rate just where nothing else would begin a step" {
+  var output = List<u8>()
+  lines = """
+    2027-04-01 resume idle
+    2027-04-01T00:10:00Z intake farm 100
+    2027-04-01T00:20:00Z suspend idle  # A step ends here anyway.
+    2027-04-01T00:33:00Z suspend idle
+    2027-04-01T00:47:00Z resume idle
+    2027-04-01T01:01:00Z suspend idle
+    2027-04-01T01:01:00Z water sea 100
+    2027-04-01T02:00:00Z end
+    """
+  _ = follow_all(one_canal + idle_rule, lines, edit output, kind: :as_run)
+  expect output.utf8_lossy().lines() == [
+    "2027-04-01T00:00:00Z intake farm 0",
+    "2027-04-01T00:10:00Z intake farm 100",
+    "2027-04-01T00:47:00Z intake farm 100",
+    "2027-04-01T01:01:00Z water sea 100",
+    "2027-04-01T02:00:00Z end",
+  ]
+  expect rows_of(one_canal, output.utf8_lossy(), capacity: 1)
+    == rows_of(one_canal + idle_rule, lines, capacity: 1)
+}
+
 test "a schedule has to be in order, and to stop at its end" {
   expect rows_of(one_canal, "2027-04-02 intake farm 1\n2027-04-01 end") fails Mistake {
     message: "the time goes back from 2027-04-02T00:00:00Z to 2027-04-01T00:00:00Z",
