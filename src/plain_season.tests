@@ -7,9 +7,12 @@ import ./network { Network, Target }
 import ./plain_canal { PlainCanal, Water, mix }
 import ./rates { Rates }
 
-// A stretch of time in which the schedule changes nothing. Each node has a salinity, which only
-// matters for open water.
+// A stretch of time in which the schedule changes nothing, orders aside. Each node has a salinity,
+// which only matters for open water.
 pub data Period { seconds: Int, rates: Rates, salinities: List<Int> }
+
+// A line that suspends or resumes a rule.
+pub data Order { time: Int, rule: Size, is_suspended: Bool }
 
 data Step {
   start: Int,
@@ -32,6 +35,7 @@ pub type PlainSeason {
   network: Network,
   longest_step: Int,
   row_interval: Int,
+  orders: List<Order>,
   canals: List<PlainCanal>,
   now: Int = 0,
   first_seen: List<Water>,
@@ -52,6 +56,7 @@ pub fn PlainSeason.new(
   capacity: Int,
   longest_step: Int,
   row_interval: Int,
+  orders: [Order],
 ) -> PlainSeason {
   canals = network.canals.map(canal => PlainCanal {
     capacity,
@@ -66,7 +71,16 @@ pub fn PlainSeason.new(
   })
 
   has_flowed = List.filled(network.nodes.size, false)
-  PlainSeason { network, longest_step, row_interval, canals, first_seen: seen, seen, has_flowed }
+  PlainSeason {
+    network,
+    longest_step,
+    row_interval,
+    orders,
+    canals,
+    first_seen: seen,
+    seen,
+    has_flowed,
+  }
 }
 
 pub fn PlainSeason.run(edit self, period: Period) {
@@ -80,6 +94,11 @@ pub fn PlainSeason.run(edit self, period: Period) {
     var end = min(@now + @longest_step, min(next_row, until))
     for id, canal in @network.canals {
       if rates[id] != 0 { end = min(end, @now + canal.volume / rates[id].abs()) }
+    }
+
+    for Order { time, rule, .. } in @orders {
+      is_change = @is_suspended(rule, time) != @is_suspended(rule, time - 1)
+      if time > @now and is_change { end = min(end, time) }
     }
 
     @grow_older(end - @now)
@@ -98,9 +117,13 @@ pub fn PlainSeason.run(edit self, period: Period) {
   }
 }
 
+fn PlainSeason.is_suspended(self, id: Int, time: Int) -> Bool {
+  @orders.last_where(order => order.rule == id and order.time <= time)?.is_suspended else false
+}
+
 fn PlainSeason.judge(self, id: Int, period: Period) -> Judgment {
   at = @network.rules[id].node
-  if not @network.is_open(at) and not @has_flowed[at] {
+  if @is_suspended(id, @now) or (not @network.is_open(at) and not @has_flowed[at]) {
     return Judgment { is_on: false, is_doubtful: false }
   }
 
@@ -258,6 +281,12 @@ fn PlainSeason.history(self, id: Int) -> Text {
   if spells.first() is some((first, _)) {
     hours = F64(spells.sum(((start, end)) => end - start)) / 3600.0
     line = "first on at {april_time(first)}, {hours.to_fixed(1)} hours in all, starts {spells.size}"
+  }
+
+  suspended = @steps.filter(step => @is_suspended(id, step.start))
+  if not suspended.is_empty() {
+    hours = F64(suspended.sum(step => step.end - step.start)) / 3600.0
+    line += ", suspended {hours.to_fixed(1)} hours"
   }
 
   doubted = @steps.first_where(step => step.judgments[id].is_doubtful) else return line

@@ -1,7 +1,7 @@
 import random
 import tasks
 import time
-import ./plain_season { Period, PlainSeason, Row, april_time }
+import ./plain_season { Order, Period, PlainSeason, Row, april_time }
 import ./samples { network_of, possible_rates, random_network, random_rule }
 import ./syntax { Mistake }
 
@@ -402,6 +402,22 @@ test "a season's schedule and rows can be far larger than its memory" {
   expect written > 800_000
 }
 
+test "a schedule's orders can be far larger than its memory" {
+  summary = tasks.isolated(limits: tasks.Limits { memory: 128 << 10 }, () => {
+    settings = Settings { capacity: 8, longest_step: 300, row_interval: 600, output: :as_run }
+    var season = Season(network_of(one_canal + "\nrule draw sea 0 0 0 farm 100"), settings)
+    for tick in 0..=20_000 {
+      time = time_text(Moment.from_seconds(tick * 360))
+      season.follow("{time} {["resume", "suspend"][tick % 2]} draw", _ => {})
+    }
+
+    season.summary()
+  })
+
+  expect summary.lines()[1]
+    == "draw: first on at 1970-01-01T00:00:00Z, 1000.0 hours in all, starts 10000, suspended 1000.0 hours"
+}
+
 // Water of 9000 and 0 mg/L goes round in a circle, so the rule switches at every step.
 test "a rule can switch far more often than its memory could note" {
   network = """
@@ -461,6 +477,29 @@ fn random_period(edit rng: random.Rng, network: Network, last: Period, saltiest:
   }
 }
 
+// They're in order of time. Many share theirs with another order, another line or a step's start.
+fn random_orders(
+  edit rng: random.Rng,
+  network: Network,
+  periods: [Period],
+  count: Int,
+) -> List<Order> {
+  if network.rules.is_empty() { return [] }
+  var orders = List<Order>(), time = 0
+  for _ in 0..count {
+    period_start = periods[..rng.below(periods.size + 1)].sum(period => period.seconds)
+    any_time = rng.below(periods.sum(period => period.seconds) + 1)
+    time = [time, period_start, any_time, any_time / 300 * 300][rng.below(4)]
+    orders.push(Order {
+      time,
+      rule: rng.below(network.rules.size),
+      is_suspended: rng.below(2) == 0,
+    })
+  }
+
+  orders.sorted_by(order => order.time)
+}
+
 // What a schedule has to say, after the time, to get from one period to the next.
 fn changes_between(network: Network, last: Period, next: Period) -> List<Text> {
   var changes = List<Text>()
@@ -492,12 +531,14 @@ fn expect_same_rows(printed: [Str], rows: [Row]) {
   }
 }
 
-// The lines are the periods written as a schedule.
+// The lines are the periods and the orders written as a schedule.
 data RandomSeason {
   network: Network,
   without_rules: Network,
+  rule_lines: List<Text>,
   settings: Settings,
   periods: List<Period>,
+  orders: List<Order>,
   lines: List<Text>,
 }
 
@@ -506,12 +547,15 @@ fn RandomSeason.new(
   edit rng: random.Rng,
   ceilings: [Int] = [2, 30_000, 1_000_000],
   rule_count: Int = 0,
+  order_count: Int = 0,
 ) -> RandomSeason {
   saltiest = ceilings[rng.below(ceilings.size)]
   without_rules = random_network(edit rng, 0, saltiest)
-  var network = without_rules
+  var network = without_rules, rule_lines = List<Text>()
   for _ in 0..rule_count {
-    if random_rule(edit rng, network, saltiest) is some(line) { network.read_line(line) }
+    line = random_rule(edit rng, network, saltiest) else continue
+    network.read_line(line)
+    rule_lines.push(line)
   }
 
   settings = Settings {
@@ -532,8 +576,19 @@ fn RandomSeason.new(
     last = period
   }
 
+  orders = random_orders(edit rng, network, periods, order_count)
+  var order_lines = List<Text>()
+  for order in orders {
+    verb = if order.is_suspended { "suspend" } else { "resume" }
+    order_lines.push("{april_time(order.time)} {verb} {network.rules[order.rule].name}")
+  }
+
+  // The sort is stable, so at any one time the orders come all before or all after the other lines.
+  lines = if rng.below(2) == 0 { order_lines + lines } else { lines + order_lines }
+  lines.sort_by(line => line.cut(' ').0)
+
   lines.push("{april_time(now)} end")
-  RandomSeason { network, without_rules, settings, periods, lines }
+  RandomSeason { network, without_rules, rule_lines, settings, periods, orders, lines }
 }
 
 fn RandomSeason.run(self, edit output: List<u8>) -> Season {
@@ -551,7 +606,7 @@ fn RandomSeason.verdicts(self) -> List<Text> {
 fn expect_same_as_plain(drawn: RandomSeason) {
   var output = List<u8>()
   Settings { capacity, longest_step, row_interval, .. } = drawn.settings
-  var plain = PlainSeason(drawn.network, capacity, longest_step, row_interval)
+  var plain = PlainSeason(drawn.network, capacity, longest_step, row_interval, drawn.orders)
   for period in drawn.periods { plain.run(period) }
   season = drawn.run(edit output)
   expect_same_rows(output.utf8_lossy().lines()[1..], plain.rows())
@@ -572,7 +627,7 @@ test "a season agrees with a plain one, in every row and in its summary" (seed: 
 
 test "a season with rules agrees with a plain one too" (seed: u32) {
   var rng = random.new(seed)
-  expect_same_as_plain(RandomSeason(edit rng, rule_count: 4))
+  expect_same_as_plain(RandomSeason(edit rng, rule_count: 4, order_count: each(0, 12)))
 }
 
 test "locks that stay shut change no warning and no peak" (seed: u32) {
@@ -634,20 +689,56 @@ fn RandomSeason.as_run(take self) -> List<Text> {
   output.utf8_lossy().lines().map(line => "{line}")
 }
 
+fn RandomSeason.intakes_and_accounts(self, summary: Str) -> Text {
+  lines = summary.lines()
+  (lines[..@network.intakes.size] + lines.last_items(2)).join("\n")
+}
+
 test "the as-run schedule gives the same season without the rules" (seed: u32) {
   var rng = random.new(seed), rows = List<u8>(), replayed_rows = List<u8>()
-  drawn = RandomSeason(edit rng, rule_count: 4)
+  var drawn = RandomSeason(edit rng, rule_count: 4, order_count: each(0, 12))
+
+  // Some seasons begin with nothing but an order.
+  if not drawn.orders.is_empty() and rng.below(2) == 0 {
+    drawn.lines.insert(0, "2027-03-31T23:13:00Z {["suspend", "resume"][rng.below(2)]} r0")
+  }
+
   replay = RandomSeason { ..drawn, network: drawn.without_rules, lines: drawn.as_run() }
   summary = drawn.run(edit rows).summary()
-  lines = summary.lines()
-  expect replay.run(edit replayed_rows).summary().lines()
-    == lines[..drawn.network.intakes.size] + lines.last_items(2)
+  expect replay.run(edit replayed_rows).summary() == drawn.intakes_and_accounts(summary)
   expect replayed_rows == rows
   expect replay.as_run() == replay.lines
 }
 
+test "a rule that's suspended all season might as well be left out" (seed: u32) {
+  var rng = random.new(seed), rows = List<u8>(), rows_without = List<u8>()
+  var drawn = RandomSeason(edit rng, rule_count: 4, order_count: 12)
+  name = rng.choice(drawn.network.rules)?.name else return
+  var without = RandomSeason { ..drawn, network: drawn.without_rules }
+  without.lines.retain(line => not line.ends_with(" {name}"))
+  for line in drawn.rule_lines {
+    if not line.starts_with("rule {name} ") { without.network.read_line(line) }
+  }
+
+  // Its other orders stay, but each `resume` is undone at once.
+  drawn.lines = ["{april_time(0)} suspend {name}"] + drawn.lines.flat_map(line => {
+    if line.ends_with("resume {name}") {
+      ["{line}", line.replace("resume", "suspend")]
+    } else {
+      ["{line}"]
+    }
+  })
+
+  summary = drawn.run(edit rows).summary()
+  summary_without = without.run(edit rows_without).summary()
+  expect rows == rows_without
+  expect drawn.intakes_and_accounts(summary) == drawn.intakes_and_accounts(summary_without)
+}
+
 test "the summary is the same for either output" (seed: u32) {
-  var rng = random.new(seed), drawn = RandomSeason(edit rng, rule_count: 4), output = List<u8>()
+  var rng = random.new(seed)
+  var drawn = RandomSeason(edit rng, rule_count: 4, order_count: each(0, 12))
+  var output = List<u8>()
   with_rows = drawn.run(edit output).summary()
   drawn.settings.output = :as_run
   expect drawn.run(edit output).summary() == with_rows
@@ -665,7 +756,8 @@ fn RandomSeason.end_at_first_doubt(edit self) {
 
 // As above, the salinities are high enough that the rounding of milligrams doesn't decide.
 test "until a switch is in doubt, merging moves none, and puts off no warning" (seed: u32) {
-  var rng = random.new(seed), drawn = RandomSeason(edit rng, [30_000, 1_000_000], rule_count: 3)
+  var rng = random.new(seed)
+  var drawn = RandomSeason(edit rng, [30_000, 1_000_000], rule_count: 3, order_count: each(0, 12))
   drawn.end_at_first_doubt()
   var roomy = copy drawn
   roomy.settings.capacity = room_for_every_parcel
@@ -676,7 +768,9 @@ test "until a switch is in doubt, merging moves none, and puts off no warning" (
 }
 
 test "no switch is in doubt if nothing merges" (seed: u32) {
-  var rng = random.new(seed), drawn = RandomSeason(edit rng, rule_count: 4), output = List<u8>()
+  var rng = random.new(seed)
+  var drawn = RandomSeason(edit rng, rule_count: 4, order_count: each(0, 12))
+  var output = List<u8>()
   drawn.settings.capacity = room_for_every_parcel
   expect not drawn.run(edit output).summary().contains("merging")
 }
