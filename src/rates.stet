@@ -83,6 +83,11 @@ spec fn ruled_rate(rules: [Rule], switches: [Switch], target: Target, first: Int
   decreases rules.size - first
   claim result is none or any switch in switches { switch.is_on() }
 
+  // A suspended rule overrules nothing.
+  claim result is none or any id, rule in rules {
+    id < switches.size and not switches[id].is_suspended and rule.rates.get(target) == result
+  }
+
   if first < 0 or first >= rules.size or first >= switches.size { return none }
   if switches[first].is_on() and rules[first].rates.get(target) is some(rate) { return rate }
   ruled_rate(rules, switches, target, first + 1)

@@ -62,6 +62,7 @@ pub type Season {
 }
   claim @routes.fits(@network) and @waterways.fits(@network)
   claim @has_new_rates or @follows_rules()
+  claim not (@has_begun_step and @has_new_rates)
 
 // The water is set to move at the schedule's rates, as overruled by the rules that are on.
 spec fn Season.follows_rules(self) -> Bool {
@@ -166,6 +167,9 @@ fn Season.run_until<E>(edit self, until: Int, write: fn([u8]) fails E) {
 }
 
 fn Season.begin_step<E>(edit self, write: fn([u8]) fails E) {
+  require not @has_begun_step
+  claim if succeeds { @has_begun_step }
+
   @judge_rules()
   if @has_new_rates { @apply_rates() }
   if @settings.output is :as_run { write(@take_as_run_lines()) }
@@ -173,6 +177,8 @@ fn Season.begin_step<E>(edit self, write: fn([u8]) fails E) {
 }
 
 fn Season.cut_step_short(edit self) {
+  claim not @has_begun_step
+
   if @has_begun_step { @step(@last_line_at - @now) }
 }
 
@@ -188,6 +194,8 @@ fn Season.carry_out_orders(edit self) {
 }
 
 fn Season.judge_rules(edit self) {
+  require not @has_begun_step
+
   for id, rule in @network.rules {
     was_on = @switches[id].is_on()
     @switches[id].judge(rule, @waterways.reading(rule.node), @now)
