@@ -197,6 +197,8 @@ fn Season.judge_rules(edit self) {
   require not @has_begun_step
 
   for id, rule in @network.rules {
+    invariant @has_new_rates or @in_force.are_in_force(@scheduled, @network.rules, @switches)
+
     was_on = @switches[id].is_on()
     @switches[id].judge(rule, @waterways.reading(rule.node), @now)
     if @switches[id].is_on() != was_on { @has_new_rates = true }
@@ -209,6 +211,10 @@ fn Season.step(edit self, seconds: Int) {
   @has_begun_step = false
   @now += seconds
   @waterways.step(seconds, @now)
+  @record_step(seconds)
+}
+
+fn Season.record_step(edit self, seconds: Int) {
   for intake in 0..@gauges.size {
     @gauges[intake].observe(@waterways.sample(intake), @now - seconds, seconds)
   }
