@@ -84,6 +84,8 @@ It's a file, or `-` for standard input, with its lines in order of time. A time 
 | `TIME pump NAME RATE` | Sets a pump's flow in whole L/s, up to a billion. A negative one runs from TO to FROM |
 | `TIME intake NAME RATE` | Sets what an intake draws, in the same units |
 | `TIME water NAME SALINITY` | Changes the salinity of open water |
+| `TIME suspend NAME` | [Suspends a rule](#suspending-a-rule) |
+| `TIME resume NAME` | Lets a suspended rule be judged again |
 | `TIME end` | Ends the season. It has to be the last line |
 
 ## Rules
@@ -104,7 +106,7 @@ A rule's PLACE is open water or any junction. HIGH and LOW are salinities, with 
     water (L): 5825000000 at start + 113846400000 in - 71156160000 out - 42690240000 drawn = 5825000000 at end
     salt (mg): 1279000000000 at start + 122947290000000 in - 114865779015658 out - 8286282412796 drawn = 1074228571546 at end
 
-Rules start off. All are judged once at the start of every step, after the schedule's lines for that time.
+Rules start off. All that aren't suspended are judged once at the start of every step, after the schedule's lines for that time.
 - A rule reads the open water's salinity, or the last water that flowed at its junction. Until some has, it stays off. So it acts on a junction's water a step after that arrives, and `--step` can move a switch.
 - It turns on above HIGH. It turns off at or below LOW, once it has been on for MINUTES. That wait cuts no step short.
 - A target runs at the RATE of the first-declared rule that's on and names it. Otherwise it runs at the schedule's latest rate, even one that was set while it was overruled.
@@ -114,6 +116,31 @@ Rules start off. All are judged once at the start of every step, after the sched
 In the summary, `scheduled` is what the schedule alone would have moved. Both directions count as positive.
 
 **Standing water can hold a rule on.** If a rule stops all the flow at its own junction, as by shutting the only intake there, it goes on reading the salty water that turned it on, however fresh the river gets. It can then stay on for the rest of the season. Have it read a place where water keeps moving, or leave a small flow.
+
+### Suspending a rule
+A drought order can forbid flushing for weeks, and a sensor can be away for repair. This order stops the example's flushing from 15 July to 1 September. The lock's salt then creeps up the dune canal, and reaches the bulbs two days before the order is lifted. The trees and the grass stay fresh.
+
+    $ grep ^2027 example/drought.orders
+    2027-07-15 suspend flush
+    2027-09-01 resume flush
+    $ sort -s -k1,1 example/dry-summer.schedule example/drought.orders > drought.schedule
+    $ out/parcels ruled.network drought.schedule > salinity.csv
+    trees: never over 400 mg/L, peak 250.0 mg/L
+    bulbs: first over 500 mg/L at 2027-08-30T07:05:00Z, 40.9 hours in all, peak 6175.0 mg/L
+    grass: never over 2000 mg/L, peak 250.0 mg/L
+    shut: first on at 2027-07-10T00:00:00Z, 1368.0 hours in all, starts 1
+    flush: first on at 2027-07-12T06:05:00Z, 251.7 hours in all, starts 7, suspended 1152.0 hours
+    inlet: moved 72057600000 L, scheduled 73224000000 L
+    outfall: moved 50492400000 L, scheduled 48816000000 L
+    water (L): 5825000000 at start + 97257600000 in - 54567360000 out - 42690240000 drawn = 5825000000 at end
+    salt (mg): 1279000000000 at start + 118800090000000 in - 109505064104013 out - 9451175895987 drawn = 1122850000000 at end
+
+If it's lifted on 15 August, all three farms stay under their limits.
+
+- A suspended rule is off from exactly that time, even within its MINUTES. Its targets follow the next rule that's on, or else the schedule. It isn't judged, so it notes no `may move a switch` time meanwhile.
+- From exactly the time of `resume`, it's judged like any rule that's off. Turning on is then a new start, with a new wait.
+- Of the lines for one rule at one time, only the last counts. Suspending a suspended rule, or resuming one that isn't, leaves it as it is and cuts no step short.
+- Suspending a rule for the whole season gives the same rows, intake lines and accounts as leaving it out of the network.
 
 ### What merging can do to a switch
 Merging can make a rule switch earlier or later. So water also has a *best salinity*, which is kept like the worst, except that a full ring's merge takes the lower. The first time that reading the worst or the best would have decided otherwise is added to the rule's line:
@@ -129,6 +156,8 @@ Before the earliest such time, or throughout if there's none, every rule switche
     2027-07-10T00:00:00Z water river 900
     2027-07-10T00:00:00Z pump inlet 0
     2027-10-01T00:00:00Z end
+
+It has no `suspend` or `resume` lines, but just the changes of rate that result. If one of those lines cuts a step short or begins the season, and there's nothing else to print for that time, the rate in force of one of that rule's targets is repeated. That keeps the steps the same when the schedule is run again.
 
 Run on the network without its rules, and with the same `--every`, `--step` and `--parcels`, that schedule gives exactly the same rows, intake lines and accounts.
 
@@ -155,10 +184,11 @@ Proved of the whole network:
 - Moving the water in a step allocates no memory. That memory doesn't grow between steps, however often rules switch, is only tested.
 
 Proved of judging a rule:
-- It starts off, and doesn't switch without a reading. It turns on just if its reading is above HIGH, and off just if that's at or below LOW and its wait is over.
+- It starts off, and doesn't switch without a reading. Unless it's suspended, it turns on just if its reading is above HIGH, and off just if that's at or below LOW and its wait is over.
+- A suspended rule is never on, and overrules nothing. Judging it changes nothing, and so notes no doubt. Resuming a rule doesn't by itself turn it on or off.
 - Until it notes that merging may move a switch, any salinity from its reading's best to its worst would have decided the same. Only the first such time is kept, and none is noted for water whose best and worst are equal.
 
-That every rule is judged at each step, with the right water and time, is only tested.
+That every rule is judged at each step, with the right water and time, is only tested. So is that the schedule's lines suspend and resume the right rule at the right time.
 
 Checked on every run: no parcel, canal or junction is asked for more water than it has, and no number overflows. The accounts are also counted once more before the summary.
 
@@ -167,6 +197,6 @@ Also only tested: reading the files, how water divides around loops, a junction'
 - An exact solution checks that every canal's flow is right to within 1 L/s, up to the largest rates and resistances, and in areas that only pumps can reach.
 - A plain season, which is given the program's flows, checks every row and the summary: salinities, peaks, ages, the first time over a limit, the hours over it, what merging may hide, the lines for rules and targets, and the accounts.
 
-That an intake's line gives a time no later than a run without merging does, and that such a run never blames merging, is only tested, by running generated seasons both ways. So is that no switch moves before the earliest `may move a switch` time, and that an as-run schedule gives the same results without the rules.
+That an intake's line gives a time no later than a run without merging does, and that such a run never blames merging, is only tested, by running generated seasons both ways. So is that no switch moves before the earliest `may move a switch` time, that an as-run schedule gives the same results without the rules, and that a rule that's suspended all season might as well be left out.
 
 Nothing bounds how early those times can be, or how far junctions or whole L/s move a warning, and nothing has been compared with measurements from a real canal.

@@ -37,6 +37,16 @@ expect_exit 0 "$PROGRAM" ruled "$example/dry-summer.schedule"
 [ "$(grep -c 'never over' err)" = 3 ] && ! grep -q merging err || { cat err; exit 1; }
 expect_text err 'flush: first on at 2027-07-12T06:05:00Z, 1498.9 hours in all, starts 6'
 
+# Its drought order lets the salt reach the bulbs alone, unless it's lifted on 15 August.
+sort -s -k1,1 "$example/dry-summer.schedule" "$example/drought.orders" > drought
+expect_exit 0 "$PROGRAM" ruled drought
+[ "$(grep -c 'never over' err)" = 2 ] && ! grep -q merging err || { cat err; exit 1; }
+expect_text err 'bulbs: first over 500 mg/L at 2027-08-30T07:05:00Z, 40.9 hours in all'
+expect_text err 'starts 7, suspended 1152.0 hours'
+sed 's/09-01 resume/08-15 resume/' drought > lifted
+expect_exit 0 "$PROGRAM" ruled lifted
+[ "$(grep -c 'never over' err)" = 3 ] && ! grep -q merging err || { cat err; exit 1; }
+
 # A wrong file isn't echoed.
 head -c 30000000 /dev/zero | tr '\0' x > wrong
 expect_exit 1 "$PROGRAM" net wrong

@@ -1,7 +1,8 @@
 #!/usr/bin/env python3
 # Runs the built program, $PROGRAM, on a water authority's whole network: a grid of about a thousand
 # canals, with tidal pumps that change every hour. It checks that half a year's accounts add up,
-# and that with rules, a month's as-run schedule gives the same results as the rules did.
+# and that with rules that are often suspended, a month's as-run schedule gives the same results as
+# the rules did.
 import datetime
 import math
 import os
@@ -35,7 +36,7 @@ def write_rules(out):
         print(f"rule ration{k} river {200 + k} 180 90 farm{k} 50 tide{k} 0", file=out)
 
 
-def write_schedule(out, days):
+def write_schedule(out, days, has_orders=False):
     """Returns the litres that the intakes ask for."""
     asked = 0
     for hour in range(days * 24):
@@ -46,6 +47,10 @@ def write_schedule(out, days):
             asked += draw * 3600
             print(f"{when} pump tide{k} {round(4000 * math.sin(hour * 0.506 + k * 0.1)) - 300}", file=out)
             print(f"{when} intake farm{k} {draw}", file=out)
+        if has_orders:
+            later = START + datetime.timedelta(hours=hour, minutes=hour * 7 % 60)
+            order = "suspend" if hour % 3 == 0 else "resume"
+            print(f"{later.isoformat()}Z {order} flush{hour % SIDE}", file=out)
     print(f"{(START + datetime.timedelta(days=days)).date()} end", file=out)
     return asked
 
@@ -77,13 +82,14 @@ with open("ruled", "w") as out:
     write_network(out)
     write_rules(out)
 with open("month", "w") as out:
-    write_schedule(out, 30)
+    write_schedule(out, 30, has_orders=True)
 
 ruled = run_program("ruled", "month")
 as_run = run_program("ruled", "month", "--as-run")
 replay = run_program("network", "-", schedule=as_run.stdout)
 summary = ruled.stderr.splitlines()
 assert sum(map(int, re.findall(r"starts (\d+)", ruled.stderr))) > 1000, summary
+assert ruled.stderr.count(", suspended ") == SIDE, summary
 assert as_run.stderr == ruled.stderr
 assert replay.stdout == ruled.stdout
 assert replay.stderr.splitlines() == summary[:SIDE] + summary[-2:]
