@@ -168,35 +168,47 @@ Proved of a parcel and of a canal:
 - Splitting or merging parcels, and pouring into or draining a canal, conserve water and salt exactly.
 - Parcels never overtake each other in a canal. New water goes at an end, draining takes only from an end, and all the other parcels keep their order.
 - Salt leaves a canal with its water. A partly drained parcel gives up just its share, rounded down to a milligram.
-- A full ring merges two neighbors, and no other two are closer in salinity, compared as exact fractions. A ring with room merges nothing. Which of equally close pairs merges is only tested.
+- A full ring merges two neighbors, and no other two neighbors are closer in salinity, compared as exact fractions. A ring with room merges nothing. Which of equally close pairs merges is only tested.
 - If water is between two whole-number salinities, so is whatever is split, merged or drained from it.
-- No water's worst salinity is below its salinity, and no water's best is above it. A split keeps both, and a full ring's merge takes the higher worst and the lower best, each to within a milligram, and draining takes the average by volume. That a junction does so too is only tested.
+- Water's salinity is always between its [best](#what-merging-can-do-to-a-switch) and its [worst](#what-merging-can-do-to-a-warning). To within a milligram, a split keeps both, a full ring's merge takes the higher worst and the lower best, and water that's drained together takes the average by volume.
 
 Proved of the whole network:
-- Every canal begins with the water and salt that it was declared with, and keeps the room for parcels that it was given. Passing on `--parcels` is only tested.
-- After every step, the canals hold just the water and salt that they began with, plus what's counted as let in, less what's counted as let out or drawn. Printing those accounts is only tested.
+- Every canal begins with the water and salt that it was declared with, and its room for parcels never changes.
+- After every step, the canals hold just the water and salt that they began with, plus what's counted as let in, less what's counted as let out or drawn.
 - What flows into a junction flows out of it. No water is left at one after a step, and every canal stays full.
-- A step drains each flowing canal of its flow at its downstream end, and fills it at its upstream end. It leaves a still canal just as it was.
-- In every step, each pump and intake moves water at its rate in force, and in that direction. That's the rate of the first-declared rule that's on and names it, or else the one that the schedule has set. That a line of the schedule sets the right rate at the right time is only tested, and so is that possible rates aren't refused.
-- If all the canals, open waters and junctions are between two whole-number salinities, they still are after a step. That's one range for the whole network. That a junction mixes just the water that reaches it, and that its intakes see that mix, is only tested.
-- A junction's water counts as having flowed from the first step that brings any to it. Until then, it changes neither an intake's warning nor its season's peak.
-- An intake's warning begins with the first step in which it sees such water over its limit, and counts the time of every such step. The first step before that whose worst salinity is over the limit is noted too. Nothing else changes either. Giving them the right limit, water and times is only tested.
-- Moving the water in a step allocates no memory. That memory doesn't grow between steps, however often rules switch, is only tested.
+- In a step, each flowing canal gives up its flow at its downstream end, and takes in as much at its upstream end. A still canal stays just as it was.
+- In every step, each pump and intake moves water at its rate in force, and in that direction. That's the rate of the first-declared rule that's on and names it, or else the one that the schedule has set.
+- If all the water in the network, open water included, is between two whole-number salinities, it still is after a step.
 
-Proved of judging a rule:
-- It starts off, and doesn't switch without a reading. Unless it's suspended, it turns on just if its reading is above HIGH, and off just if that's at or below LOW and its wait is over.
-- A suspended rule is never on, and overrules nothing. Judging it changes nothing, and so notes no doubt. Resuming a rule doesn't by itself turn it on or off.
-- Until it notes that merging may move a switch, any salinity from its reading's best to its worst would have decided the same. Only the first such time is kept, and none is noted for water whose best and worst are equal.
+How salty the water is at each place within that range is only tested: that open water comes in at its own salinity, and that a junction passes on the average of the water that reaches it, with the average best and worst.
 
-That every rule is judged at each step, with the right water and time, is only tested. So is that the schedule's lines suspend and resume the right rule at the right time.
+Proved of an intake's warning:
+- It begins with the first step in which the intake sees water over its limit, and its hours count just the steps in which it does.
+- If the worst salinity is over the limit any earlier, the first such step is noted for `merging may hide a warning`.
+- Nothing counts toward it until water first flows at the intake's junction. The same goes for the season's peak, but that's only tested, as all peaks are.
+
+Proved of a rule:
+- It starts off, and stays off until it has water to read. Unless it's suspended, it turns on exactly when it reads above HIGH, and off exactly when it reads LOW or less and its wait is over.
+- A suspended rule is never on, overrules nothing, and notes no time for `merging may move a switch`. Resuming a rule doesn't by itself turn it on or off.
+- Until it notes such a time, any salinity from its reading's best to its worst would have decided the same. Only the first time is kept, and none is noted for water whose best and worst are equal.
+
+It's only tested that every intake and rule is given the right water, limits and time at each step.
 
 Checked on every run: no parcel, canal or junction is asked for more water than it has, and no number overflows. The accounts are also counted once more before the summary.
 
-Also only tested: reading the files, how water divides around loops, a junction's starting mix, the length of a step, water age, the rows, the as-run schedule and the summary. Three plain versions are compared with the program on generated inputs:
+Moving the water in a step is proved to allocate no memory. That a whole season runs in fixed memory, however often rules switch, is only tested.
+
+Also only tested:
+- Reading the files and the options, and printing the rows, the as-run schedule and the summary.
+- That each line of the schedule, including `suspend` and `resume`, changes the right thing at the right time, and that possible rates aren't refused.
+- How water divides around loops, a junction's starting mix, the length of a step, and water age.
+- That merging puts off no first warning, and moves no switch, without the summary saying so, and that a run without merging never blames it.
+- That the as-run schedule gives the same results without the rules.
+- That suspending a rule for the whole season gives the same results as leaving it out.
+
+The last three are tested by running generated seasons both ways. Three plain versions are also compared with the program on generated inputs:
 - A list stands in for a ring, with its volumes, salt and ages.
 - An exact solution checks that every canal's flow is right to within 1 L/s, up to the largest rates and resistances, and in areas that only pumps can reach.
 - A plain season, which is given the program's flows, checks every row and the summary: salinities, peaks, ages, the first time over a limit, the hours over it, what merging may hide, the lines for rules and targets, and the accounts.
 
-That an intake's line gives a time no later than a run without merging does, and that such a run never blames merging, is only tested, by running generated seasons both ways. So is that no switch moves before the earliest `may move a switch` time, that an as-run schedule gives the same results without the rules, and that a rule that's suspended all season might as well be left out.
-
-Nothing bounds how early those times can be, or how far junctions or whole L/s move a warning, and nothing has been compared with measurements from a real canal.
+Nothing bounds how early a `merging may` time can be, or how far junctions or whole L/s move a warning, and nothing has been compared with measurements from a real canal.
