@@ -1,5 +1,34 @@
 # Reviews
 
+## 2027-01-08, at 1f7b646
+No new bug was found. This review looked where the one below didn't. The code hasn't changed since, so that one's bug and its seven points still stand.
+
+### For the owner to decide
+README.md or NOTES.md allows each of these. Each was tried, and could hurt a user. The worst is first.
+
+1. **One short, early warning silences `merging may hide a warning` for the season.** Run README.md's canal of 1,728,000 m³ to 1 July, with the river at 900 mg/L in its first two hours. The line is `first over 500 mg/L at 2027-04-21T00:00:00Z, 2.0 hours in all, peak 900.0 mg/L`, with no word of merging. With `--parcels 100000` it's 217.0 hours, so all of June's brackish water is lost with no sign.
+2. **An age can be weeks off, with no sign.** In README.md's drought example, the bulbs' water at `2027-09-09T04:00:00Z` is 294.6 hours old, and 1249.9 with `--parcels 100000`. Six of the 13,179 rows are off by over a day. README.md warns of blurred ages only where salinity rises and falls a lot, but it happens in uniform water too. Keep that canal's river at 150, and stop its intake from 1 May to 1 July. At `2027-07-21T05:00:00Z` the age is 1228.5 hours, where 480.0 is right.
+3. **Swapping two `water` lines can turn a warning on or off.** With the farm below at 30 L/s through April, it says `never over 500 mg/L, peak 150.0 mg/L`. With the first two lines swapped, it's over for all 720 hours, with a peak of 1145.0. Exact flows would give 647.5. Only NOTES.md says that the order matters.
+
+       water sea 30000
+       water lake 150
+       junction j
+       canal s sea j 1000 30000 59
+       canal l lake j 1000 150 1
+       intake farm j
+
+4. **One small sluice makes a run take minutes.** Add `pump sluice j11_11 sea 10 200`, at 6,000 L/s, to the thousand canals of test/season.py. Ten days take 118 s, so half a year would take over half an hour. With 2,000 m³ in place of 10, they take 0.5 s. NOTES.md says that a small, fast canal slows the run, but nothing tells the user which canal it is, or that steps are down to a second.
+5. **`--every` can decide a warning,** though NOTES.md says that it changes results "slightly". README.md's pulse through 40 canals is `never over`, with a peak of 453.7. It's over with `--every 6m`, at 504.1, and with `--every 1m`, at 799.1.
+6. **A farm's own line can miss a warning that only a rule's line hints at.** Put a rule with HIGH 500 and LOW 400 at the end of README.md's canal, run to 1 July, and let it shut the inlet that keeps the sea from a second farm. That farm's line is just `never over 500 mg/L, peak 150.0 mg/L`. With `--parcels 100000` it's over for 142 hours, with a peak of 30,000. The rule's line does say that merging may move a switch.
+
+### What was tried
+- How water divides around loops, against an exact solver written for this review: 20,000 sets of rates on 5,000 random networks. They had parallel canals, several open waters, areas that only pumps reach, resistances up to a million and rates up to a billion. Every flow was off by less than 1 L/s, and none ran the wrong way.
+- 870 seasons in which water of a fractional salinity is mixed to exactly an intake's limit. Rounding of milligrams gave no false warning.
+- README.md's three example runs, each against a run with 100,000 parcels. Every salinity and peak agreed. Its table of merging is right too.
+- Rates that change every ten minutes, on grids full of loops. Half a year of 1,000 canals took 10 s, and so did ten days of 10,000. With `--parcels 100000`, 1,000 canals took 3.6 GB, which is within what README.md says.
+- Full and closed outputs, folders and swapped files as inputs, and a schedule that came a byte at a time, or was replaced or emptied while in use. Each gave the right answer, or the right exit code.
+- The autumn clock change, a leap second, a season across 1970, one of no length, and offsets that pass the years 0 and 9999.
+
 ## 2027-01-07, at 148bb3b
 One bug, of speed. No wrong answer, lost water or salt, or panic was found.
 
