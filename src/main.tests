@@ -304,6 +304,31 @@ test "a later warning doesn't cover for one that was merged away" with scenarios
   })
 }
 
+test "an earlier warning doesn't cover for one that was merged away" with scenarios {
+  with_tool(() => {
+    network_text = "water river 100\njunction j\ncanal c river j 1080 100 1\nintake farm j 500"
+    lines = [
+      "00:00:00Z intake farm 100",
+      "00:00:00Z water river 2000",
+      "03:00:00Z water river 100",
+      "06:00:00Z water river 600",
+      "07:00:00Z water river 0",
+      "10:00:00Z end",
+    ]
+    merged = report_of(network_text, lines, "--step 1h --parcels 2")
+    expect merged.rows[9..] == ["09:00:00Z,farm,350.0,350.0,2.9", "10:00:00Z,farm,350.0,350.0,3.9"]
+    expect merged.verdicts == [
+      "farm: first over 500 mg/L at 2027-04-01T03:00:00Z, 3.0 hours in all, peak 2000.0 mg/L"
+        + ", but merging may hide a warning from 2027-04-01T08:00:00Z",
+    ]
+
+    roomy = report_of(network_text, lines, "--step 1h --parcels 4")
+    expect roomy.rows[9..] == ["09:00:00Z,farm,100.0,100.0,3.0", "10:00:00Z,farm,600.0,600.0,3.0"]
+    expect roomy.verdicts
+      == ["farm: first over 500 mg/L at 2027-04-01T03:00:00Z, 4.0 hours in all, peak 2000.0 mg/L"]
+  })
+}
+
 // Equal parts of 600 and 150 mg/L make 375.
 test "a junction dilutes the worst salinity, and passes it on" with scenarios {
   with_tool(() => {

@@ -313,11 +313,12 @@ test "salt reaches an intake by one of many ways, whichever water is declared fi
 
 // README.md's example. The river swings with the tide as it slowly turns brackish, and its water
 // takes 20 days to reach the farm.
-fn verdict_on_tidal_river(days: Int, capacity: Capacity) -> Text {
+fn verdict_on_tidal_river(days: Int, capacity: Capacity, salty_first_hours: Int = 0) -> Text {
   start = time.parse("2027-04-01T00:00:00Z") else panic("that's a time")
   var lines = "2027-04-01 intake farm 1000\n"
   for hour in 0..min(days, 120) * 24 {
-    salinity = 150.0 + 0.2 * F64(hour) + 150.0 * (0.506 * F64(hour)).sin()
+    tidal = 150.0 + 0.2 * F64(hour) + 150.0 * (0.506 * F64(hour)).sin()
+    salinity = if hour < salty_first_hours { 900.0 } else { tidal }
     lines += "{time_text(start + 1h * hour)} water river {salinity.round()}\n"
   }
 
@@ -342,6 +343,15 @@ test "merging can hide a warning altogether, and the summary says so" {
     == "farm: first over 500 mg/L at 2027-06-02T01:00:00Z, 215.0 hours in all, peak 638.0 mg/L"
   expect verdict_on_tidal_river(91, 64)
     == "farm: never over 500 mg/L, peak 494.2 mg/L"
+      + ", but merging may hide a warning from 2027-05-29T06:05:00Z"
+}
+
+test "merging can hide a warning long after the first, and the summary says so" {
+  first_over = "farm: first over 500 mg/L at 2027-04-21T00:00:00Z"
+  expect verdict_on_tidal_river(91, 100_000, salty_first_hours: 2)
+    == "{first_over}, 217.0 hours in all, peak 900.0 mg/L"
+  expect verdict_on_tidal_river(91, 64, salty_first_hours: 2)
+    == "{first_over}, 2.0 hours in all, peak 900.0 mg/L"
       + ", but merging may hide a warning from 2027-05-29T06:05:00Z"
 }
 
