@@ -54,6 +54,14 @@ pub fn Gauge.observe(edit self, sample: Sample, start: Int, seconds: Int) {
     @hidden_from == old @hidden_from
   }
 
+  // Whatever the water's salinity would be without merging, a step over the limit is never passed
+  // over in silence. It's counted, or else the warning is in doubt from then or an earlier step.
+  claim every salt in sample.water.best_salt..=sample.water.worst_salt {
+    if sample.has_flowed and salt > @limit * sample.water.volume {
+      @seconds_over == old @seconds_over + seconds or @hidden_from == (old @hidden_from else start)
+    }
+  }
+
   if not sample.has_flowed { return }
   water = sample.water
   @row_peak = max(@row_peak, water.salinity())

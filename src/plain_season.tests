@@ -14,7 +14,7 @@ pub data Period { seconds: Int, rates: Rates, salinities: List<Int> }
 // A line that suspends or resumes a rule.
 pub data Order { time: Int, rule: Size, is_suspended: Bool }
 
-data Step {
+pub data Step {
   start: Int,
   end: Int,
   judgments: List<Judgment>,
@@ -27,7 +27,7 @@ data Step {
 }
 
 // Whether a rule is on, and whether the worst or the best salinity would have decided otherwise.
-data Judgment { is_on: Bool, is_doubtful: Bool }
+pub data Judgment { is_on: Bool, is_doubtful: Bool }
 
 pub data Row { time: Int, intake: Text, water: Water, peak: F64 }
 
@@ -41,7 +41,7 @@ pub type PlainSeason {
   first_seen: List<Water>,
   pub readonly seen: List<Water>,
   has_flowed: List<Bool>,
-  steps: List<Step> = [],
+  pub readonly steps: List<Step> = [],
   let_in: List<Water> = [],
   let_out: List<Water> = [],
   drawn: List<Water> = [],

@@ -613,11 +613,16 @@ fn RandomSeason.verdicts(self) -> List<Text> {
   @run(edit output).summary().lines()[..@network.intakes.size].map(line => "{line}")
 }
 
+fn RandomSeason.run_plain(self, capacity: Capacity) -> PlainSeason {
+  Settings { longest_step, row_interval, .. } = @settings
+  var plain = PlainSeason(@network, capacity, longest_step, row_interval, @orders)
+  for period in @periods { plain.run(period) }
+  plain
+}
+
 fn expect_same_as_plain(drawn: RandomSeason) {
   var output = List<u8>()
-  Settings { capacity, longest_step, row_interval, .. } = drawn.settings
-  var plain = PlainSeason(drawn.network, capacity, longest_step, row_interval, drawn.orders)
-  for period in drawn.periods { plain.run(period) }
+  plain = drawn.run_plain(drawn.settings.capacity)
   season = drawn.run(edit output)
   expect_same_rows(output.utf8_lossy().lines()[1..], plain.rows())
   expect season.summary() == plain.summary().join("\n")
@@ -754,12 +759,15 @@ test "the summary is the same for either output" (seed: u32) {
   expect drawn.run(edit output).summary() == with_rows
 }
 
-// Ends the season at the earliest time from which its summary says that a switch may have moved.
-fn RandomSeason.end_at_first_doubt(edit self) {
+// The earliest time from which its summary says that a switch may have moved.
+fn RandomSeason.first_doubt(self) -> Text? {
   var output = List<u8>()
   summary = @run(edit output).summary()
-  doubts = summary.lines().filter_map(line => line.cut_text("may move a switch from ").1)
-  earliest = doubts.min() else return
+  summary.lines().filter_map(line => line.cut_text("may move a switch from ").1).min()
+}
+
+fn RandomSeason.end_at_first_doubt(edit self) {
+  earliest = @first_doubt() else return
   @lines.retain(line => line < earliest)
   @lines.push("{earliest} end")
 }
@@ -775,6 +783,33 @@ test "until a switch is in doubt, merging moves none, and puts off no warning" (
   expect drawn.run(edit output).switches == roomy.run(edit output).switches
   expect drawn.as_run() == roomy.as_run()
   expect_no_later(drawn.verdicts(), roomy.verdicts())
+}
+
+test "every step that's over a limit without merging is counted, or is in doubt" (seed: u32) {
+  var rng = random.new(seed)
+  drawn = RandomSeason(edit rng, [30_000, 1_000_000], rule_count: each(0, 3), order_count: 6)
+  first_doubt = drawn.first_doubt()
+  var season = Season(drawn.network, drawn.settings), lines = drawn.lines[..]
+  for step in drawn.run_plain(room_for_every_parcel).steps {
+    if first_doubt == april_time(step.start) { break }
+    counted = season.gauges.map(gauge => gauge.seconds_over)
+    while lines.first() is some(line) and line.cut(' ').0 <= april_time(step.end) {
+      season.follow(line, _ => {})
+      lines = lines[1..]
+    }
+
+    season.run_until(step.end, _ => {})
+    season.carry_out_orders()  // They would otherwise wait for a later line.
+    expect season.now == step.end
+    for id, intake in drawn.network.intakes {
+      water = step.seen[intake.junction]
+      if step.has_flowed[intake.junction] and water.salt > intake.limit * water.volume {
+        gauge = season.gauges[id]
+        expect gauge.seconds_over == counted[id] + step.end - step.start
+          or (gauge.hidden_from is some(from) and from <= step.start)
+      }
+    }
+  }
 }
 
 test "no switch is in doubt if nothing merges" (seed: u32) {
