@@ -11,7 +11,7 @@
 5. What flows into a junction flows out of it, and every pump and intake moves just its rate in force. That's the rate of the first-declared rule that's on and names it, or else the schedule's latest.
 6. A long season takes no more memory than a short one, however often rules switch.
 7. Only water that has flowed at an intake's junction counts toward its warning and its season's peak.
-8. Rounding of milligrams aside, if the same run with room for every parcel is first over at some time, the intake's line gives that time or an earlier one. That holds up to the earliest `may move a switch` time. A run in which nothing merges never says that merging may hide a warning.
+8. Rounding of milligrams aside, any step in which an intake would be over its limit with room for every parcel either counts in its hours, or starts at or after its `may hide a warning` time. That holds up to the earliest `may move a switch` time. A run in which nothing merges never says that merging may hide a warning.
 9. Rounding of milligrams aside, before the earliest `may move a switch` time, or throughout if there's none, every rule switches as it would with room for every parcel. A run in which nothing merges never gives such a time.
 10. The as-run schedule, run on the network without its rules and with the same `--every`, `--step` and `--parcels`, gives exactly the same rows, intake lines and accounts.
 11. A suspended rule is never on, and overrules nothing.

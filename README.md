@@ -52,9 +52,9 @@ If that season ends on 1 July, the intake is over for 215 hours without merging,
 
 **If a line ends like that, take the water to be over the limit from that time, until a run with more `--parcels` no longer says it.** Two small settings can agree and both be wrong. It's always enough to have more parcels than the season has steps. A step adds at most one parcel to a canal, so then nothing merges. Half a year is about 53,000 steps of five minutes, or more if a fast canal, the schedule or `--every` cuts them short, and 100,000 parcels take up to about 5 MB for each canal.
 
-That time comes from the *worst salinity* that all water has. At the start, and when water comes from open water, it's the water's own salinity. Both parts of a split keep it, and a full ring's merge takes the higher of the two. Water that's drained together in one step, or mixed at a junction, takes the average by volume. The line gives the start of the first step in which the intake sees a worst salinity above its limit, if that's earlier than `first over` or the intake is `never over`.
+That time comes from the *worst salinity* that all water has. At the start, and when water comes from open water, it's the water's own salinity. Both parts of a split keep it, and a full ring's merge takes the higher of the two. Water that's drained together in one step, or mixed at a junction, takes the average by volume. The line gives the start of the first step in which the intake's worst salinity is over its limit while its water isn't, whether that's before or after `first over`.
 
-So without that ending, merging hasn't put off or hidden the first warning, rounding of milligrams aside. It may still have brought the warning forward, or changed the hours and the peak. With rules, this promise only holds up to the earliest time from which [merging may move a switch](#what-merging-can-do-to-a-switch).
+So up to that time, or all season without that ending, every step that would be over the limit without merging counts in the hours, rounding of milligrams aside. Merging may still have brought a warning forward, added hours or changed the peak. With rules, this promise only holds up to the earliest time from which [merging may move a switch](#what-merging-can-do-to-a-switch).
 
 ## What else can move a warning
 `merging may hide a warning` doesn't cover the blur of a step or of whole L/s. More parcels help with neither, and the output gives no sign of them.
@@ -184,7 +184,7 @@ How salty the water is at each place within that range is only tested: that open
 
 Proved of an intake's warning:
 - It begins with the first step in which the intake sees water over its limit, and its hours count just the steps in which it does.
-- If the worst salinity is over the limit any earlier, the first such step is noted for `merging may hide a warning`.
+- The first step in which the worst salinity is over the limit while the water isn't is noted for `merging may hide a warning`, even after a warning has begun.
 - Nothing counts toward it until water first flows at the intake's junction. The same goes for the season's peak, but that's only tested, as all peaks are.
 
 Proved of a rule:
@@ -202,7 +202,7 @@ Also only tested:
 - Reading the files and the options, and printing the rows, the as-run schedule and the summary.
 - That each line of the schedule, including `suspend` and `resume`, changes the right thing at the right time, and that possible rates aren't refused.
 - How water divides around loops, a junction's starting mix, the length of a step, and water age.
-- That merging puts off no first warning, and moves no switch, without the summary saying so, and that a run without merging never blames it.
+- That merging hides no step that's over a limit, and moves no switch, without the summary saying so, and that a run without merging never blames it.
 - That the as-run schedule gives the same results without the rules.
 - That suspending a rule for the whole season gives the same results as leaving it out.
 

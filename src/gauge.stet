@@ -14,7 +14,7 @@ pub type Gauge {
   pub readonly first_over: Int? = none,
   pub readonly seconds_over: Int = 0,
 
-  // When the first step began whose worst salinity was over the limit, if that was any earlier.
+  // When the first step began whose worst salinity was over the limit while its water wasn't.
   pub readonly hidden_from: Int? = none,
 }
   // The limit stays as it was given, and only water can change a warning or the season's peak.
@@ -45,10 +45,10 @@ pub fn Gauge.observe(edit self, sample: Sample, start: Int, seconds: Int) {
   claim if old @first_over is none and @first_over is some(first) { first == start }
   claim @seconds_over == old @seconds_over + if is_over { seconds } else { 0 }
 
-  // The first water that may be over it is reported too, unless there's a warning by then.
+  // The first water that's only over it at its worst is reported too.
   spec may_be_over =
     sample.has_flowed and sample.water.worst_salt > (old @limit) * sample.water.volume
-  claim if may_be_over and @first_over is none and old @hidden_from is none {
+  claim if may_be_over and not is_over and old @hidden_from is none {
     @hidden_from == start
   } else {
     @hidden_from == old @hidden_from
@@ -70,7 +70,7 @@ pub fn Gauge.observe(edit self, sample: Sample, start: Int, seconds: Int) {
     if @first_over is none { @first_over = start }
     @seconds_over += seconds
   } else if water.worst_salt > @limit * water.volume {
-    if @first_over is none and @hidden_from is none { @hidden_from = start }
+    if @hidden_from is none { @hidden_from = start }
   }
 }
 

@@ -246,8 +246,12 @@ pub fn PlainSeason.summary(self) -> List<Text> {
 
     peak = peak_of(steps.map(step => step.seen[at]))
     var line = "{intake.name}: {verdict}, peak {peak.to_fixed(1)} mg/L"
-    suspect = steps.filter(step => step.seen[at].worst > intake.limit * step.seen[at].volume)
-    if suspect.first() is some(first) and over.all(step => first.start < step.start) {
+    suspect = steps.filter(step => {
+      water = step.seen[at]
+      water.salt <= intake.limit * water.volume < water.worst
+    })
+
+    if suspect.first() is some(first) {
       line += ", but merging may hide a warning from {april_time(first.start)}"
     }
 
