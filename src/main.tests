@@ -806,3 +806,61 @@ test "suspending something else says where the mistake is" with scenarios {
       == CommandResult { exit_code: 1, stderr: "parcels: schedule:1: 'inlet' isn't a rule\n" }
   })
 }
+
+// Here each line has its own date.
+fn run_with_two_rules(lines: [Str], options: Str = "") -> CommandResult {
+  write_file("network", salty_inlet + shut_rule + "\nrule ration river 800 700 0 farm 50")
+  write_file("schedule", lines.join("\n"))
+  run_command("network schedule {options}")
+}
+
+test "orders may follow the end, and change nothing there" with scenarios {
+  with_tool(() => {
+    outcome = run_with_two_rules([
+      "2027-04-01T00:00:00Z pump inlet 100",
+      "2027-04-01T00:00:00Z intake farm 100",
+      "2027-04-01T01:00:00Z suspend shut",
+      "2027-04-01T02:00:00Z end",
+      "2027-04-01T02:00:00Z resume shut",
+      "2027-05-01T00:00:00Z suspend ration",
+    ])
+    expect outcome.exit_code == 0
+    expect without_date(outcome.stdout)[1..] == [
+      "00:00:00Z,farm,300.0,300.0,0.0",
+      "01:00:00Z,farm,300.0,300.0,0.3",
+      "02:00:00Z,farm,900.0,900.0,0.2",
+    ]
+    expect outcome.stderr.trim_end() == """
+      farm: first over 500 mg/L at 2027-04-01T01:10:00Z, 0.8 hours in all, peak 900.0 mg/L
+      shut: first on at 2027-04-01T00:00:00Z, 1.0 hours in all, starts 1, suspended 1.0 hours
+      ration: first on at 2027-04-01T00:00:00Z, 2.0 hours in all, starts 1
+      inlet: moved 360000 L, scheduled 720000 L
+      farm: moved 360000 L, scheduled 720000 L
+      water (L): 120000 at start + 540000 in - 180000 out - 360000 drawn = 120000 at end
+      salt (mg): 30000000 at start + 378000000 in - 105000000 out - 195000000 drawn = 108000000 at end
+      """
+  })
+}
+
+test "no other line may follow the end" with scenarios {
+  with_tool(() => {
+    lines = [
+      "2027-04-01T00:00:00Z pump inlet 100",
+      "2027-04-01T00:00:00Z intake farm 100",
+      "2027-04-01T01:00:00Z end",
+      "2027-04-01T01:00:00Z resume shut",
+      each(
+        "2027-04-01T02:00:00Z pump inlet 0",
+        "2027-04-01T01:00:00Z intake farm 0",
+        "2027-04-01T00:00:00Z water river 0",
+        "2027-04-01T02:00:00Z end",
+      ),
+    ]
+    outcome = run_with_two_rules(lines, "--as-run")
+    expect outcome.exit_code == 1
+    expect without_date(outcome.stdout)
+      == ["00:00:00Z pump inlet 0", "00:00:00Z intake farm 50", "01:00:00Z end"]
+    expect outcome.stderr
+      == "parcels: schedule:5: only suspend and resume may follow the end of the season\n"
+  })
+}

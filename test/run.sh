@@ -47,6 +47,11 @@ sed 's/09-01 resume/08-15 resume/' drought > lifted
 expect_exit 0 "$PROGRAM" ruled lifted
 [ "$(grep -c 'never over' err)" = 3 ] && ! grep -q merging err || { cat err; exit 1; }
 
+# An order that's lifted as the season ends is sorted in after `end`.
+echo '2027-10-01 resume flush' | sort -s -k1,1 drought - > late
+expect_exit 0 "$PROGRAM" ruled late
+expect_text err 'starts 7, suspended 1152.0 hours'
+
 # A wrong file isn't echoed.
 head -c 30000000 /dev/zero | tr '\0' x > wrong
 expect_exit 1 "$PROGRAM" net wrong
