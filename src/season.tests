@@ -750,6 +750,42 @@ test "a rule that's suspended all season might as well be left out" (seed: u32) 
   expect drawn.intakes_and_accounts(summary) == drawn.intakes_and_accounts(summary_without)
 }
 
+// All that it prints, with either output.
+fn RandomSeason.results(take self) -> Text {
+  var output = List<u8>()
+  for kind in Output.all {
+    @settings.output = kind
+    summary = @run(edit output).summary()
+    output.extend(summary)
+  }
+
+  output.utf8_lossy()
+}
+
+// Orders for any of the rules, in order of time, and on just one side of a moment or at it. The
+// side is -1 for before, and 1 for after.
+fn orders_beside(edit rng: random.Rng, network: Network, moment: Moment, side: Int) -> List<Entry> {
+  if network.rules.is_empty() { return [] }
+  orders = List.filled_by(1 + rng.below(6), _ => Entry {
+    time: moment + Duration.from_seconds(side * [0, 1, rng.below(10_000_000)][rng.below(3)]),
+    event: :order(rng.below(network.rules.size), rng.below(2) == 0),
+  })
+
+  orders.sorted_by(order => order.time)
+}
+
+test "orders after the end might as well be left out" (seed: u32) {
+  var rng = random.new(seed), drawn = RandomSeason(edit rng, rule_count: 4, order_count: 6)
+  without = drawn.results()
+  end = time.parse(april_time(drawn.periods.sum(period => period.seconds)))
+    else panic("that's a time")
+  for order in orders_beside(edit rng, drawn.network, end, 1) {
+    drawn.lines.push(order.line(drawn.network).trim_end())
+  }
+
+  expect drawn.results() == without
+}
+
 test "the summary is the same for either output" (seed: u32) {
   var rng = random.new(seed)
   var drawn = RandomSeason(edit rng, rule_count: 4, order_count: each(0, 12))
