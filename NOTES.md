@@ -16,6 +16,7 @@
 10. The as-run schedule, run on the network without its rules and with the same `--every`, `--step` and `--parcels`, gives exactly the same rows, intake lines and accounts.
 11. A suspended rule is never on, and overrules nothing.
 12. Suspending a rule for the whole season gives the same rows, intake lines and accounts as leaving it out of the network.
+13. Orders after `end` give exactly the results of leaving them out.
 
 ## Other rules
 - Every canal stays full, so what's pumped out at one place flows in from open water at the same moment. Storage, rain and evaporation aren't modeled.

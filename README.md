@@ -86,7 +86,7 @@ It's a file, or `-` for standard input, with its lines in order of time. A time 
 | `TIME water NAME SALINITY` | Changes the salinity of open water |
 | `TIME suspend NAME` | [Suspends a rule](#suspending-a-rule) |
 | `TIME resume NAME` | Lets a suspended rule be judged again |
-| `TIME end` | Ends the season. It has to be the last line |
+| `TIME end` | Ends the season. Every schedule needs it, and only `suspend` and `resume` may follow it |
 
 ## Rules
 A rule's PLACE is open water or any junction. HIGH and LOW are salinities, with LOW at most HIGH, and MINUTES is from 0 to a million. Each TARGET is a different pump or intake, with a RATE that the schedule could give it. These two shut the example's inlet while the river is brackish, and flush its harbour, which keeps all three farms under their limits:
@@ -140,6 +140,7 @@ If it's lifted on 15 August, all three farms stay under their limits.
 - A suspended rule is off from exactly that time, even within its MINUTES. Its targets follow the next rule that's on, or else the schedule. It isn't judged, so it notes no `may move a switch` time meanwhile.
 - From exactly the time of `resume`, it's judged like any rule that's off. Turning on is then a new start, with a new wait.
 - Of the lines for one rule at one time, only the last counts. Suspending a suspended rule, or resuming one that isn't, leaves it as it is and cuts no step short.
+- Orders after `end` change nothing. They still have to name a rule, and be in order of time.
 - Suspending a rule for the whole season gives the same rows, intake lines and accounts as leaving it out of the network.
 
 ### What merging can do to a switch

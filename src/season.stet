@@ -44,6 +44,9 @@ pub type Season {
   stage: Stage = :not_begun,
   start: Moment = Moment.epoch(),
 
+  // The time of the last line, which may be an order outside the season.
+  latest_time: Moment? = none,
+
   // Seconds since the start. The water is behind the schedule while a step has been begun, and it
   // isn't yet known whether the last line's time cuts it short.
   now: Int = 0,
@@ -105,6 +108,16 @@ pub fn Season.follow<E>(edit self, line: [u8], write: fn([u8]) fails E) {
   }
 
   entry = schedule.read_entry(@network, line) else return
+  is_order = entry.event is :order(_, _)
+  if @stage is :ended and not is_order {
+    fail mistake("only suspend and resume may follow the end of the season")
+  }
+
+  if @latest_time is some(latest) and entry.time < latest {
+    fail mistake("the time goes back from {time_text(latest)} to {time_text(entry.time)}")
+  }
+
+  @latest_time = entry.time
   match @stage {
     :not_begun => {
       @stage = :running
@@ -113,10 +126,10 @@ pub fn Season.follow<E>(edit self, line: [u8], write: fn([u8]) fails E) {
       if @settings.output is :rows { write(header + @take_rows()) }
     }
     :running => @run_until((entry.time - @start).seconds(), write)
-    :ended => fail mistake("nothing may follow the end of the season")
+    :ended => return
   }
 
-  if entry.event is not :order(_, _) { @cut_step_short() }
+  if not is_order { @cut_step_short() }
   @logbook.note(entry.event)
   match entry.event {
     :pump(canal, rate) => {
@@ -148,10 +161,6 @@ pub fn Season.check_ended(self) {
 
 // Takes every step that ends by that time. One that would end later is only begun.
 fn Season.run_until<E>(edit self, until: Int, write: fn([u8]) fails E) {
-  if until < @last_line_at {
-    fail mistake("the time goes back from {@time_at(@last_line_at)} to {@time_at(until)}")
-  }
-
   if until > @last_line_at { @carry_out_orders() }
   @last_line_at = until
   while @now < until {

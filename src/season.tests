@@ -180,7 +180,7 @@ test "a schedule has to be in order, and to stop at its end" {
   }
 
   expect rows_of(one_canal, "2027-04-01 end\n2027-04-02 end") fails Mistake {
-    message: "nothing may follow the end of the season",
+    message: "only suspend and resume may follow the end of the season",
   }
 
   expect rows_of(one_canal, each("", "2027-04-01 intake farm 1")) fails Mistake {
@@ -196,6 +196,18 @@ test "an order takes its place in time, even if it changes nothing" {
   }
 
   expect output.utf8_lossy().ends_with("2027-04-01T02:00:00Z,farm,100.0,100.0,2.0\n")
+}
+
+test "orders after the end have to name a rule, and be in order of time" {
+  network = one_canal + idle_rule
+  expect rows_of(network, "2027-04-02 end\n2027-04-03 resume farm") fails Mistake {
+    message: "'farm' isn't a rule",
+  }
+
+  lines = each("2027-04-02 end\n", "2027-03-01 end\n2027-04-02 suspend idle\n")
+  expect rows_of(network, lines + "2027-04-01 resume idle") fails Mistake {
+    message: "the time goes back from 2027-04-02T00:00:00Z to 2027-04-01T00:00:00Z",
+  }
 }
 
 // With one parcel, the rows show wherever a step is cut short.
