@@ -864,3 +864,42 @@ test "no other line may follow the end" with scenarios {
       == "parcels: schedule:5: only suspend and resume may follow the end of the season\n"
   })
 }
+
+test "orders before the season only decide which rules begin suspended" with scenarios {
+  with_tool(() => {
+    lines: List<Str> = [
+      "2027-03-01T00:00:00Z suspend shut",
+      "2027-03-12T00:00:00Z suspend ration",
+      "2027-03-31T23:53:00Z resume ration",
+      "2027-04-01T00:00:00Z pump inlet 100",
+      "2027-04-01T00:00:00Z intake farm 100",
+      "2027-04-01T00:30:00Z resume shut",
+      "2027-04-01T02:00:00Z end",
+    ]
+    outcome = run_with_two_rules(lines)
+    expect outcome.exit_code == 0
+    expect without_date(outcome.stdout)[1..] == [
+      "00:00:00Z,farm,300.0,300.0,0.0",
+      "01:00:00Z,farm,300.0,900.0,0.3",
+      "02:00:00Z,farm,300.0,300.0,0.3",
+    ]
+    expect outcome.stderr.trim_end() == """
+      farm: first over 500 mg/L at 2027-04-01T00:10:00Z, 0.7 hours in all, peak 900.0 mg/L
+      shut: first on at 2027-04-01T00:30:00Z, 1.5 hours in all, starts 1, suspended 0.5 hours
+      ration: first on at 2027-04-01T00:00:00Z, 2.0 hours in all, starts 1
+      inlet: moved 180000 L, scheduled 720000 L
+      farm: moved 360000 L, scheduled 720000 L
+      water (L): 120000 at start + 450000 in - 90000 out - 360000 drawn = 120000 at end
+      salt (mg): 30000000 at start + 243000000 in - 24000000 out - 177000000 drawn = 72000000 at end
+      """
+
+    as_run = run_with_two_rules(lines + ["2027-04-01T05:00:00Z suspend shut"], "--as-run")
+    expect as_run.exit_code == 0 and as_run.stderr == outcome.stderr
+    expect without_date(as_run.stdout) == [
+      "00:00:00Z pump inlet 100",
+      "00:00:00Z intake farm 50",
+      "00:30:00Z pump inlet 0",
+      "02:00:00Z end",
+    ]
+  })
+}

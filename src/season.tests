@@ -198,6 +198,11 @@ test "an order takes its place in time, even if it changes nothing" {
   expect output.utf8_lossy().ends_with("2027-04-01T02:00:00Z,farm,100.0,100.0,2.0\n")
 }
 
+test "a season with nothing but orders before its end begins at its end" {
+  expect rows_of(one_canal + idle_rule, "2027-03-31 suspend idle\n2027-04-01 end")
+    == ["00:00:00Z,farm,100.0,100.0,0.0"]
+}
+
 test "orders after the end have to name a rule, and be in order of time" {
   network = one_canal + idle_rule
   expect rows_of(network, "2027-04-02 end\n2027-04-03 resume farm") fails Mistake {

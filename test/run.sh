@@ -52,6 +52,13 @@ echo '2027-10-01 resume flush' | sort -s -k1,1 drought - > late
 expect_exit 0 "$PROGRAM" ruled late
 expect_text err 'starts 7, suspended 1152.0 hours'
 
+# One from before the season doesn't move its start.
+echo '2027-03-01 suspend flush' | sort -s -k1,1 drought - > early
+expect_exit 0 "$PROGRAM" ruled early
+! grep -q ^2027-03 out || { echo "there are rows before the season"; exit 1; }
+expect_text out '2027-04-02T00:00:00Z,bulbs,180.0,180.0,24.0'
+expect_text err 'suspended 3672.0 hours'
+
 # A wrong file isn't echoed.
 head -c 30000000 /dev/zero | tr '\0' x > wrong
 expect_exit 1 "$PROGRAM" net wrong
