@@ -791,6 +791,19 @@ fn orders_beside(edit rng: random.Rng, network: Network, moment: Moment, side: I
   orders.sorted_by(order => order.time)
 }
 
+test "orders before the season might as well be dated at its start" (seed: u32) {
+  var rng = random.new(seed)
+  drawn = RandomSeason(edit rng, rule_count: 4, order_count: 6)
+  start = time.parse(april_time(0)) else panic("that's a time")
+  var early = copy drawn, on_time = copy drawn
+  for at, order in orders_beside(edit rng, drawn.network, start, -1) {
+    early.lines.insert(at, order.line(drawn.network).trim_end())
+    on_time.lines.insert(at, Entry { ..order, time: start }.line(drawn.network).trim_end())
+  }
+
+  expect early.results() == on_time.results()
+}
+
 test "orders after the end might as well be left out" (seed: u32) {
   var rng = random.new(seed), drawn = RandomSeason(edit rng, rule_count: 4, order_count: 6)
   without = drawn.results()
