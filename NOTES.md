@@ -1,7 +1,7 @@
 # Notes
 
 ## Open questions
-- May `--as-run` repeat a rate that hasn't changed? A `suspend` or `resume` can cut a step short, or begin the season, without changing any rate. With no line at that time, the as-run schedule would be run in other steps, and break rule 10. So just there, it repeats the rate in force of one of that rule's targets.
+- May `--as-run` repeat a rate that hasn't changed? A `suspend` or `resume` can cut a step short without changing any rate. With no line at that time, the as-run schedule would be run in other steps, and break rule 10. So just there, it repeats the rate in force of one of that rule's targets.
 
 ## Rules that must always hold
 1. No litre of water and no milligram of salt is ever made or lost, in a split, in a merge or over a season.
@@ -16,7 +16,7 @@
 10. The as-run schedule, run on the network without its rules and with the same `--every`, `--step` and `--parcels`, gives exactly the same rows, intake lines and accounts.
 11. A suspended rule is never on, and overrules nothing.
 12. Suspending a rule for the whole season gives the same rows, intake lines and accounts as leaving it out of the network.
-13. Orders after `end` give exactly the results of leaving them out.
+13. Orders before the season give exactly the results that they would if dated at its start. Orders after `end` give exactly those of leaving them out.
 
 ## Other rules
 - Every canal stays full, so what's pumped out at one place flows in from open water at the same moment. Storage, rain and evaporation aren't modeled.
@@ -27,7 +27,7 @@
 - A split's share of salt is rounded down to a milligram, and the rest stays behind.
 - The worst and the best salinity are kept as whole milligrams in a parcel. A split rounds them as it does the salt, and a full ring's merge rounds the worst up and the best down.
 - A step is cut short at a row, at a line of the schedule, and so that no water passes through a whole canal within it. So one small, fast canal slows the whole run, and `--every` can change the results slightly.
-- The exception is a `suspend` or `resume` that leaves its rule as it is, or that a later line for the same time undoes. That cuts no step short, or repeating an order would break rule 12. It does begin the season if it's the first line.
+- The exception is a `suspend` or `resume` that leaves its rule as it is, or that a later line for the same time undoes. That cuts no step short, or repeating an order would break rule 12.
 - A flow that would empty a canal in less than a second is refused. So is one that brings a junction over a billion m³ in a second.
 - Where no free canal leads to open water, the rates in force have to balance exactly, once all the lines for one time have been read and the rules have been judged. If two lines set the same thing at one time, the later wins.
 - Where water divides, each canal's flow is rounded up or down to whole L/s, so it's off by less than 1 L/s and never runs the wrong way. Which way it's rounded can depend on the order of the network's lines. Junctions still balance exactly.

@@ -77,7 +77,7 @@ Each line declares one thing, above any line that names it. `#` begins a comment
 A stretch starts full, at the given salinity, and stays full. The free canals carry whatever the pumps and intakes need, to or from open water. Where there's more than one way, water divides in inverse proportion to resistance, which is from 1 (the default) to a million.
 
 ## The schedule
-It's a file, or `-` for standard input, with its lines in order of time. A time is a date, which means midnight in UTC, or like `2027-07-12T08:00:00+02:00`. The season begins at the first line, with every pump and intake off, and a setting lasts until it's changed.
+It's a file, or `-` for standard input, with its lines in order of time. A time is a date, which means midnight in UTC, or like `2027-07-12T08:00:00+02:00`. The season begins at the first line that isn't a `suspend` or `resume`, even if that's `end`. Every pump and intake starts off, and a setting lasts until it's changed.
 
 | Line | What it does |
 |-|-|
@@ -140,7 +140,7 @@ If it's lifted on 15 August, all three farms stay under their limits.
 - A suspended rule is off from exactly that time, even within its MINUTES. Its targets follow the next rule that's on, or else the schedule. It isn't judged, so it notes no `may move a switch` time meanwhile.
 - From exactly the time of `resume`, it's judged like any rule that's off. Turning on is then a new start, with a new wait.
 - Of the lines for one rule at one time, only the last counts. Suspending a suspended rule, or resuming one that isn't, leaves it as it is and cuts no step short.
-- Orders after `end` change nothing. They still have to name a rule, and be in order of time.
+- Orders before the season only decide which rules begin suspended, as if they were dated at its start, so hours suspended count only within the season. Orders after `end` change nothing. Both still have to name a rule, and be in order of time.
 - Suspending a rule for the whole season gives the same rows, intake lines and accounts as leaving it out of the network.
 
 ### What merging can do to a switch
@@ -158,7 +158,7 @@ Before the earliest such time, or throughout if there's none, every rule switche
     2027-07-10T00:00:00Z pump inlet 0
     2027-10-01T00:00:00Z end
 
-It has no `suspend` or `resume` lines, but just the changes of rate that result. If one of those lines cuts a step short or begins the season, and there's nothing else to print for that time, the rate in force of one of that rule's targets is repeated. That keeps the steps the same when the schedule is run again.
+It has no `suspend` or `resume` lines, but just the changes of rate that result. If one of those lines cuts a step short, and there's nothing else to print for that time, the rate in force of one of that rule's targets is repeated. That keeps the steps the same when the schedule is run again.
 
 Run on the network without its rules, and with the same `--every`, `--step` and `--parcels`, that schedule gives exactly the same rows, intake lines and accounts.
 

@@ -119,10 +119,10 @@ pub fn Season.follow<E>(edit self, line: [u8], write: fn([u8]) fails E) {
 
   @latest_time = entry.time
   match @stage {
-    :not_begun => {
+    // Earlier orders wait in `orders`, as if they were dated at the start.
+    :not_begun => if not is_order {
       @stage = :running
       @start = entry.time
-      if entry.event is :order(rule, _) { @logbook.need_line(@network.rules[rule]) }
       if @settings.output is :rows { write(header + @take_rows()) }
     }
     :running => @run_until((entry.time - @start).seconds(), write)

@@ -164,7 +164,6 @@ test "an as-run schedule repeats a rate just where nothing else would begin a st
     """
   _ = follow_all(one_canal + idle_rule, lines, edit output, kind: :as_run)
   expect output.utf8_lossy().lines() == [
-    "2027-04-01T00:00:00Z intake farm 0",
     "2027-04-01T00:10:00Z intake farm 100",
     "2027-04-01T00:47:00Z intake farm 100",
     "2027-04-01T01:01:00Z water sea 100",
@@ -203,15 +202,27 @@ test "a season with nothing but orders before its end begins at its end" {
     == ["00:00:00Z,farm,100.0,100.0,0.0"]
 }
 
-test "orders after the end have to name a rule, and be in order of time" {
+test "orders outside the season have to name a rule, and be in order of time" {
   network = one_canal + idle_rule
-  expect rows_of(network, "2027-04-02 end\n2027-04-03 resume farm") fails Mistake {
+  expect rows_of(network, each("", "2027-04-02 end\n") + "2027-04-03 resume farm") fails Mistake {
     message: "'farm' isn't a rule",
   }
 
-  lines = each("2027-04-02 end\n", "2027-03-01 end\n2027-04-02 suspend idle\n")
-  expect rows_of(network, lines + "2027-04-01 resume idle") fails Mistake {
+  lines = each(
+    "2027-04-02 suspend idle\n2027-04-01 resume idle\n2027-05-01 end",
+    "2027-04-02 suspend idle\n2027-04-01 intake farm 1\n2027-05-01 end",
+    "2027-04-02 suspend idle\n2027-04-01 end",
+    "2027-04-02 end\n2027-04-01 resume idle",
+    "2027-03-01 end\n2027-04-02 suspend idle\n2027-04-01 resume idle",
+  )
+  expect rows_of(network, lines) fails Mistake {
     message: "the time goes back from 2027-04-02T00:00:00Z to 2027-04-01T00:00:00Z",
+  }
+}
+
+test "orders alone make no season" {
+  expect rows_of(one_canal + idle_rule, "2027-04-01 suspend idle") fails Mistake {
+    message: "the last line has to be a time and the word 'end'",
   }
 }
 
@@ -433,6 +444,7 @@ test "a schedule's orders can be far larger than its memory" {
   summary = tasks.isolated(limits: tasks.Limits { memory: 128 << 10 }, () => {
     settings = Settings { capacity: 8, longest_step: 300, row_interval: 600, output: :as_run }
     var season = Season(network_of(one_canal + "\nrule draw sea 0 0 0 farm 100"), settings)
+    season.follow("1970-01-01 intake farm 0", _ => {})
     for tick in 0..=20_000 {
       time = time_text(Moment.from_seconds(tick * 360))
       season.follow("{time} {["resume", "suspend"][tick % 2]} draw", _ => {})
@@ -730,7 +742,7 @@ test "the as-run schedule gives the same season without the rules" (seed: u32) {
   var rng = random.new(seed), rows = List<u8>(), replayed_rows = List<u8>()
   var drawn = RandomSeason(edit rng, rule_count: 4, order_count: each(0, 12))
 
-  // Some seasons begin with nothing but an order.
+  // Some schedules begin with an order from before the season.
   if not drawn.orders.is_empty() and rng.below(2) == 0 {
     drawn.lines.insert(0, "2027-03-31T23:13:00Z {["suspend", "resume"][rng.below(2)]} r0")
   }
