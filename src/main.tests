@@ -903,3 +903,72 @@ test "orders before the season only decide which rules begin suspended" with sce
     ]
   })
 }
+
+const small_pumps = """
+  water river 100
+  water sea 900
+  junction j
+  canal main river j 3600 100 1
+  pump edge j sea 30 100
+  pump lock sea j 30 100
+  pump sluice j sea 10 100
+  intake farm j 500
+  """
+
+test "a stretch that makes the steps short is named once, in declared order" with scenarios {
+  with_tool(() => {
+    lines = [
+      "00:00:00Z pump edge 1000",
+      "00:10:00Z pump sluice 6000",
+      "00:10:00Z pump lock -1001",
+      "00:20:00Z pump sluice 0",
+      "00:30:00Z pump sluice 5000",
+      "00:40:00Z pump edge 2000",
+      "01:00:00Z end",
+    ]
+    outcome = run_in_april(small_pumps, lines, "--as-run")
+    expect outcome.exit_code == 0
+    expect without_date(outcome.stdout) == [
+      "00:00:00Z pump edge 1000",
+      "00:10:00Z pump lock -1001",
+      "00:10:00Z pump sluice 6000",
+      "00:20:00Z pump sluice 0",
+      "00:30:00Z pump sluice 5000",
+      "00:40:00Z pump edge 2000",
+      "01:00:00Z end",
+    ]
+    expect outcome.stderr.trim_end() == """
+      parcels: at 2027-04-01T00:10:00Z, 'lock' limits steps to 29 s, which slows the run
+      parcels: at 2027-04-01T00:10:00Z, 'sluice' limits steps to 1 s, which slows the run
+      parcels: at 2027-04-01T00:40:00Z, 'edge' limits steps to 15 s, which slows the run
+      farm: never over 500 mg/L, peak 100.0 mg/L
+      water (L): 3670000 at start + 20403000 in - 20403000 out - 0 drawn = 3670000 at end
+      salt (mg): 367000000 at start + 2040300000 in - 2040300000 out - 0 drawn = 367000000 at end
+      """
+  })
+}
+
+test "a stretch is only named if it's under a tenth of the time between rows too" with scenarios {
+  with_tool(() => {
+    lines = [
+      "00:00:00Z pump lock -5000",
+      "00:00:00Z pump sluice 2000",
+      "00:01:00Z pump lock -6000",
+      "00:02:00Z end",
+    ]
+    outcome = run_in_april(small_pumps, lines, "--every 1m")
+    expect outcome.exit_code == 0
+    expect without_date(outcome.stdout)[1..] == [
+      "00:00:00Z,farm,100.0,100.0,0.0",
+      "00:01:00Z,farm,100.0,100.0,0.0",
+      "00:02:00Z,farm,100.0,100.0,0.0",
+    ]
+    expect outcome.stderr.trim_end() == """
+      parcels: at 2027-04-01T00:00:00Z, 'sluice' limits steps to 5 s, which slows the run
+      parcels: at 2027-04-01T00:01:00Z, 'lock' limits steps to 5 s, which slows the run
+      farm: never over 500 mg/L, peak 100.0 mg/L
+      water (L): 3670000 at start + 900000 in - 900000 out - 0 drawn = 3670000 at end
+      salt (mg): 367000000 at start + 90000000 in - 90000000 out - 0 drawn = 367000000 at end
+      """
+  })
+}

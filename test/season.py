@@ -2,11 +2,12 @@
 # Runs the built program, $PROGRAM, on a water authority's whole network: a grid of about a thousand
 # canals, with tidal pumps that change every hour. It checks that half a year's accounts add up,
 # and that with rules that are often suspended, a month's as-run schedule gives the same results as
-# the rules did.
+# the rules did. It also checks that a small sluice is named long before its slow run ends.
 import datetime
 import math
 import os
 import re
+import select
 import subprocess
 
 SIDE = 23
@@ -93,3 +94,16 @@ assert ruled.stderr.count(", suspended ") == SIDE, summary
 assert as_run.stderr == ruled.stderr
 assert replay.stdout == ruled.stdout
 assert replay.stderr.splitlines() == summary[:SIDE] + summary[-2:]
+
+with open("sluiced", "w") as out:
+    write_network(out)
+    print("pump sluice j11_11 sea 10 200", file=out)
+with open("sluicing", "w") as out:
+    print(f"{START.date()} pump sluice 6000", file=out)
+    write_schedule(out, DAYS)
+
+slow = subprocess.Popen([os.environ["PROGRAM"], "sluiced", "sluicing"], stdout=subprocess.DEVNULL, stderr=subprocess.PIPE, text=True)
+select.select([slow.stderr], [], [], 20)
+slow.kill()
+notice = slow.communicate()[1]
+assert notice == "parcels: at 2027-04-01T00:00:00Z, 'sluice' limits steps to 1 s, which slows the run\n", notice
