@@ -80,7 +80,11 @@ fn run(options: Options) {
   var season = Season(read_network(options.network), settings)
   name = options.schedule.text()
   io.with_stdout(write => {
-    each_line(io.reader_or_stdin(options.schedule.path()), name, line => season.follow(line, write))
+    each_line(
+      io.reader_or_stdin(options.schedule.path()),
+      name,
+      line => season.follow(line, write, _ => {}),
+    )
   })
 
   season.check_ended() catch e { fail BadInput { place: name, message: e.message } }

@@ -20,6 +20,7 @@ pub data Step {
   judgments: List<Judgment>,
   scheduled: Rates,
   in_force: Rates,
+  flows: List<Int>,
 
   // The water at each node by the end of the step, and whether any has flowed there yet.
   seen: List<Water>,
@@ -109,6 +110,7 @@ pub fn PlainSeason.run(edit self, period: Period) {
       judgments,
       scheduled: period.rates,
       in_force,
+      flows: rates,
       seen: @seen,
       has_flowed: @has_flowed,
     })
@@ -223,6 +225,23 @@ fn peak_of(waters: [Water]) -> F64 {
   var peak = 0.0
   for water in waters { peak = max(peak, water.salinity()) }
   peak
+}
+
+pub fn PlainSeason.notices(self) -> List<Text> {
+  var notices = List<(Int, Text)>()
+  for id, canal in @network.canals {
+    for step in @steps {
+      if step.flows[id] == 0 { continue }
+      seconds = canal.volume / step.flows[id].abs()
+      if 10 * seconds < @longest_step and 10 * seconds < @row_interval {
+        cause = "'{canal.name}' limits steps to {seconds} s"
+        notices.push((step.start, "at {april_time(step.start)}, {cause}, which slows the run"))
+        break
+      }
+    }
+  }
+
+  notices.sorted_by(notice => notice.0).map(notice => notice.1)
 }
 
 pub fn PlainSeason.summary(self) -> List<Text> {

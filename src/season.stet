@@ -98,7 +98,7 @@ pub fn Season.new(take network: Network, settings: Settings) -> Season {
 }
 
 // Runs up to the time on a line of the schedule, and then does what the line says.
-pub fn Season.follow<E>(edit self, line: [u8], write: fn([u8]) fails E) {
+pub fn Season.follow<E>(edit self, line: [u8], write: fn([u8]) fails E, _notify: fn(Str)) {
   // Water only ever moves at the rates that the earlier lines have set, as the rules overrule them.
   claim never uses Waterways.step except [Season.step]
   claim before Season.step(season, _) {

@@ -21,7 +21,10 @@ fn follow_all(
 ) -> Season {
   settings = Settings { capacity, longest_step, row_interval: 7200, output: kind }
   var season = Season(network_of(network_text), settings)
-  for line in lines.lines() { season.follow(line, rows => output.extend(rows)) }
+  for line in lines.lines() {
+    season.follow(line, rows => output.extend(rows), _ => {})
+  }
+
   season.check_ended()
   season
 }
@@ -276,7 +279,7 @@ test "the litres that were scheduled can be more than an Int holds" {
   settings = Settings { capacity: 1, longest_step: ages, row_interval: ages }
   var season = Season(network_of(one_canal + "\nrule shut sea 0 0 0 farm 0"), settings)
   for line in ["2000-01-01 intake farm 1000000000", "2400-01-01 end"] {
-    season.follow(line, _ => {})
+    season.follow(line, _ => {}, _ => {})
   }
 
   expect season.summary().lines()[2] == "farm: moved 0 L, scheduled 12622780800000000000 L"
@@ -431,7 +434,7 @@ test "a season's schedule and rows can be far larger than its memory" {
     var season = Season(network_of(one_canal), settings), size = 0
     for tick in 0..20_000 {
       time = time_text(Moment.from_seconds(tick * 600))
-      season.follow("{time} intake farm {tick % 200}", rows => size += rows.size)
+      season.follow("{time} intake farm {tick % 200}", rows => size += rows.size, _ => {})
     }
 
     size
@@ -444,10 +447,10 @@ test "a schedule's orders can be far larger than its memory" {
   summary = tasks.isolated(limits: tasks.Limits { memory: 128 << 10 }, () => {
     settings = Settings { capacity: 8, longest_step: 300, row_interval: 600, output: :as_run }
     var season = Season(network_of(one_canal + "\nrule draw sea 0 0 0 farm 100"), settings)
-    season.follow("1970-01-01 intake farm 0", _ => {})
+    season.follow("1970-01-01 intake farm 0", _ => {}, _ => {})
     for tick in 0..=20_000 {
       time = time_text(Moment.from_seconds(tick * 360))
-      season.follow("{time} {["resume", "suspend"][tick % 2]} draw", _ => {})
+      season.follow("{time} {["resume", "suspend"][tick % 2]} draw", _ => {}, _ => {})
     }
 
     season.summary()
@@ -479,7 +482,7 @@ test "a rule can switch far more often than its memory could note" {
   summary = tasks.isolated(limits: tasks.Limits { memory: 128 << 10 }, () => {
     var season = Season(network_of(network), settings)
     for line in ["2027-01-01 pump there 100", "2027-01-01 pump back 100", "2027-07-01 end"] {
-      season.follow(line, _ => {})
+      season.follow(line, _ => {}, _ => {})
     }
 
     season.summary()
@@ -632,7 +635,10 @@ fn RandomSeason.new(
 
 fn RandomSeason.run(self, edit output: List<u8>) -> Season {
   var season = Season(@network, @settings)
-  for line in @lines { season.follow(line, rows => output.extend(rows)) }
+  for line in @lines {
+    season.follow(line, rows => output.extend(rows), _ => {})
+  }
+
   season
 }
 
@@ -672,6 +678,22 @@ test "a season agrees with a plain one, in every row and in its summary" (seed: 
 test "a season with rules agrees with a plain one too" (seed: u32) {
   var rng = random.new(seed)
   expect_same_as_plain(RandomSeason(edit rng, rule_count: 4, order_count: each(0, 12)))
+}
+
+test "a season names the same short stretches as a plain one" (seed: u32) {
+  var rng = random.new(seed), notices = List<Text>()
+  var drawn = RandomSeason(edit rng, rule_count: 4, order_count: 6)
+  drawn.settings.output = Output.all[rng.below(2)]
+
+  // Water takes some minutes to pass through a drawn stretch, so these have to be hours.
+  drawn.settings.longest_step = 5000 + rng.below(50_000)
+  drawn.settings.row_interval = 5000 + rng.below(50_000)
+  var season = Season(drawn.network, drawn.settings)
+  for line in drawn.lines {
+    season.follow(line, _ => {}, notice => notices.push(notice))
+  }
+
+  expect notices == drawn.run_plain(drawn.settings.capacity).notices()
 }
 
 test "locks that stay shut change no warning and no peak" (seed: u32) {
@@ -872,7 +894,7 @@ test "every step that's over a limit without merging is counted, or is in doubt"
     if first_doubt == april_time(step.start) { break }
     counted = season.gauges.map(gauge => gauge.seconds_over)
     while lines.first() is some(line) and line.cut(' ').0 <= april_time(step.end) {
-      season.follow(line, _ => {})
+      season.follow(line, _ => {}, _ => {})
       lines = lines[1..]
     }
 
