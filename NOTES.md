@@ -28,6 +28,7 @@
 - The worst and the best salinity are kept as whole milligrams in a parcel. A split rounds them as it does the salt, and a full ring's merge rounds the worst up and the best down.
 - A step is cut short at a row, at a line of the schedule, and so that no water passes through a whole canal within it. So one small, fast canal slows the whole run, and `--every` can change the results slightly.
 - The exception is a `suspend` or `resume` that leaves its rule as it is, or that a later line for the same time undoes. That cuts no step short, or repeating an order would break rule 12.
+- A stretch that slows the run is named with `--as-run` too, but not for rates that are refused or that are set at the season's end. The run goes on even if that line can't be written.
 - A flow that would empty a canal in less than a second is refused. So is one that brings a junction over a billion m³ in a second.
 - Where no free canal leads to open water, the rates in force have to balance exactly, once all the lines for one time have been read and the rules have been judged. If two lines set the same thing at one time, the later wins.
 - Where water divides, each canal's flow is rounded up or down to whole L/s, so it's off by less than 1 L/s and never runs the wrong way. Which way it's rounded can depend on the order of the network's lines. Junctions still balance exactly.

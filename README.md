@@ -31,6 +31,12 @@ A junction starts as an equal mix of the free canals that meet there, or of its 
 
 With the defaults, half a year of a thousand canals takes about 7 seconds and 5 MB.
 
+No step is longer than water takes to pass through a canal or a pump, so one small sluice can turn a second's run into minutes. Standard error says so at once, and the run goes on:
+
+    parcels: at 2027-04-01T00:00:00Z, 'sluice' limits steps to 1 s, which slows the run
+
+The seconds are that stretch's volume divided by its flow in either direction, rounded down. Each stretch is named once a season, at the start of the first step in which they're less than a tenth of both `--step` and `--every`. Those that begin together are in declared order.
+
 It exits with 1 for a mistake in an input, and with 2 for a wrong option or a file that it can't read or write, which includes the summary. If the reader of the rows goes away, as `head` does, it exits with 141 and no summary. The schedule is read as it's simulated, so rows may have been printed before a mistake is found.
 
 In either input, a line of over 10,000 bytes is a mistake. That counts its comment, but not its line ending.
@@ -200,7 +206,7 @@ Checked on every run: no parcel, canal or junction is asked for more water than 
 Moving the water in a step is proved to allocate no memory. That a whole season runs in fixed memory, however often rules switch, is only tested.
 
 Also only tested:
-- Reading the files and the options, and printing the rows, the as-run schedule and the summary.
+- Reading the files and the options, and printing the rows, the as-run schedule, the summary and which stretches slow the run.
 - That each line of the schedule, including `suspend` and `resume`, changes the right thing at the right time, and that possible rates aren't refused.
 - How water divides around loops, a junction's starting mix, the length of a step, and water age.
 - That merging hides no step that's over a limit, and moves no switch, without the summary saying so, and that a run without merging never blames it.

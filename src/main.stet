@@ -66,9 +66,12 @@ fn read_network(file: cli.File) -> Network {
   network
 }
 
+// The run goes on even if this can't be written, since no result is lost.
+fn notify(notice: Str) { io.print_error("parcels: {notice}") }
+
 fn run(options: Options) {
   // A run that has lost its warnings never passes for a good one.
-  claim if succeeds { Stderr.write returned :done }
+  claim if succeeds { last Stderr.write returned :done }
 
   settings = Settings {
     capacity: options.parcels,
@@ -80,11 +83,8 @@ fn run(options: Options) {
   var season = Season(read_network(options.network), settings)
   name = options.schedule.text()
   io.with_stdout(write => {
-    each_line(
-      io.reader_or_stdin(options.schedule.path()),
-      name,
-      line => season.follow(line, write, _ => {}),
-    )
+    schedule = io.reader_or_stdin(options.schedule.path())
+    each_line(schedule, name, line => season.follow(line, write, notify))
   })
 
   season.check_ended() catch e { fail BadInput { place: name, message: e.message } }

@@ -62,6 +62,9 @@ pub type Season {
   // By rule, whether the last `suspend` or `resume` at `last_line_at` was a `suspend`. They too
   // wait until time moves on, since a later line may undo one.
   orders: Map<Size, Bool> = Map(),
+
+  // The canals that the user has been told slow the run.
+  named_short: Set<Size> = Set(),
 }
   claim @routes.fits(@network) and @waterways.fits(@network)
   claim @has_new_rates or @follows_rules()
@@ -97,8 +100,9 @@ pub fn Season.new(take network: Network, settings: Settings) -> Season {
   }
 }
 
-// Runs up to the time on a line of the schedule, and then does what the line says.
-pub fn Season.follow<E>(edit self, line: [u8], write: fn([u8]) fails E, _notify: fn(Str)) {
+// Runs up to the time on a line of the schedule, and then does what the line says. What the user
+// should know before the summary goes to `notify`.
+pub fn Season.follow<E>(edit self, line: [u8], write: fn([u8]) fails E, notify: fn(Str)) {
   // Water only ever moves at the rates that the earlier lines have set, as the rules overrule them.
   claim never uses Waterways.step except [Season.step]
   claim before Season.step(season, _) {
@@ -125,7 +129,7 @@ pub fn Season.follow<E>(edit self, line: [u8], write: fn([u8]) fails E, _notify:
       @start = entry.time
       if @settings.output is :rows { write(header + @take_rows()) }
     }
-    :running => @run_until((entry.time - @start).seconds(), write)
+    :running => @run_until((entry.time - @start).seconds(), write, notify)
     :ended => return
   }
 
@@ -160,11 +164,11 @@ pub fn Season.check_ended(self) {
 }
 
 // Takes every step that ends by that time. One that would end later is only begun.
-fn Season.run_until<E>(edit self, until: Int, write: fn([u8]) fails E) {
+fn Season.run_until<E>(edit self, until: Int, write: fn([u8]) fails E, notify: fn(Str)) {
   if until > @last_line_at { @carry_out_orders() }
   @last_line_at = until
   while @now < until {
-    if not @has_begun_step { @begin_step(write) }
+    if not @has_begun_step { @begin_step(write, notify) }
 
     // Rows cut a step short even if they aren't printed, so that both outputs are of the same run.
     until_row = @settings.row_interval - @now % @settings.row_interval
@@ -175,12 +179,16 @@ fn Season.run_until<E>(edit self, until: Int, write: fn([u8]) fails E) {
   }
 }
 
-fn Season.begin_step<E>(edit self, write: fn([u8]) fails E) {
+fn Season.begin_step<E>(edit self, write: fn([u8]) fails E, notify: fn(Str)) {
   require not @has_begun_step
   claim if succeeds { @has_begun_step }
 
   @judge_rules()
-  if @has_new_rates { @apply_rates() }
+  if @has_new_rates {
+    @apply_rates()
+    @name_short_stretches(notify)
+  }
+
   if @settings.output is :as_run { write(@take_as_run_lines()) }
   @has_begun_step = true
 }
@@ -250,6 +258,17 @@ fn Season.apply_rates(edit self) {
   }
 
   @has_new_rates = false
+}
+
+// Says which stretches first cut the steps to less than a tenth of what the options allow.
+fn Season.name_short_stretches(edit self, notify: fn(Str)) {
+  usual_step = min(@settings.longest_step, @settings.row_interval)
+  for (id, seconds) in @waterways.crossed_in_under(usual_step.ceil_div(10)) {
+    if @named_short.has(id) { continue }
+    @named_short.add(id)
+    name = @network.canals[id].name
+    notify("at {@time_at(@now)}, '{name}' limits steps to {seconds} s, which slows the run")
+  }
 }
 
 fn Season.explain_unbalanced(self, unbalanced: Unbalanced) -> Text {

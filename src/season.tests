@@ -115,6 +115,18 @@ test "a canal has to hold a second of its flow" {
   }
 }
 
+test "a short stretch isn't named unless a step starts at its rate" {
+  var season =
+    Season(network_of(one_canal), Settings { capacity: 1, longest_step: 300, row_interval: 300 })
+  var notices = 0
+  (rate, end) = each((1_080_000, "2027-04-01"), (1_080_001, "2027-04-02"))
+  for line in ["2027-04-01 intake farm {rate}", "{end} end"] {
+    season.follow(line, _ => {}, _ => notices += 1) catch ImpossibleFlow(_) {}
+  }
+
+  expect notices == 0
+}
+
 test "only the rates in force have to be possible" {
   network = one_canal + "\nrule ration sea 500 500 0 farm 100"
   too_fast = "2027-04-01 intake farm 1080001\n"
@@ -898,7 +910,7 @@ test "every step that's over a limit without merging is counted, or is in doubt"
       lines = lines[1..]
     }
 
-    season.run_until(step.end, _ => {})
+    season.run_until(step.end, _ => {}, _ => {})
     season.carry_out_orders()  // They would otherwise wait for a later line.
     expect season.now == step.end
     for id, intake in drawn.network.intakes {

@@ -151,6 +151,16 @@ pub fn Waterways.reading(self, node: Size) -> Parcel? {
   if @samples[node].has_flowed { @samples[node].water } else { none }
 }
 
+// Returns the canals that water passes through in less than so many seconds, in declared order,
+// each with the whole seconds that it takes.
+pub fn Waterways.crossed_in_under(self, limit: Int) -> List<(Size, Int)> {
+  if @longest_step >= limit { return [] }
+  @streams.filter_map(stream => {
+    seconds = @rings[stream.canal].volume / stream.rate
+    if seconds < limit { some((stream.canal, seconds)) } else { none }
+  })
+}
+
 pub fn Waterways.stored(self) -> Amount {
   claim result.litres == @ledger.litres_left() and result.milligrams == @ledger.milligrams_left()
 
