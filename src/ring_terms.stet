@@ -42,35 +42,6 @@ spec fn all_between(row: [Parcel], low: Int, high: Int) -> Bool {
   every water in row { water.is_between(low, high) }
 }
 
-spec fn with_parcel(row: [Parcel], end: End, water: Parcel) -> [Parcel] {
-  if end is :front { [water] + row } else { row + [water] }
-}
-
-spec fn is_pair_as_close(row: [Parcel], at: Int, other: Int) -> Bool {
-  0 <= at < row.size - 1
-    and 0 <= other < row.size - 1
-    and is_as_close(row[at], row[at + 1], row[other], row[other + 1])
-}
-
-// No two neighbors are closer in salinity than the parcel at this position and the next.
-spec fn is_closest(row: [Parcel], at: Int) -> Bool {
-  0 <= at < row.size - 1 and every i in 0..row.size - 1 { is_pair_as_close(row, at, i) }
-}
-
-// One parcel has all the water and salt of two neighbors, the higher of their worst salinities and
-// the lower of their best. The others are as they were, in order.
-spec fn is_merged(before: [Parcel], at: Int, after: [Parcel]) -> Bool {
-  0 <= at < after.size
-    and after.size == before.size - 1
-    and after[at].volume == before[at].volume + before[at + 1].volume
-    and after[at].salt == before[at].salt + before[at + 1].salt
-    and after[at].has_worst_of(before[at], before[at + 1])
-    and after[at].has_best_of(before[at], before[at + 1])
-    and every i in 0..after.size {
-      i == at or identical(after[i], before[if i < at { i } else { i + 1 }])
-    }
-}
-
 // Only water at one end has gone. The parcel that's now there may have lost a part, and those
 // behind it are as they were, in order.
 spec fn is_drained(before: [Parcel], end: End, after: [Parcel]) -> Bool {
@@ -102,45 +73,14 @@ spec fn is_shortened(before: [Parcel], end: End, after: [Parcel]) -> Bool {
   after.size <= before.size and every i in 0..after.size { identical(after[i], before[gone + i]) }
 }
 
-// No parcel is empty, and no rank is out of date.
-spec fn is_ranked(row: [Parcel], ranks: [Int]) -> Bool {
-  ranks.size == max(row.size - 1, 0)
-    and (every water in row { water.volume > 0 })
-    and every i in 0..ranks.size { ranks[i] == rank_of(row[i], row[i + 1]) }
-}
-
-proof fn ranks_pick_closer_pairs(row: [Parcel], ranks: [Int], at: Int) {
-  require is_ranked(row, ranks), 0 <= at < ranks.size
-  claim is_pair_as_close(row, at, at)
-  claim every i in 0..ranks.size {
-    if ranks[at] < ranks[i] or gap.is_exact(ranks[at]) { is_pair_as_close(row, at, i) }
+proof fn merging_conserves(before: [Parcel], after: [Parcel]) {
+  require any at in 0..after.size { is_merged(before, at, after) }
+  claim water_in(after) == water_in(before) and salt_in(after) == salt_in(before)
+  claim every low: Salinity, high: Salinity {
+    if all_between(before, low, high) { all_between(after, low, high) }
   }
 
-  prove every i in 0..ranks.size {
-    if ranks[at] < ranks[i] or gap.is_exact(ranks[at]) { is_pair_as_close(row, at, i) }
-  } by {
-    gap.ranks_follow_closeness(row[at], row[at + 1], row[i], row[i + 1])
-  }
-}
-
-proof fn closer_pairs_chain(row: [Parcel], at: Int, other: Int) {
-  require every water in row { water.volume > 0 }
-  require is_pair_as_close(row, at, other)
-  claim is_pair_as_close(row, at, at)
-  claim every i in 0..row.size - 1 {
-    if is_pair_as_close(row, other, i) { is_pair_as_close(row, at, i) }
-  }
-
-  prove every i in 0..row.size - 1 {
-    if is_pair_as_close(row, other, i) { is_pair_as_close(row, at, i) }
-  } by {
-    gap.closeness_is_transitive(
-      row[at],
-      row[at + 1],
-      row[other],
-      row[other + 1],
-      row[i],
-      row[i + 1],
-    )
-  }
+  at = range_list(0, after.size).find_where(i => is_merged(before, i, after)) else 0
+  prove is_merged(before, at, after)
+  prove identical(after, before.without(at + 1).with_item_at(at, after[at]))
 }

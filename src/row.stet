@@ -1,0 +1,80 @@
+// What a ring needs of whatever stores its parcels.
+
+import ./circle { End }
+import ./gap { is_as_close }
+import ./parcel { Parcel }
+
+pub trait Row {
+  // From front to back.
+  spec items(self) -> [Parcel]
+    claim every water in result { water.volume > 0 }
+
+  parcels(self) -> List<Parcel>
+    claim identical(result, @items())
+
+  size(self) -> Size
+    claim result == @items().size
+
+  capacity(self) -> Size
+
+  outermost(self, end: End) -> Parcel
+    require @size() > 0
+    claim identical(result, @items()[outermost_in(@items(), end)])
+
+  push(edit self, end: End, water: Parcel)
+    require @size() < @capacity(), water.volume > 0
+    claim identical(@items(), with_parcel(old @items(), end, water))
+    claim @capacity() == old @capacity()
+
+  remove_outermost(edit self, end: End)
+    require @size() > 0
+    claim identical(@items(), (old @items()).without(outermost_in(old @items(), end)))
+    claim @capacity() == old @capacity()
+
+  replace_outermost(edit self, end: End, water: Parcel)
+    require @size() > 0, water.volume > 0
+    claim identical(@items(), (old @items()).with_item_at(outermost_in(old @items(), end), water))
+    claim @capacity() == old @capacity()
+
+  // Of equally close pairs, the one with the least water merges, and then the one nearest the
+  // front.
+  merge_closest(edit self)
+    require @size() == @capacity() >= 2
+    claim any at in 0..@size() {
+      is_closest(old @items(), at) and is_merged(old @items(), at, @items())
+    }
+    claim @capacity() == old @capacity()
+}
+
+pub spec fn outermost_in(row: [Parcel], end: End) -> Int {
+  if end is :front { 0 } else { row.size - 1 }
+}
+
+pub spec fn with_parcel(row: [Parcel], end: End, water: Parcel) -> [Parcel] {
+  if end is :front { [water] + row } else { row + [water] }
+}
+
+pub spec fn is_pair_as_close(row: [Parcel], at: Int, other: Int) -> Bool {
+  0 <= at < row.size - 1
+    and 0 <= other < row.size - 1
+    and is_as_close(row[at], row[at + 1], row[other], row[other + 1])
+}
+
+// No two neighbors are closer in salinity than the parcel at this position and the next.
+pub spec fn is_closest(row: [Parcel], at: Int) -> Bool {
+  0 <= at < row.size - 1 and every i in 0..row.size - 1 { is_pair_as_close(row, at, i) }
+}
+
+// One parcel has all the water and salt of two neighbors, the higher of their worst salinities and
+// the lower of their best. The others are as they were, in order.
+pub spec fn is_merged(before: [Parcel], at: Int, after: [Parcel]) -> Bool {
+  0 <= at < after.size
+    and after.size == before.size - 1
+    and after[at].volume == before[at].volume + before[at + 1].volume
+    and after[at].salt == before[at].salt + before[at + 1].salt
+    and after[at].has_worst_of(before[at], before[at + 1])
+    and after[at].has_best_of(before[at], before[at + 1])
+    and every i in 0..after.size {
+      i == at or identical(after[i], before[if i < at { i } else { i + 1 }])
+    }
+}
