@@ -193,3 +193,16 @@ pub fn Chain.remove(edit self, slot: Size) {
 spec fn shifted(positions: [Int], from: Int, shift: Int) -> [Int] {
   positions.map(position => if position >= from { position + shift } else { position })
 }
+
+pub spec fn Chain.slot_at(self, position: Int) -> Int {
+  opaque
+  @positions.find_where(other => other == position) else -1
+}
+
+pub proof fn slots_are_filled<T: Plain>(chain: Chain<T>) {
+  require chain.size == chain.capacity()
+  claim every slot in 0..chain.size { chain.holds(slot) }
+  claim every position in 0..chain.size { chain.position(chain.slot_at(position)) == position }
+
+  pigeonhole_in_range(chain.positions, position => position, 0, chain.size)
+}

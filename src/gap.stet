@@ -25,7 +25,7 @@ pub type Gap {
 }
   claim 0 < @denominator <= max_litres * max_litres
   claim @numerator <= max_salinity * @denominator
-  claim 0 <= @volume <= max_pair_volume
+  claim 0 < @volume <= max_pair_volume
 
 pub fn Gap.new(a: Parcel, b: Parcel) -> Gap {
   require a.volume > 0, b.volume > 0
@@ -79,6 +79,17 @@ pub spec fn is_as_close(a: Parcel, b: Parcel, c: Parcel, d: Parcel) -> Bool {
   spread(a, b) * (c.volume * d.volume) <= spread(c, d) * (a.volume * b.volume)
 }
 
+pub spec fn Gap.separates(self, a: Parcel, b: Parcel) -> Bool {
+  opaque
+  @numerator == spread(a, b) and @denominator == a.volume * b.volume
+}
+
+// It's no wider than the other.
+pub spec fn Gap.is_within(self, other: Gap) -> Bool {
+  opaque
+  @numerator * other.denominator <= other.numerator * @denominator
+}
+
 pub spec fn rank_of(a: Parcel, b: Parcel) -> Int {
   opaque
   if spread(a, b) == 0 or a.volume * b.volume == 0 { return a.volume + b.volume }
@@ -117,6 +128,22 @@ pub proof fn closeness_is_transitive(
     c.volume * d.volume,
     spread(e, f),
     e.volume * f.volume,
+  )
+}
+
+pub proof fn narrower_is_closer(ours: Gap, theirs: Gap) {
+  claim every a: Parcel, b: Parcel, c: Parcel, d: Parcel {
+    if ours.separates(a, b) and theirs.separates(c, d) and ours.is_within(theirs) {
+      is_as_close(a, b, c, d)
+    }
+  }
+}
+
+pub proof fn width_is_transitive(a: Gap, b: Gap, c: Gap) {
+  claim if a.is_within(b) and b.is_within(c) { a.is_within(c) }
+
+  fractions_are_ordered(
+    a.numerator, a.denominator, b.numerator, b.denominator, c.numerator, c.denominator,
   )
 }
 
