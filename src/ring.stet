@@ -4,32 +4,48 @@
 part ring_terms
 
 import ./circle { End }
+import ./long_row { LongRow }
 import ./parcel { Litres, Parcel, Salinity, max_litres }
 import ./row { Row, is_closest, is_merged, with_parcel }
 import ./short_row { ShortRow }
 
 pub type Capacity = Int where 1 <= it <= 1_000_000
 
+// Both kinds make the same merges. The box keeps a network of short rows compact in memory.
+type AnyRow = short(ShortRow) | long(Box<LongRow>)
+
+// A short row is the quicker up to about here.
+const max_short_capacity = 512
+
 pub type Ring {
   // It has one more slot than the capacity, so that an arriving parcel can be one of the pair that
   // merges.
-  row: ShortRow,
+  row: AnyRow,
   pub readonly volume: Litres,
 }
-  claim 2 <= @row.capacity() and @row.size() < @row.capacity()
+  claim 2 <= @row.capacity() and @row.items().size < @row.capacity()
   claim @volume == water_in(@row.items())
 
 pub fn Ring.new(capacity: Capacity) -> Ring {
   claim result.capacity() == capacity and result.volume == 0 and result.salt() == 0
 
-  Ring { row: ShortRow(capacity + 1), volume: 0 }
+  row = if capacity <= max_short_capacity {
+    AnyRow.short(ShortRow(capacity + 1))
+  } else {
+    AnyRow.long(Box.of(LongRow(capacity + 1)))
+  }
+
+  Ring { row, volume: 0 }
 }
 
 // From front to back.
 pub fn Ring.parcels(self) -> List<Parcel> {
   claim identical(result, @row.items())
 
-  @row.parcels()
+  match @row {
+    :short(row) => row.parcels()
+    :long(row) => row.parcels()
+  }
 }
 
 // Adds a parcel at one end. If that fills the ring, the closest pair merges.
@@ -46,13 +62,12 @@ pub fn Ring.pour(edit self, end: End, water: Parcel) {
     if (old self).is_between(low, high) and water.is_between(low, high) { @is_between(low, high) }
   }
 
-  @row.push(end, water)
-  @volume += water.volume
-  if @row.size() == @row.capacity() {
-    spec arrived = @row.items()
-    @row.merge_closest()
-    proof merging_conserves(arrived, @row.items())
+  match edit @row {
+    :short(row) => add_parcel(edit row, end, water)
+    :long(row) => add_parcel<LongRow>(edit row, end, water)
   }
+
+  @volume += water.volume
 }
 
 // Takes the water that's nearest one end, and returns it mixed.
@@ -76,15 +91,39 @@ pub fn Ring.drain(edit self, end: End, volume: Litres) -> Parcel {
     // Only the last parcel to be reached is split, so its share is rounded just once.
     invariant drained.volume == volume or is_shortened(old @row.items(), end, @row.items())
 
-    drained.merge(take_outermost(edit @row, end, volume - drained.volume))
+    wanted = volume - drained.volume
+    drained.merge(match edit @row {
+      :short(row) => take_outermost(edit row, end, wanted)
+      :long(row) => take_outermost<LongRow>(edit row, end, wanted)
+    })
   }
 
   @volume -= volume
   drained
 }
 
+fn add_parcel<R: Row>(edit row: R, end: End, water: Parcel) {
+  proved require row.size() < row.capacity()
+  claim row.size() < row.capacity() and row.capacity() == old row.capacity()
+  claim water_in(row.items()) == water_in(old row.items()) + water.volume
+  claim salt_in(row.items()) == salt_in(old row.items()) + water.salt
+  claim is_settled(with_parcel(old row.items(), end, water), row.capacity() - 1, row.items())
+  claim every low: Salinity, high: Salinity {
+    if all_between(old row.items(), low, high) and water.is_between(low, high) {
+      all_between(row.items(), low, high)
+    }
+  }
+
+  row.push(end, water)
+  if row.size() == row.capacity() {
+    spec arrived = row.items()
+    row.merge_closest()
+    proof merging_conserves(arrived, row.items())
+  }
+}
+
 // Takes the parcel at one end, or just a part of it if it has more than is wanted.
-fn take_outermost(edit row: ShortRow, end: End, wanted: Litres) -> Parcel {
+fn take_outermost<R: Row>(edit row: R, end: End, wanted: Litres) -> Parcel {
   proved require row.size() > 0, wanted > 0
   claim result.volume <= wanted
   claim water_in(row.items()) + result.volume == water_in(old row.items())

@@ -1,9 +1,18 @@
 import random
 import ./plain_canal { PlainCanal, Water }
 
+// So that a small ring can try the kind of row that large ones have.
+fn empty_ring(capacity: Capacity, is_long: Bool) -> Ring {
+  if is_long {
+    Ring { row: :long(Box.of(LongRow(capacity + 1))), volume: 0 }
+  } else {
+    Ring(capacity)
+  }
+}
+
 // Builds a ring from (litres, salinity) pairs, poured in at the back.
 fn ring_of(capacity: Capacity, waters: [(Int, Int)]) -> Ring {
-  var ring = Ring(capacity)
+  var ring = empty_ring(capacity, each(false, true))
   for (volume, salinity) in waters { ring.pour(:back, Parcel(volume, salinity, 0.0)) }
   ring
 }
@@ -37,7 +46,7 @@ test "a ring of one parcel is a stirred tank" {
 }
 
 test "a near tie that the ranks can't settle goes to the closer pair" {
-  var ring = Ring(2)
+  var ring = empty_ring(2, each(false, true))
   for volume in [1_000_000_000, 0, 1_000_000_001] {
     var water = Parcel(max(volume, 1), 0, 0.0)
     if volume > 0 { water.merge(Parcel(1, 1, 0.0)) }
@@ -63,25 +72,37 @@ table Scale | litres: Int   | salinities: Int {
   huge      | 2_000_000_000 | 1_000_000
 }
 
+// Pours into both or drains both, at random.
+fn expect_same_change(edit rng: random.Rng, edit ring: Ring, edit plain: PlainCanal, scale: Scale) {
+  end = End.all[rng.below(2)]
+  if rng.below(4) == 0 {
+    volume = min(rng.below(2 * scale.litres), ring.volume)
+    expect_same_water(ring.drain(end, volume), plain.drain(end, volume))
+  } else {
+    age = F64(rng.below(1_000_000))
+    var water = Parcel(rng.below(scale.litres), rng.below(scale.salinities), -age)
+    water.merge(Parcel(1, rng.below(3), -age))
+    ring.pour(end, water)
+    salt = water.salt
+    plain.pour(end, Water { volume: water.volume, salt, worst: salt, best: salt, age })
+  }
+
+  parcels = ring.parcels()
+  expect parcels.size == plain.waters.size
+  for i, water in parcels { expect_same_water(water, plain.waters[i]) }
+}
+
 test "a ring agrees with a plain list" (seed: u32, extra_slots: u8, scale: Scale) {
   capacity = 1 + Int(extra_slots) % 40
-  var rng = random.new(seed), ring = Ring(capacity), plain = PlainCanal { capacity }
-  for _ in 0..120 {
-    end = End.all[rng.below(2)]
-    if rng.below(4) == 0 {
-      volume = min(rng.below(2 * scale.litres), ring.volume)
-      expect_same_water(ring.drain(end, volume), plain.drain(end, volume))
-    } else {
-      age = F64(rng.below(1_000_000))
-      var water = Parcel(rng.below(scale.litres), rng.below(scale.salinities), -age)
-      water.merge(Parcel(1, rng.below(3), -age))
-      ring.pour(end, water)
-      salt = water.salt
-      plain.pour(end, Water { volume: water.volume, salt, worst: salt, best: salt, age })
-    }
+  var rng = random.new(seed), plain = PlainCanal { capacity }
+  var ring = empty_ring(capacity, each(false, true))
+  for _ in 0..120 { expect_same_change(edit rng, edit ring, edit plain, scale) }
+}
 
-    parcels = ring.parcels()
-    expect parcels.size == plain.waters.size
-    for i, water in parcels { expect_same_water(water, plain.waters[i]) }
-  }
+test "a large ring agrees with a plain list too" {
+  capacity = max_short_capacity + each(0, 1)
+  scale = each(Scale.tied, :small, :usual, :near_tied)
+  var rng = random.new(1), ring = Ring(capacity), plain = PlainCanal { capacity }
+  while plain.waters.size < capacity { expect_same_change(edit rng, edit ring, edit plain, scale) }
+  for _ in 0..400 { expect_same_change(edit rng, edit ring, edit plain, scale) }
 }

@@ -2,6 +2,20 @@
 
 part of ring
 
+spec fn AnyRow.items(self) -> [Parcel] {
+  match self {
+    :short(row) => row.items()
+    :long(row) => row.items()
+  }
+}
+
+spec fn AnyRow.capacity(self) -> Int {
+  match self {
+    :short(row) => row.capacity()
+    :long(row) => row.capacity()
+  }
+}
+
 pub spec fn Ring.salt(self) -> Int { salt_in(@row.items()) }
 
 // The most parcels that it keeps.
@@ -15,13 +29,14 @@ pub spec fn Ring.is_between(self, low: Int, high: Int) -> Bool {
 // then only that the closest neighbors have merged.
 pub spec fn Ring.has_received(self, before: Ring, end: End, water: Parcel) -> Bool {
   opaque
-  arrived = with_parcel(before.row.items(), end, water)
-  if arrived.size <= @capacity() {
-    identical(@row.items(), arrived)
+  is_settled(with_parcel(before.row.items(), end, water), @capacity(), @row.items())
+}
+
+spec fn is_settled(arrived: [Parcel], capacity: Int, after: [Parcel]) -> Bool {
+  if arrived.size <= capacity {
+    identical(after, arrived)
   } else {
-    any at in 0..arrived.size - 1 {
-      is_closest(arrived, at) and is_merged(arrived, at, @row.items())
-    }
+    any at in 0..arrived.size - 1 { is_closest(arrived, at) and is_merged(arrived, at, after) }
   }
 }
 
