@@ -1,8 +1,5 @@
 # Notes
 
-## Open questions
-- May `--as-run` repeat a rate that hasn't changed? A `suspend` or `resume` can cut a step short without changing any rate. With no line at that time, the as-run schedule would be run in other steps, and break rule 10. So just there, it repeats the rate in force of one of that rule's targets.
-
 ## Rules that must always hold
 1. No litre of water and no milligram of salt is ever made or lost, in a split, in a merge or over a season.
 2. Water never overtakes other water within a canal, whichever way it flows.
@@ -35,6 +32,7 @@
 - An intake sees the water at its junction, even while it's off. If nothing flows there, it sees the last water that did.
 - An intake is first over its limit at the start of the first step whose water is above it. Water that's just at the limit isn't over.
 - No step starts at the season's end, so no rule is judged then, and `--as-run` leaves out the schedule's other lines for that time.
+- `--as-run` may repeat a rate that hasn't changed, but only where rule 10 needs a line at that time.
 - If a flow is refused, `--as-run` prints nothing for that time, and no `end` line.
 - A rule that was suspended for even a second says so in the summary, as `suspended 0.0 hours`.
 - The summary's targets are in the order of their own `pump` and `intake` lines, whatever order the rules name them in.

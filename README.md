@@ -37,7 +37,7 @@ No step is longer than water takes to pass through a canal or a pump, so one sma
 
 The seconds are that stretch's volume divided by its flow in either direction, rounded down. Each stretch is named once a season, at the start of the first step in which they're less than a tenth of both `--step` and `--every`. Those that begin together are in declared order.
 
-It exits with 1 for a mistake in an input, and with 2 for a wrong option or a file that it can't read or write, which includes the summary. If the reader of the rows goes away, as `head` does, it exits with 141 and no summary. The schedule is read as it's simulated, so rows may have been printed before a mistake is found.
+It exits with 1 for a mistake in an input, and with 2 for a wrong option or a file that it can't read or write, which includes the summary. If the reader of the rows goes away, as `head` does, it exits with 141 and no summary. If memory runs out, it exits with 102, as a thousand canals do with `--parcels 1000000` when they're given 4 GB. The schedule is read as it's simulated, so rows may have been printed before a mistake is found.
 
 In either input, a line of over 10,000 bytes is a mistake. That counts its comment, but not its line ending.
 
@@ -213,10 +213,11 @@ Also only tested:
 - That merging hides no step that's over a limit, and moves no switch, without the summary saying so, and that a run without merging never blames it.
 - That the as-run schedule gives the same results without the rules.
 - That suspending a rule for the whole season gives the same results as leaving it out.
+- That orders before the season act as if dated at its start, and those after `end` as if left out.
 
-The last three are tested by running generated seasons both ways. Three plain versions are also compared with the program on generated inputs:
+The last four are tested by running generated seasons both ways. Three plain versions are also compared with the program on generated inputs:
 - A list stands in for a ring, with its volumes, salt and ages.
 - An exact solution checks that every canal's flow is right to within 1 L/s, up to the largest rates and resistances, and in areas that only pumps can reach.
-- A plain season, which is given the program's flows, checks every row and the summary: salinities, peaks, ages, the first time over a limit, the hours over it, what merging may hide, the lines for rules and targets, and the accounts.
+- A plain season, which is given the program's flows, checks which stretches slow the run, every row and the summary: salinities, peaks, ages, the first time over a limit, the hours over it, what merging may hide, the lines for rules and targets, and the accounts.
 
 Nothing bounds how early a `merging may` time can be, or how far junctions or whole L/s move a warning, and nothing has been compared with measurements from a real canal.
