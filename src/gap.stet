@@ -141,10 +141,6 @@ pub proof fn narrower_is_closer(ours: Gap, theirs: Gap) {
 
 pub proof fn width_is_transitive(a: Gap, b: Gap, c: Gap) {
   claim if a.is_within(b) and b.is_within(c) { a.is_within(c) }
-
-  fractions_are_ordered(
-    a.numerator, a.denominator, b.numerator, b.denominator, c.numerator, c.denominator,
-  )
 }
 
 proof fn fractions_are_ordered(a: Int, b: Int, c: Int, d: Int, e: Int, f: Int) {

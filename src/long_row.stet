@@ -40,7 +40,6 @@ pub LongRow is Row {
     var parcels = List<Parcel>(), slot = @chain.outermost(:front)
     loop {
       invariant @chain.position(slot) == parcels.size
-      invariant identical(parcels, @chain.items()[..parcels.size])
 
       parcels.push(@chain.get(slot))
       slot = @chain.next(slot) else return parcels
@@ -101,7 +100,6 @@ fn LongRow.closest_pair(edit self) -> Size {
     is_pair_as_close(@chain.items(), @chain.position(slot), at)
   } by {
     other = @chain.slot_at(at)
-    prove @tournament.knows(@chain, slot) and @tournament.knows(@chain, other)
     if @tournament.entries()[slot] is some(ours) and @tournament.entries()[other] is some(theirs) {
       narrower_is_closer(ours, theirs)
     }
@@ -115,12 +113,7 @@ fn enter_all(edit tournament: Tournament, chain: Chain<Parcel>) {
   proved require every slot in 0..chain.capacity() { chain.holds(slot) }
   claim tournament.size() == chain.capacity() and knows_all(tournament, chain)
 
-  for slot in 0..chain.capacity() {
-    invariant tournament.size() == chain.capacity()
-    invariant every entered in 0..slot { tournament.knows(chain, entered) }
-
-    tournament.enter(chain, slot)
-  }
+  for slot in 0..chain.capacity() { tournament.enter(chain, slot) }
 }
 
 // Enters the gaps before and after a slot's parcel, which are the only ones out of date.

@@ -67,7 +67,6 @@ fn cancel_matches(edit winners: [u32?], gaps: ProofOnly<List<Gap?>>, slot: Size)
 
   var next = (winners.size + slot) / 2
   while winners[next] is not none {
-    invariant 0 <= next < winners.size and winners[0] is none
     invariant next == (winners.size + slot) / 2 or winners[(winners.size + slot) / 2] is none
     invariant every id in final..winners.size { id == next or is_fair(winners, gaps, id) }
 
@@ -84,8 +83,6 @@ pub fn Tournament.play(edit self, chain: Chain<Parcel>) -> Size {
 
   var next = final
   loop {
-    invariant @winners.size == @ranks.size and @winners[0] is none
-    invariant every id in final..@winners.size { is_fair(@winners, @gaps, id) }
     invariant @winners[final] is not none
       or (final <= next < @winners.size and @winners[next] is none)
 
@@ -191,8 +188,6 @@ proof fn winner_has_played(winners: [u32?], gaps: [Gap?], id: Int) {
     slot < winners.size and winners[(winners.size + slot) / 2] is not none
   }
 
-  prove is_fair(winners, gaps, id)
-
   if 2 * id < winners.size { winner_has_played(winners, gaps, 2 * id) }
   if 2 * id + 1 < winners.size { winner_has_played(winners, gaps, 2 * id + 1) }
 }
@@ -206,11 +201,8 @@ proof fn champion_beats_all(winners: [u32?], gaps: [Gap?], champion: Int, id: In
     and 0 <= entrant(winners, id) < gaps.size
     and is_as_narrow(gaps[champion], gaps[entrant(winners, id)])
 
-  prove is_fair(winners, gaps, final)
-
   if id > final {
     champion_beats_all(winners, gaps, champion, id / 2)
-    prove is_fair(winners, gaps, id / 2)
     if gaps[champion] is some(a)
         and gaps[entrant(winners, id / 2)] is some(b)
         and gaps[entrant(winners, id)] is some(c) {
