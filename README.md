@@ -56,7 +56,7 @@ If that season ends on 1 July, the intake is over for 215 hours without merging,
 
     farm: never over 500 mg/L, peak 494.2 mg/L, but merging may hide a warning from 2027-05-29T06:05:00Z
 
-**If a line ends like that, take the water to be over the limit from that time, until a run with more `--parcels` no longer says it.** Two small settings can agree and both be wrong. It's always enough to have more parcels than the season has steps. A step adds at most one parcel to a canal, so then nothing merges. Half a year is about 53,000 steps of five minutes, or more if a fast canal, the schedule or `--every` cuts them short, and 100,000 parcels take up to about 7 MB for each canal. No `--parcels` takes more than a few times as long as the default, so the example with `--step 10s` takes a few seconds with any.
+**If a line ends like that, take the water to be over the limit from that time, until a run with more `--parcels` no longer says it.** Two small settings can agree and both be wrong. It's always enough to have more parcels than the season has steps. A step adds at most one parcel to a canal, so then nothing merges. Half a year is about 53,000 steps of five minutes, or more if a fast canal, the schedule or `--every` cuts them short, and 100,000 parcels take up to about 7 MB for each canal. A step with many parcels takes at most a few times as long as with the default, so the example with `--step 10s` takes a few seconds whatever `--parcels` is.
 
 That time comes from the *worst salinity* that all water has. At the start, and when water comes from open water, it's the water's own salinity. Both parts of a split keep it, and a full ring's merge takes the higher of the two. Water that's drained together in one step, or mixed at a junction, takes the average by volume. The line gives the start of the first step in which the intake's worst salinity is over its limit while its water isn't, whether that's before or after `first over`.
 
@@ -208,7 +208,7 @@ Moving the water in a step is proved to allocate no memory. That a whole season 
 Also only tested:
 - Reading the files and the options, and printing the rows, the as-run schedule, the summary and which stretches slow the run.
 - That each line of the schedule, including `suspend` and `resume`, changes the right thing at the right time, and that possible rates aren't refused.
-- That a run takes about as long whatever `--parcels` is.
+- That many parcels slow a run by no more than a few times.
 - How water divides around loops, a junction's starting mix, the length of a step, and water age.
 - That merging hides no step that's over a limit, and moves no switch, without the summary saying so, and that a run without merging never blames it.
 - That the as-run schedule gives the same results without the rules.
