@@ -89,6 +89,7 @@ pub fn Waterways.new(network: Network, capacity: Capacity) -> Waterways {
   claim result.fits(network)
   claim every id, ring in result.rings { starts_as(ring, network.canals[id], capacity) }
   claim result.ledger == Ledger { at_start: result.ledger.at_start }  // Nothing has crossed yet.
+  claim result.streams.is_empty() and every tap in result.taps { tap.rate == 0 }
   claim every sample in result.samples { not sample.has_flowed }
   claim every low: Salinity, high: Salinity {
     if starts_between(network, low, high) { result.is_between(low, high) }
