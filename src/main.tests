@@ -85,6 +85,42 @@ test "the schedule comes from a file or from standard input" with scenarios {
   })
 }
 
+test "inputs may have a byte-order mark, CR LF, comments and time offsets" with scenarios {
+  network_lines = [
+    "water river 100",
+    "",
+    "junction j  # the weir",
+    "canal cut river j 360 100",
+    "intake farm j",
+  ]
+  lines = [
+    "# Summer time is two hours ahead.",
+    "2027-04-01 intake farm 100",
+    "2027-04-01T02:30:00+02:00 water river 500",
+    "2027-03-31T22:00:00-03:00 water river 501",
+    "2027-04-01T04:30:00+02:00 end",
+  ]
+  with_tool(() => {
+    write_file("network", "\u{feff}" + network_lines.join("\r\n") + "\r\n")
+    expect run_command("network -", input: "\u{feff}" + lines.join("\r\n")) == CommandResult {
+      stdout: """
+        time,intake,salinity_mg_per_l,peak_mg_per_l,age_hours
+        2027-04-01T00:00:00Z,farm,100.0,100.0,0.0
+        2027-04-01T01:00:00Z,farm,100.0,100.0,1.0
+        2027-04-01T02:00:00Z,farm,500.0,500.0,1.0
+        2027-04-01T02:30:00Z,farm,501.0,501.0,1.0
+
+        """,
+      stderr: """
+        farm: first over 500 mg/L at 2027-04-01T02:00:00Z, 0.5 hours in all, peak 501.0 mg/L
+        water (L): 360000 at start + 900000 in - 0 out - 900000 drawn = 360000 at end
+        salt (mg): 36000000 at start + 378540000 in - 0 out - 234180000 drawn = 180360000 at end
+
+        """,
+    }
+  })
+}
+
 test "the options set the step and the size of the rings" with scenarios {
   with_tool(() => {
     // One parcel is a stirred tank, and each step of an hour replaces a third of it.
@@ -148,6 +184,41 @@ test "the limit is the same for any line of any input, however it ends" with sce
       expect refusal(1, arguments, input) == "parcels: {name}:{at + 1}: {too_long}"
     }
   })
+}
+
+test "a flow that's too fast is refused, after the rows before it" with scenarios {
+  network_text = """
+    water river 100
+    junction j
+    canal cut river j 360 100 1
+    intake farm j 500
+    """
+  lines = ["00:00:00Z intake farm 100", "01:30:00Z intake farm 360001", "02:00:00Z end"]
+  expect run_season(network_text, lines) == Outcome {
+    exit_code: 1,
+    stdout: [header, "00:00:00Z,farm,100.0,100.0,0.0", "01:00:00Z,farm,100.0,100.0,1.0"],
+    stderr: "parcels: schedule: at 2027-04-01T01:30:00Z, the flow would empty 'cut' in less than a second",
+  }
+}
+
+test "a schedule with no end is refused, after the rows up to its last line" with scenarios {
+  network_text = """
+    water river 100
+    junction j
+    canal cut river j 360 100 1
+    intake farm j 500
+    """
+  lines = ["00:00:00Z intake farm 100", "02:00:00Z water river 900"]
+  expect run_season(network_text, lines) == Outcome {
+    exit_code: 1,
+    stdout: [
+      header,
+      "00:00:00Z,farm,100.0,100.0,0.0",
+      "01:00:00Z,farm,100.0,100.0,1.0",
+      "02:00:00Z,farm,100.0,100.0,1.0",
+    ],
+    stderr: "parcels: schedule: the last line has to be a time and the word 'end'",
+  }
 }
 
 test "a missing file or a wrong option exits with 2" with scenarios {

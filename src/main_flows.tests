@@ -23,6 +23,68 @@ const small_pumps = """
   intake farm j 500
   """
 
+test "water divides among its ways by their resistance" with scenarios {
+  network_text = """
+    water lake 100
+    water sea 9100
+    junction bend
+    junction j
+    canal direct lake j 360 100 1
+    canal upper lake bend 360 100 1
+    canal lower j bend 360 1000 2
+    canal seep sea j 720 100 6
+    intake farm j 500
+    """
+  lines = ["00:00:00Z intake farm 900", "03:00:00Z end"]
+  expect run_season(network_text, lines) == Outcome {
+    stdout: [
+      header,
+      "00:00:00Z,farm,400.0,400.0,0.0",
+      "01:00:00Z,farm,100.0,300.0,0.4",
+      "02:00:00Z,farm,100.0,100.0,0.6",
+      "03:00:00Z,farm,1100.0,1100.0,0.6",
+    ],
+    stderr: """
+      farm: first over 500 mg/L at 2027-04-01T02:00:00Z, 1.0 hours in all, peak 1100.0 mg/L
+      water (L): 1800000 at start + 9720000 in - 0 out - 9720000 drawn = 1800000 at end
+      salt (mg): 504000000 at start + 10692000000 in - 0 out - 4536000000 drawn = 6660000000 at end
+      """,
+  }
+}
+
+test "when the flow turns, the water that went last comes back first" with scenarios {
+  network_text = """
+    water sea 3000
+    water lake 100
+    junction j
+    pump tide sea j 30 3000
+    canal cut j lake 1080 100 1
+    intake farm j 500
+    """
+  lines = [
+    "00:00:00Z pump tide 100",
+    "00:55:00Z water sea 900",
+    "02:00:00Z pump tide -100",
+    "05:00:00Z end",
+  ]
+  expect run_season(network_text, lines) == Outcome {
+    stdout: [
+      header,
+      "00:00:00Z,farm,100.0,100.0,0.0",
+      "01:00:00Z,farm,3000.0,3000.0,0.1",
+      "02:00:00Z,farm,900.0,900.0,0.1",
+      "03:00:00Z,farm,900.0,900.0,2.0",
+      "04:00:00Z,farm,3000.0,3000.0,4.0",
+      "05:00:00Z,farm,100.0,100.0,5.0",
+    ],
+    stderr: """
+      farm: first over 500 mg/L at 2027-04-01T00:00:00Z, 4.0 hours in all, peak 3000.0 mg/L
+      water (L): 1110000 at start + 1800000 in - 1800000 out - 0 drawn = 1110000 at end
+      salt (mg): 198000000 at start + 1449000000 in - 1536000000 out - 0 drawn = 111000000 at end
+      """,
+  }
+}
+
 test "a farm that starts late beside a shut lock is warned when the salt arrives" with scenarios {
   lines = ["00:00:00Z water river 900", "00:00:01Z intake farm 1000", "03:00:00Z end"]
   outcome = run_season(farm_at_sea_lock + "canal ditch river j 7200 150 1", lines)

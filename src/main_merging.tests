@@ -34,6 +34,91 @@ fn run_pulse(parcels: Int) -> Outcome {
   run_season(brackish_river + "intake farm j 500", lines, "--step 1h --parcels {parcels}")
 }
 
+// The two canals differ only in which way they are declared.
+test "of pairs that tie, the one nearest the canal's FROM end merges" with scenarios {
+  network_text = """
+    water river 500
+    junction a
+    junction b
+    canal down river a 1080 100 1
+    canal up b river 1080 100 1
+    intake east a 500
+    intake west b 500
+    """
+  lines = [
+    "00:00:00Z intake east 100",
+    "00:00:00Z intake west 100",
+    "01:00:00Z water river 900",
+    "04:00:00Z end",
+  ]
+  expect run_season(network_text, lines, "--step 1h --parcels 2") == Outcome {
+    stdout: [
+      header,
+      "00:00:00Z,east,100.0,100.0,0.0",
+      "00:00:00Z,west,100.0,100.0,0.0",
+      "01:00:00Z,east,100.0,100.0,1.0",
+      "01:00:00Z,west,100.0,100.0,1.0",
+      "02:00:00Z,east,100.0,100.0,2.0",
+      "02:00:00Z,west,100.0,100.0,2.0",
+      "03:00:00Z,east,100.0,100.0,3.0",
+      "03:00:00Z,west,300.0,300.0,2.5",
+      "04:00:00Z,east,700.0,700.0,2.5",
+      "04:00:00Z,west,300.0,300.0,3.5",
+    ],
+    stderr: """
+      east: first over 500 mg/L at 2027-04-01T03:00:00Z, 1.0 hours in all, peak 700.0 mg/L
+      west: never over 500 mg/L, peak 300.0 mg/L
+      water (L): 2160000 at start + 2880000 in - 0 out - 2880000 drawn = 2160000 at end
+      salt (mg): 216000000 at start + 2304000000 in - 0 out - 648000000 drawn = 1872000000 at end
+      """,
+  }
+}
+
+test "pairs that tie merge in the same way in a ring of over 512 parcels" with scenarios {
+  network_text = """
+    water river 100
+    junction a
+    junction b
+    canal down river a 2160000 100 1
+    canal up b river 2160000 100 1
+    intake east a 500
+    intake west b 500
+    """
+  lines = [
+    "00:00:00Z intake east 1000",
+    "00:00:00Z intake west 1000",
+    "2027-04-02T16:00:00Z water river 900",
+    "2027-04-30T04:00:00Z end",
+  ]
+  expect run_season(network_text, lines, "--every 101h --step 1h --parcels 513") == Outcome {
+    stdout: [
+      header,
+      "00:00:00Z,east,100.0,100.0,0.0",
+      "00:00:00Z,west,100.0,100.0,0.0",
+      "2027-04-05T05:00:00Z,east,100.0,100.0,101.0",
+      "2027-04-05T05:00:00Z,west,100.0,100.0,101.0",
+      "2027-04-09T10:00:00Z,east,100.0,100.0,202.0",
+      "2027-04-09T10:00:00Z,west,100.0,100.0,202.0",
+      "2027-04-13T15:00:00Z,east,100.0,100.0,303.0",
+      "2027-04-13T15:00:00Z,west,100.0,100.0,303.0",
+      "2027-04-17T20:00:00Z,east,100.0,100.0,404.0",
+      "2027-04-17T20:00:00Z,west,100.0,100.0,404.0",
+      "2027-04-22T01:00:00Z,east,100.0,100.0,505.0",
+      "2027-04-22T01:00:00Z,west,100.0,100.0,505.0",
+      "2027-04-26T06:00:00Z,east,100.0,100.0,600.0",
+      "2027-04-26T06:00:00Z,west,100.0,100.0,600.5",
+      "2027-04-30T04:00:00Z,east,900.0,900.0,600.0",
+      "2027-04-30T04:00:00Z,west,900.0,900.0,600.5",
+    ],
+    stderr: """
+      east: first over 500 mg/L at 2027-04-27T16:00:00Z, 60.0 hours in all, peak 900.0 mg/L
+      west: first over 500 mg/L at 2027-04-27T16:00:00Z, 60.0 hours in all, peak 900.0 mg/L
+      water (L): 4320000000 at start + 5040000000 in - 0 out - 5040000000 drawn = 4320000000 at end
+      salt (mg): 432000000000 at start + 4305600000000 in - 0 out - 849600000000 drawn = 3888000000000 at end
+      """,
+  }
+}
+
 test "the summary says when a pulse may have been merged away" with scenarios {
   outcome = run_pulse(2)
   expect outcome.stdout == rows_of_merged_pulse

@@ -162,6 +162,39 @@ test "only the last order for one rule at one time counts" with scenarios {
   }
 }
 
+test "--as-run repeats a rate where only an order cuts a step short" with scenarios {
+  network_text = """
+    water river 100
+    junction j
+    canal cut river j 360 100 1
+    intake farm j 500
+    rule idle river 9000 0 0 farm 0
+    """
+  lines = [
+    "00:00:00Z intake farm 100",
+    "00:00:00Z water river 900",
+    "00:20:00Z suspend idle",
+    "00:33:00Z suspend idle",
+    "00:47:00Z resume idle",
+    "01:00:00Z end",
+  ]
+  expect run_season(network_text, lines, "--parcels 1 --as-run") == Outcome {
+    stdout: [
+      "00:00:00Z water river 900",
+      "00:00:00Z intake farm 100",
+      "00:47:00Z intake farm 100",
+      "01:00:00Z end",
+    ],
+    stderr: """
+      farm: first over 500 mg/L at 2027-04-01T00:40:00Z, 0.3 hours in all, peak 603.0 mg/L, but merging may hide a warning from 2027-04-01T00:05:00Z
+      idle: never on, suspended 0.5 hours
+      farm: moved 360000 L, scheduled 360000 L
+      water (L): 360000 at start + 360000 in - 0 out - 360000 drawn = 360000 at end
+      salt (mg): 36000000 at start + 324000000 in - 0 out - 137559054 drawn = 222440946 at end
+      """,
+  }
+}
+
 test "orders before the season only decide which rules begin suspended" with scenarios {
   lines: List<Str> = [
     "2027-03-01T00:00:00Z suspend shut",
