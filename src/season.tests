@@ -3,6 +3,7 @@ import tasks
 import time
 import ./plain_season { Order, Period, PlainSeason, Row, april_time }
 import ./samples { network_of, possible_rates, random_network, random_rule }
+import ./season_run { Run }
 import ./syntax { Mistake }
 
 // At 100 L/s, water takes three hours to pass through the cut.
@@ -11,28 +12,12 @@ const one_canal = "water sea 9000\njunction end\ncanal cut sea end 1080 100\nint
 // No water there is salty enough to turn it on.
 const idle_rule = "\nrule idle sea 9000 0 0 farm 0"
 
-fn follow_all(
-  network_text: Str,
-  lines: Str,
-  edit output: List<u8>,
-  capacity: Capacity = 64,
-  longest_step: Seconds = 300,
-  kind: Output = :rows,
-) -> Season {
-  settings = Settings { capacity, longest_step, row_interval: 7200, output: kind }
-  var season = Season(network_of(network_text), settings)
-  for line in lines.lines() {
-    season.follow(line, rows => output.extend(rows), _ => {})
-  }
-
-  season.check_ended()
-  season
-}
+const two_hourly = Settings { capacity: 64, longest_step: 300, row_interval: 7200 }
+const as_run = Settings { ..two_hourly, output: :as_run }
 
 fn rows_of(network_text: Str, lines: Str, capacity: Capacity = 64) -> List<Text> {
-  var output = List<u8>()
-  _ = follow_all(network_text, lines, edit output, capacity)
-  output.utf8_lossy().lines()[1..].map(row => row.trim_prefix("2027-04-01T"))
+  run = Run.of(network_of(network_text), Settings { ..two_hourly, capacity }, lines)
+  run.output.lines()[1..].map(row => row.trim_prefix("2027-04-01T"))
 }
 
 test "there are rows at the start, at each interval and at the end" {
@@ -99,8 +84,7 @@ test "a junction takes a billion cubic metres a second of the saltiest water, an
   }
 
   end = "2027-04-01T00:00:10Z end"
-  var output = List<u8>()
-  expect follow_all(network, lines + end, edit output).summary().lines().last()
+  expect Run.of(network_of(network), two_hourly, lines + end).summary().lines().last()
     == "salt (mg): 1001000000000000000000 at start + 10000000000000000000 in - 0 out "
       + "- 10000000000000000000 drawn = 1001000000000000000000 at end"
   lines += "2027-04-01 pump p1000 1\n2027-04-01 intake i1000 1\n"
@@ -116,15 +100,11 @@ test "a canal has to hold a second of its flow" {
 }
 
 test "a short stretch isn't named unless a step starts at its rate" {
-  var season =
-    Season(network_of(one_canal), Settings { capacity: 1, longest_step: 300, row_interval: 300 })
-  var notices = 0
+  var run =
+    Run(network_of(one_canal), Settings { capacity: 1, longest_step: 300, row_interval: 300 })
   (rate, end) = each((1_080_000, "2027-04-01"), (1_080_001, "2027-04-02"))
-  for line in ["2027-04-01 intake farm {rate}", "{end} end"] {
-    season.follow(line, _ => {}, _ => notices += 1) catch ImpossibleFlow(_) {}
-  }
-
-  expect notices == 0
+  run.follow("2027-04-01 intake farm {rate}\n{end} end") catch ImpossibleFlow(_) {}
+  expect run.notices.is_empty()
 }
 
 test "only the rates in force have to be possible" {
@@ -156,17 +136,15 @@ test "a flow that a suspended rule no longer overrules can be refused" {
 }
 
 test "an as-run schedule has nothing that wasn't carried out" {
-  var output = List<u8>()
-  _ = follow_all(one_canal, "2027-04-01 intake farm 1\n2027-04-01 end", edit output, kind: :as_run)
-  expect output.utf8_lossy() == "2027-04-01T00:00:00Z end\n"
-  output.clear()
+  expect Run.of(network_of(one_canal), as_run, "2027-04-01 intake farm 1\n2027-04-01 end").output
+    == "2027-04-01T00:00:00Z end\n"
+  var run = Run(network_of(one_canal), as_run)
   lines = "2027-04-01 intake farm 0\n2027-04-02 intake farm 1080001\n2027-04-03 end"
-  expect follow_all(one_canal, lines, edit output, kind: :as_run) fails ImpossibleFlow { .. }
-  expect output.utf8_lossy() == "2027-04-01T00:00:00Z intake farm 0\n"
+  expect run.follow(lines) fails ImpossibleFlow { .. }
+  expect run.output == "2027-04-01T00:00:00Z intake farm 0\n"
 }
 
 test "an as-run schedule repeats a rate just where nothing else would begin a step" {
-  var output = List<u8>()
   lines = """
     2027-04-01 resume idle
     2027-04-01T00:10:00Z intake farm 100
@@ -177,14 +155,14 @@ test "an as-run schedule repeats a rate just where nothing else would begin a st
     2027-04-01T01:01:00Z water sea 100
     2027-04-01T02:00:00Z end
     """
-  _ = follow_all(one_canal + idle_rule, lines, edit output, kind: :as_run)
-  expect output.utf8_lossy().lines() == [
+  output = Run.of(network_of(one_canal + idle_rule), as_run, lines).output
+  expect output.lines() == [
     "2027-04-01T00:10:00Z intake farm 100",
     "2027-04-01T00:47:00Z intake farm 100",
     "2027-04-01T01:01:00Z water sea 100",
     "2027-04-01T02:00:00Z end",
   ]
-  expect rows_of(one_canal, output.utf8_lossy(), capacity: 1)
+  expect rows_of(one_canal, output, capacity: 1)
     == rows_of(one_canal + idle_rule, lines, capacity: 1)
 }
 
@@ -203,13 +181,13 @@ test "a schedule has to be in order, and to stop at its end" {
 }
 
 test "an order takes its place in time, even if it changes nothing" {
-  var output = List<u8>()
   lines = "2027-04-01 intake farm 100\n2027-04-01T02:47:00Z resume idle\n2027-04-01T02:46:00Z end"
-  expect follow_all(one_canal + idle_rule, lines, edit output) fails Mistake {
+  var run = Run(network_of(one_canal + idle_rule), two_hourly)
+  expect run.follow(lines) fails Mistake {
     message: "the time goes back from 2027-04-01T02:47:00Z to 2027-04-01T02:46:00Z",
   }
 
-  expect output.utf8_lossy().ends_with("2027-04-01T02:00:00Z,farm,100.0,100.0,2.0\n")
+  expect run.output.ends_with("2027-04-01T02:00:00Z,farm,100.0,100.0,2.0\n")
 }
 
 test "a season with nothing but orders before its end begins at its end" {
@@ -270,8 +248,8 @@ fn verdict_of(
   capacity: Capacity = 64,
   longest_step: Seconds = 300,
 ) -> Text {
-  var output = List<u8>()
-  follow_all(network_text, lines, edit output, capacity, longest_step).summary().lines()[0]
+  settings = Settings { ..two_hourly, capacity, longest_step }
+  Run.of(network_of(network_text), settings, lines).summary().lines()[0]
 }
 
 test "the summary gives the first of two short pulses, and the time that both lasted" {
@@ -289,12 +267,9 @@ test "the summary gives the first of two short pulses, and the time that both la
 test "the litres that were scheduled can be more than an Int holds" {
   ages = 1 << 40
   settings = Settings { capacity: 1, longest_step: ages, row_interval: ages }
-  var season = Season(network_of(one_canal + "\nrule shut sea 0 0 0 farm 0"), settings)
-  for line in ["2000-01-01 intake farm 1000000000", "2400-01-01 end"] {
-    season.follow(line, _ => {}, _ => {})
-  }
-
-  expect season.summary().lines()[2] == "farm: moved 0 L, scheduled 12622780800000000000 L"
+  network = network_of(one_canal + "\nrule shut sea 0 0 0 farm 0")
+  run = Run.of(network, settings, "2000-01-01 intake farm 1000000000\n2400-01-01 end")
+  expect run.summary().lines()[2] == "farm: moved 0 L, scheduled 12622780800000000000 L"
 }
 
 test "water that's just at an intake's limit isn't over it" {
@@ -443,13 +418,13 @@ test "whole litres a second can hide a small seep, or nearly double it" {
 test "a season's schedule and rows can be far larger than its memory" {
   written = tasks.isolated(limits: tasks.Limits { memory: 128 << 10 }, () => {
     settings = Settings { capacity: 8, longest_step: 300, row_interval: 600 }
-    var season = Season(network_of(one_canal), settings), size = 0
+    var run = Run(network_of(one_canal), settings, keeps_output: false)
     for tick in 0..20_000 {
       time = time_text(Moment.from_seconds(tick * 600))
-      season.follow("{time} intake farm {tick % 200}", rows => size += rows.size, _ => {})
+      run.follow("{time} intake farm {tick % 200}")
     }
 
-    size
+    run.bytes_written
   })
 
   expect written > 800_000
@@ -458,14 +433,15 @@ test "a season's schedule and rows can be far larger than its memory" {
 test "a schedule's orders can be far larger than its memory" {
   summary = tasks.isolated(limits: tasks.Limits { memory: 128 << 10 }, () => {
     settings = Settings { capacity: 8, longest_step: 300, row_interval: 600, output: :as_run }
-    var season = Season(network_of(one_canal + "\nrule draw sea 0 0 0 farm 100"), settings)
-    season.follow("1970-01-01 intake farm 0", _ => {}, _ => {})
+    network = network_of(one_canal + "\nrule draw sea 0 0 0 farm 100")
+    var run = Run(network, settings, keeps_output: false)
+    run.follow("1970-01-01 intake farm 0")
     for tick in 0..=20_000 {
       time = time_text(Moment.from_seconds(tick * 360))
-      season.follow("{time} {["resume", "suspend"][tick % 2]} draw", _ => {}, _ => {})
+      run.follow("{time} {["resume", "suspend"][tick % 2]} draw")
     }
 
-    season.summary()
+    run.summary()
   })
 
   expect summary.lines()[1]
@@ -492,12 +468,9 @@ test "a rule can switch far more often than its memory could note" {
   }
 
   summary = tasks.isolated(limits: tasks.Limits { memory: 128 << 10 }, () => {
-    var season = Season(network_of(network), settings)
-    for line in ["2027-01-01 pump there 100", "2027-01-01 pump back 100", "2027-07-01 end"] {
-      season.follow(line, _ => {}, _ => {})
-    }
-
-    season.summary()
+    var run = Run(network_of(network), settings, keeps_output: false)
+    run.follow("2027-01-01 pump there 100\n2027-01-01 pump back 100\n2027-07-01 end")
+    run.summary()
   })
 
   expect summary.lines()[..2] == [
@@ -645,19 +618,11 @@ fn RandomSeason.new(
   RandomSeason { network, without_rules, rule_lines, settings, periods, orders, lines }
 }
 
-fn RandomSeason.run(self, edit output: List<u8>) -> Season {
-  var season = Season(@network, @settings)
-  for line in @lines {
-    season.follow(line, rows => output.extend(rows), _ => {})
-  }
-
-  season
-}
+fn RandomSeason.run(self) -> Run { Run.of(@network, @settings, @lines.join("\n")) }
 
 // Each intake's line of the summary.
 fn RandomSeason.verdicts(self) -> List<Text> {
-  var output = List<u8>()
-  @run(edit output).summary().lines()[..@network.intakes.size].map(line => "{line}")
+  @run().summary().lines()[..@network.intakes.size].map(line => "{line}")
 }
 
 fn RandomSeason.run_plain(self, capacity: Capacity) -> PlainSeason {
@@ -668,16 +633,15 @@ fn RandomSeason.run_plain(self, capacity: Capacity) -> PlainSeason {
 }
 
 fn expect_same_as_plain(drawn: RandomSeason) {
-  var output = List<u8>()
   plain = drawn.run_plain(drawn.settings.capacity)
-  season = drawn.run(edit output)
-  expect_same_rows(output.utf8_lossy().lines()[1..], plain.rows())
-  expect season.summary() == plain.summary().join("\n")
+  run = drawn.run()
+  expect_same_rows(run.output.lines()[1..], plain.rows())
+  expect run.summary() == plain.summary().join("\n")
 
   // A row only gives an age to within six minutes.
   now = drawn.periods.sum(period => period.seconds)
   for id, intake in drawn.network.intakes {
-    age = F64(now) - season.waterways.sample(id).water.entered
+    age = F64(now) - run.season.waterways.sample(id).water.entered
     expect (age - plain.seen[intake.junction].age).abs() < 1e-6
   }
 }
@@ -693,19 +657,14 @@ test "a season with rules agrees with a plain one too" (seed: u32) {
 }
 
 test "a season names the same short stretches as a plain one" (seed: u32) {
-  var rng = random.new(seed), notices = List<Text>()
+  var rng = random.new(seed)
   var drawn = RandomSeason(edit rng, rule_count: 4, order_count: 6)
   drawn.settings.output = Output.all[rng.below(2)]
 
   // Water takes some minutes to pass through a drawn stretch, so these have to be hours.
   drawn.settings.longest_step = 5000 + rng.below(50_000)
   drawn.settings.row_interval = 5000 + rng.below(50_000)
-  var season = Season(drawn.network, drawn.settings)
-  for line in drawn.lines {
-    season.follow(line, _ => {}, notice => notices.push(notice))
-  }
-
-  expect notices == drawn.run_plain(drawn.settings.capacity).notices()
+  expect drawn.run().notices == drawn.run_plain(drawn.settings.capacity).notices()
 }
 
 test "locks that stay shut change no warning and no peak" (seed: u32) {
@@ -761,19 +720,18 @@ test "a season in which nothing merges never blames merging" (seed: u32) {
 }
 
 fn RandomSeason.as_run(take self) -> List<Text> {
-  var output = List<u8>()
   @settings.output = :as_run
-  _ = @run(edit output)
-  output.utf8_lossy().lines().map(line => "{line}")
+  @run().output.lines().map(line => "{line}")
 }
 
-fn RandomSeason.intakes_and_accounts(self, summary: Str) -> Text {
+fn RandomSeason.intakes_and_accounts(self, run: Run) -> Text {
+  summary = run.summary()
   lines = summary.lines()
   (lines[..@network.intakes.size] + lines.last_items(2)).join("\n")
 }
 
 test "the as-run schedule gives the same season without the rules" (seed: u32) {
-  var rng = random.new(seed), rows = List<u8>(), replayed_rows = List<u8>()
+  var rng = random.new(seed)
   var drawn = RandomSeason(edit rng, rule_count: 4, order_count: each(0, 12))
 
   // Some schedules begin with an order from before the season.
@@ -782,14 +740,14 @@ test "the as-run schedule gives the same season without the rules" (seed: u32) {
   }
 
   replay = RandomSeason { ..drawn, network: drawn.without_rules, lines: drawn.as_run() }
-  summary = drawn.run(edit rows).summary()
-  expect replay.run(edit replayed_rows).summary() == drawn.intakes_and_accounts(summary)
-  expect replayed_rows == rows
+  (run, replayed) = (drawn.run(), replay.run())
+  expect replayed.summary() == drawn.intakes_and_accounts(run)
+  expect replayed.output == run.output
   expect replay.as_run() == replay.lines
 }
 
 test "a rule that's suspended all season might as well be left out" (seed: u32) {
-  var rng = random.new(seed), rows = List<u8>(), rows_without = List<u8>()
+  var rng = random.new(seed)
   var drawn = RandomSeason(edit rng, rule_count: 4, order_count: 12)
   name = rng.choice(drawn.network.rules)?.name else return
   var without = RandomSeason { ..drawn, network: drawn.without_rules }
@@ -807,22 +765,21 @@ test "a rule that's suspended all season might as well be left out" (seed: u32) 
     }
   })
 
-  summary = drawn.run(edit rows).summary()
-  summary_without = without.run(edit rows_without).summary()
-  expect rows == rows_without
-  expect drawn.intakes_and_accounts(summary) == drawn.intakes_and_accounts(summary_without)
+  (run, run_without) = (drawn.run(), without.run())
+  expect run.output == run_without.output
+  expect drawn.intakes_and_accounts(run) == drawn.intakes_and_accounts(run_without)
 }
 
 // All that it prints, with either output.
 fn RandomSeason.results(take self) -> Text {
-  var output = List<u8>()
+  var results = ""
   for kind in Output.all {
     @settings.output = kind
-    summary = @run(edit output).summary()
-    output.extend(summary)
+    run = @run()
+    results += run.output + run.summary()
   }
 
-  output.utf8_lossy()
+  results
 }
 
 // Orders for any of the rules, in order of time, and on just one side of a moment or at it. The
@@ -865,16 +822,14 @@ test "orders after the end might as well be left out" (seed: u32) {
 test "the summary is the same for either output" (seed: u32) {
   var rng = random.new(seed)
   var drawn = RandomSeason(edit rng, rule_count: 4, order_count: each(0, 12))
-  var output = List<u8>()
-  with_rows = drawn.run(edit output).summary()
+  with_rows = drawn.run().summary()
   drawn.settings.output = :as_run
-  expect drawn.run(edit output).summary() == with_rows
+  expect drawn.run().summary() == with_rows
 }
 
 // The earliest time from which its summary says that a switch may have moved.
 fn RandomSeason.first_doubt(self) -> Text? {
-  var output = List<u8>()
-  summary = @run(edit output).summary()
+  summary = @run().summary()
   summary.lines().filter_map(line => line.cut_text("may move a switch from ").1).min()
 }
 
@@ -891,8 +846,7 @@ test "until a switch is in doubt, merging moves none, and puts off no warning" (
   drawn.end_at_first_doubt()
   var roomy = copy drawn
   roomy.settings.capacity = room_for_every_parcel
-  var output = List<u8>()
-  expect drawn.run(edit output).switches == roomy.run(edit output).switches
+  expect drawn.run().season.switches == roomy.run().season.switches
   expect drawn.as_run() == roomy.as_run()
   expect_no_later(drawn.verdicts(), roomy.verdicts())
 }
@@ -901,22 +855,22 @@ test "every step that's over a limit without merging is counted, or is in doubt"
   var rng = random.new(seed)
   drawn = RandomSeason(edit rng, [30_000, 1_000_000], rule_count: each(0, 3), order_count: 6)
   first_doubt = drawn.first_doubt()
-  var season = Season(drawn.network, drawn.settings), lines = drawn.lines[..]
+  var run = Run(drawn.network, drawn.settings), lines = drawn.lines[..]
   for step in drawn.run_plain(room_for_every_parcel).steps {
     if first_doubt == april_time(step.start) { break }
-    counted = season.gauges.map(gauge => gauge.seconds_over)
+    counted = run.season.gauges.map(gauge => gauge.seconds_over)
     while lines.first() is some(line) and line.cut(' ').0 <= april_time(step.end) {
-      season.follow(line, _ => {}, _ => {})
+      run.follow(line)
       lines = lines[1..]
     }
 
-    season.run_until(step.end, _ => {}, _ => {})
-    season.carry_out_orders()  // They would otherwise wait for a later line.
-    expect season.now == step.end
+    run.season.run_until(step.end, _ => {}, _ => {})
+    run.season.carry_out_orders()  // They would otherwise wait for a later line.
+    expect run.season.now == step.end
     for id, intake in drawn.network.intakes {
       water = step.seen[intake.junction]
       if step.has_flowed[intake.junction] and water.salt > intake.limit * water.volume {
-        gauge = season.gauges[id]
+        gauge = run.season.gauges[id]
         expect gauge.seconds_over == counted[id] + step.end - step.start
           or (gauge.hidden_from is some(from) and from <= step.start)
       }
@@ -927,7 +881,6 @@ test "every step that's over a limit without merging is counted, or is in doubt"
 test "no switch is in doubt if nothing merges" (seed: u32) {
   var rng = random.new(seed)
   var drawn = RandomSeason(edit rng, rule_count: 4, order_count: each(0, 12))
-  var output = List<u8>()
   drawn.settings.capacity = room_for_every_parcel
-  expect not drawn.run(edit output).summary().contains("merging")
+  expect not drawn.run().summary().contains("merging")
 }
