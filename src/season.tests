@@ -504,27 +504,47 @@ fn random_period(edit rng: random.Rng, network: Network, last: Period, saltiest:
   }
 }
 
+// When orders are given. Those before or after the season may also be just at its start or its end.
+type Timing = before | during | after
+
 // They're in order of time. Many share theirs with another order, another line or a step's start.
-fn random_orders(
+fn RandomSeason.random_orders(
+  self,
   edit rng: random.Rng,
-  network: Network,
-  periods: [Period],
+  timing: Timing,
   count: Int,
 ) -> List<Order> {
-  if network.rules.is_empty() { return [] }
+  if @network.rules.is_empty() { return [] }
   var orders = List<Order>(), time = 0
   for _ in 0..count {
-    period_start = periods[..rng.below(periods.size + 1)].sum(period => period.seconds)
-    any_time = rng.below(periods.sum(period => period.seconds) + 1)
-    time = [time, period_start, any_time, any_time / 300 * 300][rng.below(4)]
+    period_start = @periods[..rng.below(@periods.size + 1)].sum(period => period.seconds)
+    any_time = rng.below(@seconds() + 1)
+    distance = [0, 1, rng.below(10_000_000)][rng.below(3)]
+    time = match timing {
+      :before => -distance
+      :during => [time, period_start, any_time, any_time / 300 * 300][rng.below(4)]
+      :after => @seconds() + distance
+    }
+
     orders.push(Order {
       time,
-      rule: rng.below(network.rules.size),
+      rule: rng.below(@network.rules.size),
       is_suspended: rng.below(2) == 0,
     })
   }
 
   orders.sorted_by(order => order.time)
+}
+
+fn RandomSeason.line_for(self, order: Order) -> Text {
+  verb = if order.is_suspended { "suspend" } else { "resume" }
+  "{schedule_time(order.time)} {verb} {@network.rules[order.rule].name}"
+}
+
+// The time that's so many seconds after a drawn season's start, or before it if they're negative.
+fn schedule_time(seconds: Int) -> Text {
+  start = time.parse(april_time(0)) else panic("that's a time")
+  time_text(start + Duration.from_seconds(seconds))
 }
 
 // What a schedule has to say, after the time, to get from one period to the next.
@@ -596,27 +616,34 @@ fn RandomSeason.new(
     period = random_period(edit rng, network, last, saltiest)
     var changes = changes_between(network, last, period)
     rng.shuffle(edit changes)
-    for change in changes { lines.push("{april_time(now)} {change}") }
+    for change in changes { lines.push("{schedule_time(now)} {change}") }
     if changes.is_empty() { continue }  // It takes a line to begin a period.
     periods.push(period)
     now += period.seconds
     last = period
   }
 
-  orders = random_orders(edit rng, network, periods, order_count)
-  var order_lines = List<Text>()
-  for order in orders {
-    verb = if order.is_suspended { "suspend" } else { "resume" }
-    order_lines.push("{april_time(order.time)} {verb} {network.rules[order.rule].name}")
+  var drawn = RandomSeason {
+    network,
+    without_rules,
+    rule_lines,
+    settings,
+    periods,
+    orders: [],
+    lines: [],
   }
 
-  // The sort is stable, so at any one time the orders come all before or all after the other lines.
-  lines = if rng.below(2) == 0 { order_lines + lines } else { lines + order_lines }
-  lines.sort_by(line => line.cut(' ').0)
+  drawn.orders = drawn.random_orders(edit rng, :during, order_count)
+  order_lines = drawn.orders.map(order => drawn.line_for(order))
 
-  lines.push("{april_time(now)} end")
-  RandomSeason { network, without_rules, rule_lines, settings, periods, orders, lines }
+  // The sort is stable, so at any one time the orders come all before or all after the other lines.
+  drawn.lines = if rng.below(2) == 0 { order_lines + lines } else { lines + order_lines }
+  drawn.lines.sort_by(line => line.cut(' ').0)
+  drawn.lines.push("{schedule_time(now)} end")
+  drawn
 }
+
+fn RandomSeason.seconds(self) -> Int { @periods.sum(period => period.seconds) }
 
 fn RandomSeason.run(self) -> Run { Run.of(@network, @settings, @lines.join("\n")) }
 
@@ -639,9 +666,8 @@ fn expect_same_as_plain(drawn: RandomSeason) {
   expect run.summary() == plain.summary().join("\n")
 
   // A row only gives an age to within six minutes.
-  now = drawn.periods.sum(period => period.seconds)
   for id, intake in drawn.network.intakes {
-    age = F64(now) - run.season.waterways.sample(id).water.entered
+    age = F64(drawn.seconds()) - run.season.waterways.sample(id).water.entered
     expect (age - plain.seen[intake.junction].age).abs() < 1e-6
   }
 }
@@ -685,9 +711,8 @@ test "a wait before any water flows changes no warning and no peak" (seed: u32) 
   without_wait = drawn.verdicts()
 
   // It's as long as a row, so that the later steps are cut at the same times.
-  start = time.parse(april_time(0)) else panic("that's a time")
-  earlier = start - Duration.from_seconds(drawn.settings.row_interval)
-  drawn.lines.insert(0, "{time_text(earlier)} intake {intake.name} 0")
+  earlier = schedule_time(-drawn.settings.row_interval)
+  drawn.lines.insert(0, "{earlier} intake {intake.name} 0")
   expect drawn.verdicts() == without_wait
 }
 
@@ -714,9 +739,11 @@ test "an intake is told of salt no later than it would be without merging" (seed
 }
 
 test "a season in which nothing merges never blames merging" (seed: u32) {
-  var rng = random.new(seed), drawn = RandomSeason(edit rng)
+  var rng = random.new(seed)
+  (rule_count, order_count) = each((0, 0), (4, 0), (4, 12))
+  var drawn = RandomSeason(edit rng, rule_count: rule_count, order_count: order_count)
   drawn.settings.capacity = room_for_every_parcel
-  for verdict in drawn.verdicts() { expect not verdict.contains("merging") }
+  expect not drawn.run().summary().contains("merging")
 }
 
 fn RandomSeason.as_run(take self) -> List<Text> {
@@ -757,7 +784,7 @@ test "a rule that's suspended all season might as well be left out" (seed: u32) 
   }
 
   // Its other orders stay, but each `resume` is undone at once.
-  drawn.lines = ["{april_time(0)} suspend {name}"] + drawn.lines.flat_map(line => {
+  drawn.lines = ["{schedule_time(0)} suspend {name}"] + drawn.lines.flat_map(line => {
     if line.ends_with("resume {name}") {
       ["{line}", line.replace("resume", "suspend")]
     } else {
@@ -782,26 +809,14 @@ fn RandomSeason.results(take self) -> Text {
   results
 }
 
-// Orders for any of the rules, in order of time, and on just one side of a moment or at it. The
-// side is -1 for before, and 1 for after.
-fn orders_beside(edit rng: random.Rng, network: Network, moment: Moment, side: Int) -> List<Entry> {
-  if network.rules.is_empty() { return [] }
-  orders = List.filled_by(1 + rng.below(6), _ => Entry {
-    time: moment + Duration.from_seconds(side * [0, 1, rng.below(10_000_000)][rng.below(3)]),
-    event: :order(rng.below(network.rules.size), rng.below(2) == 0),
-  })
-
-  orders.sorted_by(order => order.time)
-}
-
 test "orders before the season might as well be dated at its start" (seed: u32) {
   var rng = random.new(seed)
   drawn = RandomSeason(edit rng, rule_count: 4, order_count: 6)
-  start = time.parse(april_time(0)) else panic("that's a time")
   var early = copy drawn, on_time = copy drawn
-  for at, order in orders_beside(edit rng, drawn.network, start, -1) {
-    early.lines.insert(at, order.line(drawn.network).trim_end())
-    on_time.lines.insert(at, Entry { ..order, time: start }.line(drawn.network).trim_end())
+  count = 1 + rng.below(6)
+  for at, order in drawn.random_orders(edit rng, :before, count) {
+    early.lines.insert(at, drawn.line_for(order))
+    on_time.lines.insert(at, drawn.line_for(Order { ..order, time: 0 }))
   }
 
   expect early.results() == on_time.results()
@@ -810,10 +825,9 @@ test "orders before the season might as well be dated at its start" (seed: u32) 
 test "orders after the end might as well be left out" (seed: u32) {
   var rng = random.new(seed), drawn = RandomSeason(edit rng, rule_count: 4, order_count: 6)
   without = drawn.results()
-  end = time.parse(april_time(drawn.periods.sum(period => period.seconds)))
-    else panic("that's a time")
-  for order in orders_beside(edit rng, drawn.network, end, 1) {
-    drawn.lines.push(order.line(drawn.network).trim_end())
+  count = 1 + rng.below(6)
+  for order in drawn.random_orders(edit rng, :after, count) {
+    drawn.lines.push(drawn.line_for(order))
   }
 
   expect drawn.results() == without
@@ -876,11 +890,4 @@ test "every step that's over a limit without merging is counted, or is in doubt"
       }
     }
   }
-}
-
-test "no switch is in doubt if nothing merges" (seed: u32) {
-  var rng = random.new(seed)
-  var drawn = RandomSeason(edit rng, rule_count: 4, order_count: each(0, 12))
-  drawn.settings.capacity = room_for_every_parcel
-  expect not drawn.run().summary().contains("merging")
 }
