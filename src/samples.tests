@@ -5,6 +5,9 @@ import ./flows { Routes }
 import ./network { Network }
 import ./rates { Rates }
 
+// At 100 L/s, water takes three hours to pass through the cut.
+pub const one_canal = "water sea 9000\njunction end\ncanal cut sea end 1080 100\nintake farm end"
+
 pub fn network_of(text: Str) -> Network {
   var network = Network()
   for line in text.lines() { network.read_line(line) }

@@ -3,6 +3,8 @@
 import ./network { Network }
 import ./season { Season, Settings }
 
+pub const two_hourly = Settings { capacity: 64, longest_step: 300, row_interval: 7200 }
+
 // A season, and what it has printed so far. Tests of memory only count the output.
 pub data Run {
   season: Season,
