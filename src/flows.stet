@@ -8,6 +8,7 @@ part flows_terms
 import ./balance { carried_to, drawn_at, is_balanced }
 import ./levels { Levels }
 import ./network { Network }
+import ./rates { Rates }
 import ./rounding { Rounding }
 
 // More water is pumped into a junction, and those that free canals join it to, than out of them.
@@ -116,15 +117,14 @@ fn grow_tree(
   }
 }
 
-// Returns the flow of every canal. `pumping` has a rate for each canal, which is 0 for a free one,
-// and `draws` has one for each intake.
-pub fn Routes.flows(self, network: Network, pumping: [Int], draws: [Int]) -> List<Int> {
-  require pumping.size == network.canals.size, draws.size == network.intakes.size
+// Returns the flow of every canal.
+pub fn Routes.flows(self, network: Network, rates: Rates) -> List<Int> {
+  require rates.pumping.size == network.canals.size, rates.draws.size == network.intakes.size
   proved require @fits(network)
-  claim if succeeds { is_balanced(network, result, draws) }
-  claim if succeeds { follows_pumps(network, result, pumping) }
+  claim if succeeds { is_balanced(network, result, rates.draws) }
+  claim if succeeds { follows_pumps(network, result, rates.pumping) }
 
-  var flows = copy pumping, surplus = surplus_of(network, pumping, draws)
+  var flows = copy rates.pumping, surplus = surplus_of(network, rates)
   var rounding = Rounding(network, @levels.flows(network, surplus))
   for branch in @branches { rounding.add_branch(branch.canal, branch.junction) }
   for shortcut in @shortcuts { rounding.close_loop(shortcut) }
@@ -134,7 +134,8 @@ pub fn Routes.flows(self, network: Network, pumping: [Int], draws: [Int]) -> Lis
 
   // From the leaves inward, each junction passes its surplus on to its parent.
   for at, branch in reverse @branches {
-    invariant is_surplus(network, flows, draws, surplus) and follows_pumps(network, flows, pumping)
+    invariant is_surplus(network, flows, rates.draws, surplus)
+      and follows_pumps(network, flows, rates.pumping)
     invariant every done in at..@branches.size { surplus.get(@branches[done].junction) == 0 }
 
     passed = surplus[branch.junction]
@@ -150,18 +151,18 @@ pub fn Routes.flows(self, network: Network, pumping: [Int], draws: [Int]) -> Lis
 }
 
 // How much more is pumped into each node than out of it.
-fn surplus_of(network: Network, pumping: [Int], draws: [Int]) -> List<Int> {
-  claim is_surplus(network, pumping, draws, result)
+fn surplus_of(network: Network, rates: Rates) -> List<Int> {
+  claim is_surplus(network, rates.pumping, rates.draws, result)
 
   var surplus = List.filled(network.nodes.size, 0)
-  for id, draw in draws {
-    invariant is_surplus(network, [], draws[..id], surplus)
+  for id, draw in rates.draws {
+    invariant is_surplus(network, [], rates.draws[..id], surplus)
 
     surplus[network.intakes[id].junction] -= draw
   }
 
-  for id, rate in pumping {
-    invariant is_surplus(network, pumping[..id], draws, surplus)
+  for id, rate in rates.pumping {
+    invariant is_surplus(network, rates.pumping[..id], rates.draws, surplus)
 
     surplus[network.canals[id].from] -= rate
     surplus[network.canals[id].to] += rate

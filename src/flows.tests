@@ -5,7 +5,7 @@ import ./samples { gain_at, network_of, possible_rates, random_network, random_r
 
 fn flows_in(text: Str, pumping: [Int], draws: [Int]) -> List<Int> {
   network = network_of(text)
-  Routes(network).flows(network, pumping, draws)
+  Routes(network).flows(network, Rates { pumping, draws })
 }
 
 const flushed_polder = """
@@ -41,14 +41,14 @@ test "a polder that only pumps can reach has to balance" {
 test "every junction balances, and every pump keeps its rate" (seed: u32) {
   var rng = random.new(seed)
   network = random_network(edit rng, 0, 1000)
-  Rates { pumping, draws } = possible_rates(edit rng, network, 1000)
-  flows = Routes(network).flows(network, pumping, draws)
+  rates = possible_rates(edit rng, network, 1000)
+  flows = Routes(network).flows(network, rates)
   for id, canal in network.canals {
-    if canal.drive is :pumped { expect flows[id] == pumping[id] }
+    if canal.drive is :pumped { expect flows[id] == rates.pumping[id] }
   }
 
   for node in 0..network.nodes.size {
-    expect network.is_open(node) or gain_at(network, flows, draws, node) == 0
+    expect network.is_open(node) or gain_at(network, flows, rates.draws, node) == 0
   }
 }
 
@@ -70,17 +70,19 @@ fn areas_of(network: Network) -> List<Int> {
 test "rates are refused just if an area that only pumps can reach would gain or lose" (seed: u32) {
   var rng = random.new(seed)
   network = random_network(edit rng, 0, 1000)
-  Rates { pumping, draws } = random_rates(edit rng, network, 2)
+  rates = random_rates(edit rng, network, 2)
   var gains = List.filled(network.nodes.size, 0)
   for node, area in areas_of(network) {
-    if not network.is_open(area) { gains[area] += gain_at(network, pumping, draws, node) }
+    if not network.is_open(area) {
+      gains[area] += gain_at(network, rates.pumping, rates.draws, node)
+    }
   }
 
   if gains.find_where(gain => gain != 0) is some(area) {
     refusal = Unbalanced { junction: area, surplus: gains[area] }
-    expect Routes(network).flows(network, pumping, draws) fails refusal
+    expect Routes(network).flows(network, rates) fails refusal
   } else {
-    expect Routes(network).flows(network, pumping, draws) succeeds
+    expect Routes(network).flows(network, rates) succeeds
   }
 }
 
@@ -203,7 +205,7 @@ fn exact_flows(network: Network, rates: Rates) -> List<F64> {
 // With few loops to round, it has to be nearer still.
 fn expect_flows_to_follow_levels(network: Network, rates: Rates) {
   routes = Routes(network)
-  flows = routes.flows(network, rates.pumping, rates.draws)
+  flows = routes.flows(network, rates)
   for id, exact in exact_flows(network, rates) {
     error = (F64(flows[id]) - exact).abs()
     expect error < 1.0

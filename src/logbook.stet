@@ -5,13 +5,13 @@ import ./parcel { Salinity }
 import ./rates { Rates }
 import ./schedule { Event }
 
-pub type Logbook {
-  // By node, the salinity that the schedule has set since the last step.
-  salinities: List<Salinity?>,
+// A target's rate in the last step, and whether the schedule has named it since.
+type TargetLog { last_rate: Int = 0, is_named: Bool = false }
 
-  // The last step's rates in force, or none where the schedule has named that pump or intake since.
-  pumping: List<Int?>,
-  draws: List<Int?>,
+pub type Logbook {
+  // By node, the salinity that the schedule has set since the last step, if it has set one.
+  new_salinities: List<Salinity?>,
+  targets: Map<Target, TargetLog>,
 
   // Whose rate to repeat, if the next step needs a line and would have none.
   stand_in: Target? = none,
@@ -19,18 +19,16 @@ pub type Logbook {
 
 pub fn Logbook.new(network: Network) -> Logbook {
   Logbook {
-    salinities: List.filled(network.nodes.size, none),
-    pumping: List.filled(network.canals.size, some(0)),
-    draws: List.filled(network.intakes.size, some(0)),
+    new_salinities: List.filled(network.nodes.size, none),
+    targets: Map.of(network.targets(), target => (target, TargetLog {})),
   }
 }
 
 // Whatever the schedule names gets a line at the next step, even if its value is the same.
 pub fn Logbook.note(edit self, event: Event) {
   match event {
-    :water(node, salinity) => @salinities[node] = salinity
-    :pump(canal, _) => @pumping[canal] = none
-    :intake(intake, _) => @draws[intake] = none
+    :water(node, salinity) => @new_salinities[node] = salinity
+    :rate(target, _) => @targets[target].is_named = true
     :order(_, _) | :end => {}
   }
 }
@@ -42,23 +40,20 @@ pub fn Logbook.need_line(edit self, rule: Rule) { @stand_in = rule.rates.keys().
 // Returns the lines for a step that begins with these rates in force.
 pub fn Logbook.begin_step(edit self, in_force: Rates) -> List<Event> {
   var events = List<Event>()
-  for node, edit salinity in @salinities {
+  for node, edit salinity in @new_salinities {
     if salinity.take() is some(level) { events.push(:water(node, level)) }
   }
 
-  for canal, rate in in_force.pumping {
-    if replace(edit @pumping[canal], rate) != rate { events.push(:pump(canal, rate)) }
-  }
-
-  for intake, rate in in_force.draws {
-    if replace(edit @draws[intake], rate) != rate { events.push(:intake(intake, rate)) }
+  for target, edit log in @targets {
+    rate = in_force.of(target)
+    if log.is_named or rate != log.last_rate {
+      events.push(:rate(target, rate))
+      log = TargetLog { last_rate: rate }
+    }
   }
 
   if @stand_in.take() is some(target) and events.is_empty() {
-    events.push(match target {
-      :pump(canal) => :pump(canal, in_force.of(target))
-      :intake(intake) => :intake(intake, in_force.of(target))
-    })
+    events.push(:rate(target, in_force.of(target)))
   }
 
   events

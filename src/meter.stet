@@ -12,9 +12,7 @@ pub type Meter {
 // Returns one for each pump that a rule names, and then for each such intake, in declared order.
 pub fn meters_for(network: Network) -> List<Meter> {
   named = Set.of(network.rules.flat_map(rule => rule.rates.keys()))
-  pumps = List.filled_by(network.canals.size, id => Target.pump(id))
-  intakes = List.filled_by(network.intakes.size, id => Target.intake(id))
-  (pumps + intakes).filter(target => named.has(target)).map(target => Meter { target })
+  network.targets().filter(target => named.has(target)).map(target => Meter { target })
 }
 
 pub fn Meter.count_step(edit self, in_force: Rates, scheduled: Rates, seconds: Int) {

@@ -70,6 +70,16 @@ pub fn Network.find(self, name: Str) -> Part {
 
 pub fn Network.is_open(self, node: Size) -> Bool { @nodes[node].kind is :open_water(_) }
 
+// The pumps and then the intakes, each in declared order.
+pub fn Network.targets(self) -> List<Target> {
+  var pumps = List<Target>()
+  for id, canal in @canals {
+    if canal.drive is :pumped { pumps.push(:pump(id)) }
+  }
+
+  pumps + List.filled_by(@intakes.size, id => Target.intake(id))
+}
+
 pub fn Network.name_of(self, target: Target) -> Str {
   match target {
     :pump(canal) => @canals[canal].name

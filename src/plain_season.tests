@@ -90,7 +90,7 @@ pub fn PlainSeason.run(edit self, period: Period) {
   while @now < until {
     judgments = List.filled_by(@network.rules.size, id => @judge(id, period))
     in_force = @rates_in_force(period.rates, judgments)
-    rates = routes.flows(@network, in_force.pumping, in_force.draws)
+    rates = routes.flows(@network, in_force)
     next_row = (@now / @row_interval + 1) * @row_interval
     var end = min(@now + @longest_step, min(next_row, until))
     for id, canal in @network.canals {

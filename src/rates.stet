@@ -21,6 +21,13 @@ pub fn Rates.of(self, target: Target) -> Int {
   }
 }
 
+pub fn Rates.set(edit self, target: Target, rate: Int) {
+  match target {
+    :pump(canal) => @pumping[canal] = rate
+    :intake(intake) => @draws[intake] = rate
+  }
+}
+
 fn Rates.set_all(edit self, rates: Map<Target, Int>) {
   claim every id, rate in @pumping { rate == (rates.get(:pump(id)) else (old @pumping)[id]) }
   claim every id, rate in @draws { rate == (rates.get(:intake(id)) else (old @draws)[id]) }
@@ -34,10 +41,7 @@ fn Rates.set_all(edit self, rates: Map<Target, Int>) {
       _rest.has(:intake(id)) or set == (rates.get(:intake(id)) else (old @draws)[id])
     }
 
-    match target {
-      :pump(canal) => @pumping[canal] = rate
-      :intake(intake) => @draws[intake] = rate
-    }
+    @set(target, rate)
   }
 }
 

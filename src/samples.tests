@@ -115,7 +115,7 @@ pub fn random_rule(edit rng: random.Rng, network: Network, saltiest: Int) -> Tex
 }
 
 fn can_carry(network: Network, rates: Rates) -> Bool {
-  _ = Routes(network).flows(network, rates.pumping, rates.draws) catch _ { return false }
+  _ = Routes(network).flows(network, rates) catch _ { return false }
   true
 }
 

@@ -2,15 +2,14 @@
 
 import time
 import zone
-import ./network { Network }
+import ./network { Network, Target }
 import ./parcel { Salinity }
 import ./syntax { mistake }
 
 pub data Entry { time: Moment, event: Event }
 
 pub type Event =
-  | pump(canal: Size, rate: Int)
-  | intake(intake: Size, rate: Int)
+  | rate(target: Target, rate: Int)  // A `pump` or an `intake`.
   | water(node: Size, salinity: Salinity)
   | order(rule: Size, is_suspended: Bool)  // A `suspend` or a `resume`.
   | end
@@ -26,14 +25,14 @@ fn read_event(network: Network, words: [Str]) -> Event {
   match words {
     ["pump", name, rate] => {
       if network.find(name) is :canal(id) and network.canals[id].drive is :pumped {
-        return :pump(id, syntax.pump_rate(rate))
+        return :rate(:pump(id), syntax.pump_rate(rate))
       }
 
       fail mistake("'{name}' isn't a pump")
     }
     ["intake", name, rate] => {
       :intake(id) = network.find(name) else fail mistake("'{name}' isn't an intake")
-      :intake(id, syntax.intake_rate(rate))
+      :rate(:intake(id), syntax.intake_rate(rate))
     }
     ["water", name, salinity] => {
       if network.find(name) is :node(id) and network.is_open(id) {
@@ -65,8 +64,7 @@ fn read_time(word: Str) -> Moment {
 
 pub fn Entry.line(self, network: Network) -> Text {
   event = match @event {
-    :pump(canal, rate) => "pump {network.canals[canal].name} {rate}"
-    :intake(intake, rate) => "intake {network.intakes[intake].name} {rate}"
+    :rate(target, rate) => "{keyword_for(target)} {network.name_of(target)} {rate}"
     :water(node, salinity) => "water {network.nodes[node].name} {salinity}"
     :order(rule, true) => "suspend {network.rules[rule].name}"
     :order(rule, false) => "resume {network.rules[rule].name}"
@@ -74,6 +72,11 @@ pub fn Entry.line(self, network: Network) -> Text {
   }
 
   "{time_text(@time)} {event}\n"
+}
+
+table keyword_for(target: Target) -> Str {
+  :pump(_)   => "pump"
+  :intake(_) => "intake"
 }
 
 pub fn time_text(moment: Moment) -> Text { zone.format("%Y-%m-%dT%H:%M:%SZ", moment) }

@@ -1,16 +1,15 @@
 import ./samples { network_of }
 
-fn entry_in(line: Str) -> Entry? {
-  network = network_of("""
-    water sea 30000
-    junction weir
-    canal cut sea weir 5 100
-    pump mill weir sea 5 100
-    intake farm weir
-    rule shut sea 2 1 0 mill 0
-    """)
-  read_entry(network, line)
-}
+const weir = """
+  water sea 30000
+  junction weir
+  canal cut sea weir 5 100
+  pump mill weir sea 5 100
+  intake farm weir
+  rule shut sea 2 1 0 mill 0
+  """
+
+fn entry_in(line: Str) -> Entry? { read_entry(network_of(weir), line) }
 
 fn mistake_in(line: Str) -> Text {
   _ = entry_in(line) catch e { return e.message }
@@ -19,12 +18,19 @@ fn mistake_in(line: Str) -> Text {
 
 test "every kind of line is read" {
   expect entry_in("  # only a comment") is none
-  expect entry_in("2027-04-01 pump mill -1000000000")?.event == :pump(1, -1_000_000_000)
-  expect entry_in("2027-04-01 intake farm 40 # irrigation")?.event == :intake(0, 40)
+  expect entry_in("2027-04-01 pump mill -1000000000")?.event == :rate(:pump(1), -1_000_000_000)
+  expect entry_in("2027-04-01 intake farm 40 # irrigation")?.event == :rate(:intake(0), 40)
   expect entry_in("2027-04-01 water sea 25000")?.event == :water(0, 25_000)
   expect entry_in("2027-04-01 suspend shut")?.event == :order(0, true)
   expect entry_in("2027-04-01 resume shut")?.event == :order(0, false)
   expect entry_in("2027-04-01 end")?.event == :end
+}
+
+test "every kind of line is written as it's read" {
+  event =
+    each("pump mill -7", "intake farm 40", "water sea 9", "suspend shut", "resume shut", "end")
+  line = "2027-04-01T06:30:00Z {event}"
+  expect entry_in(line)?.line(network_of(weir)) == "{line}\n"
 }
 
 test "a date is midnight in UTC, and a time has its own offset" {

@@ -73,15 +73,15 @@ pub type Season {
 // The water is set to move at the schedule's rates, as overruled by the rules that are on.
 spec fn Season.follows_rules(self) -> Bool {
   @in_force.are_in_force(@scheduled, @network.rules, @switches)
-    and has_rates(@waterways, @network, @in_force.pumping, @in_force.draws)
+    and has_rates(@waterways, @network, @in_force)
 }
 
 // Every pump and every intake is set to move just this much.
-spec fn has_rates(waterways: Waterways, network: Network, pumping: [Int], draws: [Int]) -> Bool {
-  waterways.supplies(draws)
-    and pumping.size == network.canals.size
+spec fn has_rates(waterways: Waterways, network: Network, rates: Rates) -> Bool {
+  waterways.supplies(rates.draws)
+    and rates.pumping.size == network.canals.size
     and every id, canal in network.canals {
-      if canal.drive is :pumped { waterways.carries(id, canal, pumping[id]) }
+      if canal.drive is :pumped { waterways.carries(id, canal, rates.pumping[id]) }
     }
 }
 
@@ -136,12 +136,8 @@ pub fn Season.follow<E>(edit self, line: [u8], write: fn([u8]) fails E, notify: 
   if not is_order { @cut_step_short() }
   @logbook.note(entry.event)
   match entry.event {
-    :pump(canal, rate) => {
-      @scheduled.pumping[canal] = rate
-      @has_new_rates = true
-    }
-    :intake(intake, rate) => {
-      @scheduled.draws[intake] = rate
+    :rate(target, rate) => {
+      @scheduled.set(target, rate)
       @has_new_rates = true
     }
     :water(node, salinity) => @waterways.set_salinity(node, salinity)
@@ -244,8 +240,7 @@ fn Season.apply_rates(edit self) {
   require @has_new_rates
 
   @in_force = @scheduled.overruled(@network.rules, @switches)
-  Rates { pumping, draws } = @in_force
-  @waterways.set_flows(@network, @routes.flows(@network, pumping, draws), draws) catch e {
+  @waterways.set_flows(@network, @routes.flows(@network, @in_force), @in_force.draws) catch e {
     reason = match e {
       Unbalanced(unbalanced) => @explain_unbalanced(unbalanced)
       TooFast(:canal(id)) =>

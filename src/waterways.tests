@@ -1,6 +1,5 @@
 import random
 import ./flows { Routes }
-import ./rates { Rates }
 import ./samples { network_of, possible_rates, random_network }
 
 fn flowing(text: Str, flows: [Int], draws: [Int]) -> Waterways {
@@ -90,12 +89,12 @@ test "whatever the pumps do, nothing is made or lost, and salinity and age stay 
   var waterways = Waterways(network, 1 + rng.below(8)), now = 0, requested = 0
   at_start = waterways.stored()
   for _ in 0..8 {
-    Rates { pumping, draws } = possible_rates(edit rng, network, 200)
-    waterways.set_flows(network, routes.flows(network, pumping, draws), draws)
+    rates = possible_rates(edit rng, network, 200)
+    waterways.set_flows(network, routes.flows(network, rates), rates.draws)
     for _ in 0..10 {
       seconds = min(1 + rng.below(200), waterways.longest_step)
       now += seconds
-      requested += draws.sum() * seconds
+      requested += rates.draws.sum() * seconds
       waterways.step(seconds, now)
     }
 
