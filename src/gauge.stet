@@ -74,7 +74,7 @@ pub fn Gauge.observe(edit self, sample: Sample, start: Int, seconds: Int) {
   }
 }
 
-// Returns the peak for a row that shows this water, and starts on the next row's.
-pub fn Gauge.finish_row(edit self, water: Parcel) -> F64 {
-  max(replace(edit @row_peak, 0.0), water.salinity())
-}
+// The peak for a row that shows this water.
+pub fn Gauge.peak_for_row(self, water: Parcel) -> F64 { max(@row_peak, water.salinity()) }
+
+pub fn Gauge.start_next_row(edit self) { @row_peak = 0.0 }

@@ -34,7 +34,7 @@ fn expect_same_as_plain(drawn: RandomSeason) {
 
   // A row only gives an age to within six minutes.
   for id, intake in drawn.network.intakes {
-    age = F64(drawn.seconds()) - run.season.waterways.sample(id).water.entered
+    age = F64(drawn.seconds()) - run.season.simulation.waterways.sample(id).water.entered
     expect (age - plain.seen[intake.junction].age).abs() < 1e-6
   }
 }
@@ -224,7 +224,7 @@ test "until a switch is in doubt, merging moves none, and puts off no warning" (
   drawn.end_at_first_doubt()
   var roomy = copy drawn
   roomy.settings.capacity = room_for_every_parcel
-  expect drawn.run().season.switches == roomy.run().season.switches
+  expect drawn.run().season.simulation.switches == roomy.run().season.simulation.switches
   expect drawn.as_run() == roomy.as_run()
   expect_no_later(drawn.verdicts(), roomy.verdicts())
 }
@@ -236,7 +236,7 @@ test "every step that's over a limit without merging is counted, or is in doubt"
   var run = Run(drawn.network, drawn.settings), lines = drawn.lines[..]
   for step in drawn.run_plain(room_for_every_parcel).steps {
     if first_doubt == april_time(step.start) { break }
-    counted = run.season.gauges.map(gauge => gauge.seconds_over)
+    counted = run.season.simulation.gauges.map(gauge => gauge.seconds_over)
     while lines.first() is some(line) and line.cut(' ').0 <= april_time(step.end) {
       run.follow(line)
       lines = lines[1..]
@@ -244,11 +244,11 @@ test "every step that's over a limit without merging is counted, or is in doubt"
 
     run.season.run_until(step.end, _ => {}, _ => {})
     run.season.carry_out_orders()  // They would otherwise wait for a later line.
-    expect run.season.now == step.end
+    expect run.season.simulation.now == step.end
     for id, intake in drawn.network.intakes {
       water = step.seen[intake.junction]
       if step.has_flowed[intake.junction] and water.salt > intake.limit * water.volume {
-        gauge = run.season.gauges[id]
+        gauge = run.season.simulation.gauges[id]
         expect gauge.seconds_over == counted[id] + step.end - step.start
           or (gauge.hidden_from is some(from) and from <= step.start)
       }
