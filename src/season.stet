@@ -6,10 +6,10 @@ import ./flows { Unbalanced }
 import ./logbook { Logbook }
 import ./network { Network }
 import ./ring { Capacity }
-import ./schedule { Entry, time_text }
+import ./schedule { Entry }
 import ./simulation { Simulation }
 import ./switch { Switch }
-import ./syntax { mistake }
+import ./timeline { Timeline }
 import ./waterways { Amount, TooFast, Waterways }
 
 pub type Seconds = Int where it >= 1
@@ -28,31 +28,21 @@ pub data ImpossibleFlow { message: Text }
 
 const header = "time,intake,salinity_mg_per_l,peak_mg_per_l,age_hours\n"
 
-type Stage = not_begun | running | ended
-
 pub type Season {
   settings: Settings,
   simulation: Simulation,
   logbook: Logbook,
-  stage: Stage = :not_begun,
-  start: Moment = Moment.epoch(),
+  timeline: Timeline = Timeline(),
 
-  // The time of the last line, which may be an order outside the season.
-  latest_time: Moment? = none,
-
-  // Seconds since the start. The water is behind the schedule while a step has been begun, and it
-  // isn't yet known whether the last line's time cuts it short.
-  last_line_at: Int = 0,
-  has_begun_step: Bool = false,
-
-  // By rule, whether the last `suspend` or `resume` at `last_line_at` was a `suspend`. They too
-  // wait until time moves on, since a later line may undo one.
+  // By rule, whether its last order was a `suspend`. Orders wait here until the season's time moves
+  // on, since a later line may undo one. So those before the season act at its start, and those
+  // after its end never do.
   orders: Map<Size, Bool> = Map(),
 
   // The canals that the user has been told slow the run.
   named_short: Set<Size> = Set(),
 }
-  claim not (@has_begun_step and @simulation.has_new_rates)
+  claim not (@seconds_into_step() > 0 and @simulation.has_new_rates)
 
 pub fn Season.new(take network: Network, settings: Settings) -> Season {
   Season { settings, logbook: Logbook(network), simulation: Simulation(network, settings.capacity) }
@@ -70,69 +60,104 @@ pub fn Season.follow<E>(edit self, line: [u8], write: fn([u8]) fails E, notify: 
   }
 
   entry = schedule.read_entry(@simulation.network, line) else return
-  is_order = entry.event is :order(_, _)
-  if @stage is :ended and not is_order {
-    fail mistake("only suspend and resume may follow the end of the season")
-  }
-
-  if @latest_time is some(latest) and entry.time < latest {
-    fail mistake("the time goes back from {time_text(latest)} to {time_text(entry.time)}")
-  }
-
-  @latest_time = entry.time
-  match @stage {
-    // Earlier orders wait in `orders`, as if they were dated at the start.
-    :not_begun => if not is_order {
-      @stage = :running
-      @start = entry.time
-      if @settings.output is :rows { write(header + @take_rows()) }
-    }
-    :running => @run_until((entry.time - @start).seconds(), write, notify)
-    :ended => return
-  }
-
-  if not is_order { @cut_step_short() }
-  @logbook.note(entry.event)
   match entry.event {
-    :rate(target, rate) => @simulation.set_scheduled_rate(target, rate)
-    :water(node, salinity) => @simulation.set_salinity(node, salinity)
-    :order(rule, is_suspended) => @orders[rule] = is_suspended
+    :order(rule, is_suspended) => {
+      @run_toward(entry.time, write, notify)
+      @orders[rule] = is_suspended
+    }
+    :rate(target, rate) => {
+      @stop_at(entry.time, write, notify)
+      @simulation.set_scheduled_rate(target, rate)
+    }
+    :water(node, salinity) => {
+      @stop_at(entry.time, write, notify)
+      @simulation.set_salinity(node, salinity)
+    }
     :end => {
-      @stage = :ended
+      @stop_at(entry.time, write, notify)
+      @timeline.end()
       match @settings.output {
         :rows => if @simulation.now % @settings.row_interval != 0 { write(@take_rows()) }
         :as_run => write(entry.line(@simulation.network))
       }
     }
   }
+
+  if @settings.output is :as_run { @logbook.note(entry.event) }
 }
 
 // A schedule that was cut short mustn't pass for a season in which the salt never came.
-pub fn Season.check_ended(self) {
-  if @stage != :ended {
-    fail mistake("the last line has to be a time and the word 'end'")
+pub fn Season.check_ended(self) { @timeline.check_ended() }
+
+// Brings the water to exactly the time of a line that isn't an order. The first begins the season.
+fn Season.stop_at<E>(edit self, time: Moment, write: fn([u8]) fails E, notify: fn(Str)) {
+  claim if succeeds { @seconds_into_step() == 0 }
+
+  @timeline.check_not_ended()
+  if @timeline.stage is :not_begun {
+    @timeline.begin_at(time)
+    if @settings.output is :rows { write(header + @take_rows()) }
+  } else {
+    @run_toward(time, write, notify)
+    _ = @cut_step_short()
   }
 }
 
-// Takes every step that ends by that time. One that would end later is only begun.
-fn Season.run_until<E>(edit self, until: Int, write: fn([u8]) fails E, notify: fn(Str)) {
-  if until > @last_line_at { @carry_out_orders() }
-  @last_line_at = until
-  while @simulation.now < until {
-    if not @has_begun_step { @begin_step(write, notify) }
+// Takes every step that ends by this time. One that would end later is only begun, since an order
+// may or may not cut it short. It ends in one of two ways: `cut_step_short` ends it at this time,
+// or else a later call takes it whole.
+fn Season.run_toward<E>(edit self, time: Moment, write: fn([u8]) fails E, notify: fn(Str)) {
+  if @timeline.is_running_before(time) {
+    @carry_out_orders()
+    until = @timeline.seconds_at(time)
+    while @simulation.now < until {
+      // The timeline is still at the line before, which may have left the first step begun.
+      if @seconds_into_step() == 0 { @begin_step(write, notify) }
 
-    // Rows cut a step short even if they aren't printed, so that both outputs are of the same run.
-    until_row = @settings.row_interval - @simulation.now % @settings.row_interval
-    seconds = min(min(@settings.longest_step, @simulation.waterways.longest_step), until_row)
-    if seconds > until - @simulation.now { return }
-    @step(seconds)
-    if seconds == until_row and @settings.output is :rows { write(@take_rows()) }
+      // Rows cut a step short even if they aren't printed, so that both outputs are of the same
+      // run.
+      until_row = @settings.row_interval - @simulation.now % @settings.row_interval
+      seconds = min(min(@settings.longest_step, @simulation.waterways.longest_step), until_row)
+      if seconds > until - @simulation.now { break }
+      @simulation.step(seconds)
+      if seconds == until_row and @settings.output is :rows { write(@take_rows()) }
+    }
+  }
+
+  @timeline.move_to(time)
+}
+
+// How far the water is behind the latest line, which it only is while a step is half done.
+fn Season.seconds_into_step(self) -> Int {
+  if @timeline.latest_seconds() is some(latest) and latest > @simulation.now {
+    latest - @simulation.now
+  } else {
+    0
   }
 }
 
+// Ends a step that has only been begun, at the latest line's time. Returns whether there was one.
+fn Season.cut_step_short(edit self) -> Bool {
+  claim @seconds_into_step() == 0
+
+  seconds = @seconds_into_step()
+  if seconds > 0 { @simulation.step(seconds) }
+  seconds > 0
+}
+
+// An order that leaves its rule as it is cuts no step short, so repeating one changes no result.
+fn Season.carry_out_orders(edit self) {
+  for rule, is_suspended in replace(edit @orders, Map()) {
+    if is_suspended == @simulation.switches[rule].is_suspended { continue }
+    if @cut_step_short() { @logbook.need_line(@simulation.network.rules[rule]) }
+    @simulation.set_suspended(rule, is_suspended)
+  }
+}
+
+// Settles the rates for the next step, and says what's new about them.
 fn Season.begin_step<E>(edit self, write: fn([u8]) fails E, notify: fn(Str)) {
-  require not @has_begun_step
-  claim if succeeds { @has_begun_step }
+  require @seconds_into_step() == 0
+  claim if succeeds { not @simulation.has_new_rates }
 
   @simulation.judge_rules()
   if @simulation.has_new_rates {
@@ -140,29 +165,11 @@ fn Season.begin_step<E>(edit self, write: fn([u8]) fails E, notify: fn(Str)) {
     @name_short_stretches(notify)
   }
 
-  if @settings.output is :as_run { write(@take_as_run_lines()) }
-  @has_begun_step = true
-}
-
-fn Season.cut_step_short(edit self) {
-  claim not @has_begun_step
-
-  if @has_begun_step { @step(@last_line_at - @simulation.now) }
-}
-
-// An order that leaves its rule as it is cuts no step short, so repeating one changes no result.
-fn Season.carry_out_orders(edit self) {
-  for id, is_suspended in replace(edit @orders, Map()) {
-    if is_suspended == @simulation.switches[id].is_suspended { continue }
-    if @has_begun_step { @logbook.need_line(@simulation.network.rules[id]) }
-    @cut_step_short()
-    @simulation.set_suspended(id, is_suspended)
+  if @settings.output is :as_run {
+    for event in @logbook.begin_step(@simulation.in_force) {
+      write(Entry { time: @timeline.time_at(@simulation.now), event }.line(@simulation.network))
+    }
   }
-}
-
-fn Season.step(edit self, seconds: Int) {
-  @has_begun_step = false
-  @simulation.step(seconds)
 }
 
 fn Season.apply_rates(edit self) {
@@ -174,7 +181,9 @@ fn Season.apply_rates(edit self) {
       TooFast(:junction(id)) => "more water would reach '{@simulation.network.nodes[id].name}' in a second than a parcel can hold"
     }
 
-    fail ImpossibleFlow { message: "at {@time_at(@simulation.now)}, {reason}{@note_of_rules_on()}" }
+    fail ImpossibleFlow {
+      message: "at {@timeline.text_at(@simulation.now)}, {reason}{@note_of_rules_on()}",
+    }
   }
 }
 
@@ -186,7 +195,7 @@ fn Season.name_short_stretches(edit self, notify: fn(Str)) {
     @named_short.add(id)
     name = @simulation.network.canals[id].name
     notify(
-      "at {@time_at(@simulation.now)}, '{name}' limits steps to {seconds} s, which slows the run"
+      "at {@timeline.text_at(@simulation.now)}, '{name}' limits steps to {seconds} s, which slows the run"
     )
   }
 }
@@ -206,15 +215,9 @@ fn Season.note_of_rules_on(self) -> Text {
   if names.is_empty() { "" } else { " (rules on: {names.join(", ")})" }
 }
 
-fn Season.take_as_run_lines(edit self) -> Text {
-  time = @start + Duration.from_seconds(@simulation.now)
-  events = @logbook.begin_step(@simulation.in_force)
-  events.map(event => Entry { time, event }.line(@simulation.network)).join("")
-}
-
 // Returns a row for each intake, and starts their peaks afresh.
 fn Season.take_rows(edit self) -> Text {
-  time = @time_at(@simulation.now)
+  time = @timeline.text_at(@simulation.now)
   var rows = ""
   for id, intake in @simulation.network.intakes {
     water = @simulation.waterways.sample(id).water
@@ -257,19 +260,19 @@ fn Season.verdict(self, intake: Size) -> Text {
   gauge = @simulation.gauges[intake]
   limit = @simulation.network.intakes[intake].limit
   warning = if gauge.first_over is some(first) {
-    "first over {limit} mg/L at {@time_at(first)}, {hours_text(gauge.seconds_over)} in all"
+    "first over {limit} mg/L at {@timeline.text_at(first)}, {hours_text(gauge.seconds_over)} in all"
   } else {
     "never over {limit} mg/L"
   }
 
   verdict = "{warning}, peak {gauge.season_peak.to_fixed(1)} mg/L"
   hidden_from = gauge.hidden_from else return verdict
-  "{verdict}, but merging may hide a warning from {@time_at(hidden_from)}"
+  "{verdict}, but merging may hide a warning from {@timeline.text_at(hidden_from)}"
 }
 
 fn Season.history(self, switch: Switch) -> Text {
   var history = if switch.first_on is some(first) {
-    "first on at {@time_at(first)}, {hours_text(switch.seconds_on)} in all, starts {switch.starts}"
+    "first on at {@timeline.text_at(first)}, {hours_text(switch.seconds_on)} in all, starts {switch.starts}"
   } else {
     "never on"
   }
@@ -279,7 +282,7 @@ fn Season.history(self, switch: Switch) -> Text {
   }
 
   doubtful_from = switch.doubtful_from else return history
-  "{history}, but merging may move a switch from {@time_at(doubtful_from)}"
+  "{history}, but merging may move a switch from {@timeline.text_at(doubtful_from)}"
 }
 
 fn hours_text(seconds: Int) -> Text { "{(F64(seconds) / 3600.0).to_fixed(1)} hours" }
@@ -289,5 +292,3 @@ fn Season.account(self, title: Str, part: fn(Amount) -> i128) -> Text {
   "{title}: {part(ledger.at_start)} at start + {part(ledger.let_in)} in - {part(ledger.let_out)} out "
     + "- {part(ledger.drawn)} drawn = {part(@simulation.waterways.stored())} at end"
 }
-
-fn Season.time_at(self, seconds: Int) -> Text { time_text(@start + Duration.from_seconds(seconds)) }

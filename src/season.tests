@@ -242,7 +242,7 @@ test "every step that's over a limit without merging is counted, or is in doubt"
       lines = lines[1..]
     }
 
-    run.season.run_until(step.end, _ => {}, _ => {})
+    run.season.run_toward(run.season.timeline.time_at(step.end), _ => {}, _ => {})
     run.season.carry_out_orders()  // They would otherwise wait for a later line.
     expect run.season.simulation.now == step.end
     for id, intake in drawn.network.intakes {
