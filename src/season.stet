@@ -5,12 +5,12 @@
 import ./flows { Unbalanced }
 import ./logbook { Logbook }
 import ./network { Network }
+import ./report { Report }
 import ./ring { Capacity }
 import ./schedule { Entry }
 import ./simulation { Simulation }
-import ./switch { Switch }
 import ./timeline { Timeline }
-import ./waterways { Amount, TooFast, Waterways }
+import ./waterways { TooFast, Waterways }
 
 pub type Seconds = Int where it >= 1
 
@@ -25,8 +25,6 @@ pub data Settings {
 
 // The schedule asks for flows that the network can't carry. No one line is at fault.
 pub data ImpossibleFlow { message: Text }
-
-const header = "time,intake,salinity_mg_per_l,peak_mg_per_l,age_hours\n"
 
 pub type Season {
   settings: Settings,
@@ -89,6 +87,8 @@ pub fn Season.follow<E>(edit self, line: [u8], write: fn([u8]) fails E, notify: 
 // A schedule that was cut short mustn't pass for a season in which the salt never came.
 pub fn Season.check_ended(self) { @timeline.check_ended() }
 
+pub fn Season.summary(self) -> Text { @report().summary() }
+
 // Brings the water to exactly the time of a line that isn't an order. The first begins the season.
 fn Season.stop_at<E>(edit self, time: Moment, write: fn([u8]) fails E, notify: fn(Str)) {
   claim if succeeds { @seconds_into_step() == 0 }
@@ -96,7 +96,7 @@ fn Season.stop_at<E>(edit self, time: Moment, write: fn([u8]) fails E, notify: f
   @timeline.check_not_ended()
   if @timeline.stage is :not_begun {
     @timeline.begin_at(time)
-    if @settings.output is :rows { write(header + @take_rows()) }
+    if @settings.output is :rows { write(report.header + @take_rows()) }
   } else {
     @run_toward(time, write, notify)
     _ = @cut_step_short()
@@ -173,17 +173,13 @@ fn Season.begin_step<E>(edit self, write: fn([u8]) fails E, notify: fn(Str)) {
 }
 
 fn Season.apply_rates(edit self) {
-  @simulation.apply_rates() catch e {
-    reason = match e {
-      Unbalanced(unbalanced) => @explain_unbalanced(unbalanced)
-      TooFast(:canal(id)) =>
-        "the flow would empty '{@simulation.network.canals[id].name}' in less than a second"
-      TooFast(:junction(id)) => "more water would reach '{@simulation.network.nodes[id].name}' in a second than a parcel can hold"
+  @simulation.apply_rates() catch refusal {
+    message = match refusal {
+      Unbalanced(area) => @report().unbalanced_flow(area)
+      TooFast(place) => @report().too_fast_flow(place)
     }
 
-    fail ImpossibleFlow {
-      message: "at {@timeline.text_at(@simulation.now)}, {reason}{@note_of_rules_on()}",
-    }
+    fail ImpossibleFlow { message }
   }
 }
 
@@ -191,104 +187,15 @@ fn Season.apply_rates(edit self) {
 fn Season.name_short_stretches(edit self, notify: fn(Str)) {
   usual_step = min(@settings.longest_step, @settings.row_interval)
   for (id, seconds) in @simulation.waterways.crossed_in_under(usual_step.ceil_div(10)) {
-    if @named_short.has(id) { continue }
-    @named_short.add(id)
-    name = @simulation.network.canals[id].name
-    notify(
-      "at {@timeline.text_at(@simulation.now)}, '{name}' limits steps to {seconds} s, which slows the run"
-    )
+    if @named_short.add(id) { notify(@report().short_stretch(id, seconds)) }
   }
-}
-
-fn Season.explain_unbalanced(self, unbalanced: Unbalanced) -> Text {
-  change = if unbalanced.surplus > 0 { "gain" } else { "lose" }
-  "the area around '{@simulation.network.nodes[unbalanced.junction].name}' would {change} "
-    + "{unbalanced.surplus.abs()} L/s, and no free canal joins it to open water"
-}
-
-fn Season.note_of_rules_on(self) -> Text {
-  var names = List<Text>()
-  for id, rule in @simulation.network.rules {
-    if @simulation.switches[id].is_on() { names.push(rule.name) }
-  }
-
-  if names.is_empty() { "" } else { " (rules on: {names.join(", ")})" }
 }
 
 // Returns a row for each intake, and starts their peaks afresh.
 fn Season.take_rows(edit self) -> Text {
-  time = @timeline.text_at(@simulation.now)
-  var rows = ""
-  for id, intake in @simulation.network.intakes {
-    water = @simulation.waterways.sample(id).water
-    salinity = water.salinity()
-    peak = @simulation.gauges[id].peak_for_row(water)
-    hours = (F64(@simulation.now) - water.entered) / 3600.0
-    rows.add("{time},{intake.name},{salinity.to_fixed(1)},{peak.to_fixed(1)},{hours.to_fixed(1)}\n")
-  }
-
+  rows = @report().rows()
   @simulation.start_next_row()
   rows
 }
 
-// Says when brackish water reached each intake and what the rules did, and accounts for all the
-// water and salt.
-pub fn Season.summary(self) -> Text {
-  if not @simulation.waterways.is_conserved() { panic("water or salt has been made or lost") }
-  var lines = List<Text>()
-  for id, intake in @simulation.network.intakes { lines.push("{intake.name}: {@verdict(id)}") }
-  for id, rule in @simulation.network.rules {
-    lines.push("{rule.name}: {@history(@simulation.switches[id])}")
-  }
-
-  for meter in @simulation.meters {
-    name = @simulation.network.name_of(meter.target)
-    lines.push("{name}: moved {meter.moved} L, scheduled {meter.scheduled} L")
-  }
-
-  lines.push(@account("water (L)", amount => amount.litres))
-  lines.push(@account("salt (mg)", amount => amount.milligrams))
-  lines.join("\n")
-}
-
-fn Season.verdict(self, intake: Size) -> Text {
-  sample = @simulation.waterways.sample(intake)
-  if not sample.has_flowed {
-    return "no water flowed, standing at {sample.water.salinity().to_fixed(1)} mg/L"
-  }
-
-  gauge = @simulation.gauges[intake]
-  limit = @simulation.network.intakes[intake].limit
-  warning = if gauge.first_over is some(first) {
-    "first over {limit} mg/L at {@timeline.text_at(first)}, {hours_text(gauge.seconds_over)} in all"
-  } else {
-    "never over {limit} mg/L"
-  }
-
-  verdict = "{warning}, peak {gauge.season_peak.to_fixed(1)} mg/L"
-  hidden_from = gauge.hidden_from else return verdict
-  "{verdict}, but merging may hide a warning from {@timeline.text_at(hidden_from)}"
-}
-
-fn Season.history(self, switch: Switch) -> Text {
-  var history = if switch.first_on is some(first) {
-    "first on at {@timeline.text_at(first)}, {hours_text(switch.seconds_on)} in all, starts {switch.starts}"
-  } else {
-    "never on"
-  }
-
-  if switch.seconds_suspended > 0 {
-    history += ", suspended {hours_text(switch.seconds_suspended)}"
-  }
-
-  doubtful_from = switch.doubtful_from else return history
-  "{history}, but merging may move a switch from {@timeline.text_at(doubtful_from)}"
-}
-
-fn hours_text(seconds: Int) -> Text { "{(F64(seconds) / 3600.0).to_fixed(1)} hours" }
-
-fn Season.account(self, title: Str, part: fn(Amount) -> i128) -> Text {
-  ledger = @simulation.waterways.ledger
-  "{title}: {part(ledger.at_start)} at start + {part(ledger.let_in)} in - {part(ledger.let_out)} out "
-    + "- {part(ledger.drawn)} drawn = {part(@simulation.waterways.stored())} at end"
-}
+fn Season.report(self) -> Report { Report { simulation: @simulation, timeline: @timeline } }
