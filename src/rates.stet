@@ -96,3 +96,15 @@ spec fn ruled_rate(rules: [Rule], switches: [Switch], target: Target, first: Int
   if switches[first].is_on() and rules[first].rates.get(target) is some(rate) { return rate }
   ruled_rate(rules, switches, target, first + 1)
 }
+
+// The rates in force don't depend on what else a switch has counted or noted.
+pub proof fn only_being_on_matters(rules: [Rule], before: [Switch], after: [Switch], first: Int) {
+  require after.size == before.size
+  require every id, switch in after { switch.is_on() == before[id].is_on() }
+  decreases rules.size - first
+  claim every target: Target {
+    ruled_rate(rules, after, target, first) == ruled_rate(rules, before, target, first)
+  }
+
+  if first < rules.size { only_being_on_matters(rules, before, after, first + 1) }
+}

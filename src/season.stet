@@ -40,6 +40,7 @@ pub type Season {
   // The canals that the user has been told slow the run.
   named_short: Set<Size> = Set(),
 }
+  // Rates never change in the middle of a step.
   claim not (@seconds_into_step() > 0 and @simulation.has_new_rates)
 
 pub fn Season.new(take network: Network, settings: Settings) -> Season {
@@ -111,6 +112,9 @@ fn Season.run_toward<E>(edit self, time: Moment, write: fn([u8]) fails E, notify
     @carry_out_orders()
     until = @timeline.seconds_at(time)
     while @simulation.now < until {
+      invariant not (@seconds_into_step() > 0 and @simulation.has_new_rates)
+      invariant identical(@timeline, old @timeline)
+
       // The timeline is still at the line before, which may have left the first step begun.
       if @seconds_into_step() == 0 { @begin_step(write, notify) }
 
@@ -156,7 +160,7 @@ fn Season.carry_out_orders(edit self) {
 
 // Settles the rates for the next step, and says what's new about them.
 fn Season.begin_step<E>(edit self, write: fn([u8]) fails E, notify: fn(Str)) {
-  require @seconds_into_step() == 0
+  proved require @seconds_into_step() == 0
   claim if succeeds { not @simulation.has_new_rates }
 
   @simulation.judge_rules()

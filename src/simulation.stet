@@ -6,7 +6,7 @@ import ./gauge { Gauge }
 import ./meter { Meter, meters_for }
 import ./network { Network, Target }
 import ./parcel { Salinity }
-import ./rates { Rates }
+import ./rates { Rates, only_being_on_matters }
 import ./ring { Capacity }
 import ./switch { Switch }
 import ./waterways { Waterways }
@@ -30,8 +30,12 @@ pub type Simulation {
   pub readonly in_force: Rates,
   pub readonly has_new_rates: Bool = false,
 }
+  claim @now >= 0
   claim @routes.fits(@network) and @waterways.fits(@network)
   claim @has_new_rates or @follows_rules()
+  claim every method { identical(@network, old @network) }
+  claim every method except [set_scheduled_rate] { @scheduled == old @scheduled }
+  claim every method except [step] { @now == old @now }
 
 pub fn Simulation.new(take network: Network, capacity: Capacity) -> Simulation {
   Simulation {
@@ -81,6 +85,7 @@ pub fn Simulation.apply_rates(edit self) {
 
 pub fn Simulation.step(edit self, seconds: Int) {
   claim before Waterways.step(moved, _, _) { identical(moved, old @waterways) }
+  claim @now == old @now + seconds and @has_new_rates == old @has_new_rates
 
   @now += seconds
   @waterways.step(seconds, @now)
@@ -93,6 +98,7 @@ fn Simulation.record_step(edit self, seconds: Int) {
   }
 
   for edit switch in @switches { switch.count_step(seconds) }
+  proof only_being_on_matters(@network.rules, old @switches, @switches, 0)
   for edit meter in @meters { meter.count_step(@in_force, @scheduled, seconds) }
 }
 

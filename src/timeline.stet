@@ -13,6 +13,7 @@ pub type Timeline {
   // The time of the latest line, which may be an order outside the season.
   latest: Moment? = none,
 }
+  claim if @stage is :running { @latest is not none }
 
 pub fn Timeline.new() -> Timeline { Timeline {} }
 
@@ -30,6 +31,8 @@ pub fn Timeline.move_to(edit self, time: Moment) {
 }
 
 pub fn Timeline.begin_at(edit self, time: Moment) {
+  claim if succeeds { @latest_seconds() == 0 } else { identical(self, old self) }
+
   @move_to(time)
   @stage = :running
   @start = time
