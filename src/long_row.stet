@@ -3,9 +3,9 @@
 
 import ./chain { Chain, slots_are_filled }
 import ./circle { End }
-import ./gap { narrower_is_closer }
+import ./gap { gap_at }
 import ./parcel { Parcel }
-import ./row { Row, is_closest, is_merged, is_pair_as_close }
+import ./row { Row, is_closest, is_merged }
 import ./tournament { Tournament }
 
 pub type LongRow {
@@ -96,13 +96,8 @@ fn LongRow.closest_pair(edit self) -> Size {
   }
 
   slot = @tournament.play(@chain)
-  prove every at in 0..@chain.size - 1 {
-    is_pair_as_close(@chain.items(), @chain.position(slot), at)
-  } by {
-    other = @chain.slot_at(at)
-    if @tournament.entries()[slot] is some(ours) and @tournament.entries()[other] is some(theirs) {
-      narrower_is_closer(ours, theirs)
-    }
+  prove every at in 0..@chain.size {
+    gap_at(@chain.items(), at) == @tournament.entries()[@chain.slot_at(at)]
   }
 
   slot

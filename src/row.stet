@@ -1,7 +1,7 @@
 // What a ring needs of whatever stores its parcels.
 
 import ./circle { End }
-import ./gap { is_as_close }
+import ./gap { gap_at, is_as_close }
 import ./parcel { Parcel }
 
 pub trait Row {
@@ -54,15 +54,10 @@ pub spec fn with_parcel(row: [Parcel], end: End, water: Parcel) -> [Parcel] {
   if end is :front { [water] + row } else { row + [water] }
 }
 
-pub spec fn is_pair_as_close(row: [Parcel], at: Int, other: Int) -> Bool {
-  0 <= at < row.size - 1
-    and 0 <= other < row.size - 1
-    and is_as_close(row[at], row[at + 1], row[other], row[other + 1])
-}
-
 // No two neighbors are closer in salinity than the parcel at this position and the next.
 pub spec fn is_closest(row: [Parcel], at: Int) -> Bool {
-  0 <= at < row.size - 1 and every i in 0..row.size - 1 { is_pair_as_close(row, at, i) }
+  0 <= at < row.size - 1
+    and every i in 0..row.size - 1 { is_as_close(gap_at(row, at), gap_at(row, i)) }
 }
 
 // One parcel has all the water and salt of two neighbors, the higher of their worst salinities and

@@ -2,9 +2,9 @@
 // of them, which is the quickest way if they're few.
 
 import ./circle { Circle, End }
-import ./gap { Gap, rank_of }
+import ./gap { Gap, closeness_is_transitive, gap_at, is_as_close, rank_of, ranks_follow_closeness }
 import ./parcel { Parcel }
-import ./row { Row, is_closest, is_merged, is_pair_as_close }
+import ./row { Row, is_closest, is_merged }
 
 pub type ShortRow {
   row: Circle<Parcel>,
@@ -69,9 +69,7 @@ fn replace_parcel(
   proved require position < row.size, ranks.size == row.size - 1, water.volume > 0
   proved require every held in row.items() { held.volume > 0 }
   proved require every i in 0..ranks.size {
-    i == position - 1
-      or i == position
-      or ranks.items()[i] == rank_of(row.items()[i], row.items()[i + 1])
+    i == position - 1 or i == position or ranks.items()[i] == rank_of(gap_at(row.items(), i))
   }
 
   claim is_ranked(row.items(), ranks.items())
@@ -84,23 +82,14 @@ fn replace_parcel(
 }
 
 fn rank_after(row: Circle<Parcel>, position: Size) -> Int {
-  claim result == rank_of(row.items()[position], row.items()[position + 1])
+  claim result == rank_of(gap_at(row.items(), position))
 
   gap_after(row, position).rank()
 }
 
-// Whether the pair at one position merges before the pair at another.
-fn merges_before(row: Circle<Parcel>, position: Size, other: Size) -> Bool {
-  claim if result {
-    is_pair_as_close(row.items(), position, other)
-  } else {
-    is_pair_as_close(row.items(), other, position)
-  }
-
-  gap_after(row, position).merges_before(gap_after(row, other))
-}
-
 fn gap_after(row: Circle<Parcel>, position: Size) -> Gap {
+  claim gap_at(row.items(), position) == result
+
   Gap(row.get(position), row.get(position + 1))
 }
 
@@ -112,14 +101,12 @@ fn closest_pair(row: Circle<Parcel>, ranks: Circle<Int>) -> Size {
   lowest = lowest_of(ranks.by_slot())
   (count, slot) = find_all(ranks.by_slot(), lowest)
   prove every i in 0..ranks.size { ranks.items()[i] >= lowest }
-  prove every i in 0..ranks.size {
-    every j in 0..ranks.size {
-      if ranks.items()[i] < ranks.items()[j] or gap.is_exact(ranks.items()[i]) {
-        is_pair_as_close(row.items(), i, j)
-      }
+  prove every i in 0..ranks.size, j in 0..ranks.size {
+    if ranks.items()[i] < ranks.items()[j] or gap.is_exact(ranks.items()[i]) {
+      is_as_close(gap_at(row.items(), i), gap_at(row.items(), j))
     }
   } by {
-    ranks_pick_closer_pairs(row.items(), ranks.items(), i)
+    ranks_follow_closeness(gap_at(row.items(), i), gap_at(row.items(), j))
   }
 
   if count == 1 { return ranks.position_of(slot) }
@@ -136,10 +123,13 @@ fn closest_pair(row: Circle<Parcel>, ranks: Circle<Int>) -> Size {
     invariant best < ranks.size and ranks.items()[best] == lowest
 
     // No pair that has been passed is closer than the best so far.
-    invariant every i in 0..position { is_pair_as_close(row.items(), best, i) }
+    invariant every i in 0..position {
+      is_as_close(gap_at(row.items(), best), gap_at(row.items(), i))
+    }
 
-    if ranks.get(position) == lowest and merges_before(row, position, best) {
-      proof closer_pairs_chain(row.items(), position, best)
+    if ranks.get(position) == lowest
+        and gap_after(row, position).merges_before(gap_after(row, best)) {
+      proof closeness_is_transitive(gap_at(row.items(), position), gap_at(row.items(), best))
       best = position
     }
   }
@@ -180,41 +170,5 @@ simd fn find_all(ranks: [Int], wanted: Int) -> (Int, Int) {
 spec fn is_ranked(row: [Parcel], ranks: [Int]) -> Bool {
   ranks.size == max(row.size - 1, 0)
     and (every water in row { water.volume > 0 })
-    and every i in 0..ranks.size { ranks[i] == rank_of(row[i], row[i + 1]) }
-}
-
-proof fn ranks_pick_closer_pairs(row: [Parcel], ranks: [Int], at: Int) {
-  require is_ranked(row, ranks), 0 <= at < ranks.size
-  claim is_pair_as_close(row, at, at)
-  claim every i in 0..ranks.size {
-    if ranks[at] < ranks[i] or gap.is_exact(ranks[at]) { is_pair_as_close(row, at, i) }
-  }
-
-  prove every i in 0..ranks.size {
-    if ranks[at] < ranks[i] or gap.is_exact(ranks[at]) { is_pair_as_close(row, at, i) }
-  } by {
-    gap.ranks_follow_closeness(row[at], row[at + 1], row[i], row[i + 1])
-  }
-}
-
-proof fn closer_pairs_chain(row: [Parcel], at: Int, other: Int) {
-  require every water in row { water.volume > 0 }
-  require is_pair_as_close(row, at, other)
-  claim is_pair_as_close(row, at, at)
-  claim every i in 0..row.size - 1 {
-    if is_pair_as_close(row, other, i) { is_pair_as_close(row, at, i) }
-  }
-
-  prove every i in 0..row.size - 1 {
-    if is_pair_as_close(row, other, i) { is_pair_as_close(row, at, i) }
-  } by {
-    gap.closeness_is_transitive(
-      row[at],
-      row[at + 1],
-      row[other],
-      row[other + 1],
-      row[i],
-      row[i + 1],
-    )
-  }
+    and every i in 0..ranks.size { ranks[i] == rank_of(gap_at(row, i)) }
 }

@@ -2,13 +2,12 @@
 // remembers each match's winner, so a change only costs the matches on the way to the final.
 
 import ./chain { Chain }
-import ./gap { Gap }
+import ./gap {
+  Gap, closeness_is_transitive, gap_at, is_as_close, no_rank, rank_of, ranks_follow_closeness,
+}
 import ./parcel { Parcel }
 
 const final = 1
-
-// No gap has this rank.
-const unpaired = 0
 
 pub type Tournament {
   // By slot, the gap between its parcel and the next, and that gap's rank.
@@ -20,7 +19,7 @@ pub type Tournament {
   winners: List<u32?>,
 }
   claim @gaps.size == @ranks.size and @winners.size == @ranks.size >= 2 and @winners[0] is none
-  claim every slot, rank in @ranks { rank == (@gaps[slot]?.rank() else unpaired) }
+  claim every slot, rank in @ranks { rank == rank_of(@gaps[slot]) }
   claim every id in final..@winners.size { is_fair(@winners, @gaps, id) }
 
 pub fn Tournament.new(slots: Size) -> Tournament {
@@ -29,7 +28,7 @@ pub fn Tournament.new(slots: Size) -> Tournament {
 
   Tournament {
     gaps: proof_only(range_list(0, slots).map(_ => none)),
-    ranks: List.filled(slots, unpaired),
+    ranks: List.filled(slots, no_rank),
     winners: List.filled(slots, none),
   }
 }
@@ -55,7 +54,7 @@ pub fn Tournament.enter(edit self, chain: Chain<Parcel>, slot: Size) {
 
   entry = gap_after(chain, slot)
   @gaps = proof_only(@gaps.with_item_at(slot, entry))
-  @ranks[slot] = entry?.rank() else unpaired
+  @ranks[slot] = entry?.rank() else no_rank
 }
 
 // Forgets the winners of the matches from a slot up to the final.
@@ -79,7 +78,7 @@ fn cancel_matches(edit winners: [u32?], gaps: ProofOnly<List<Gap?>>, slot: Size)
 pub fn Tournament.play(edit self, chain: Chain<Parcel>) -> Size {
   proved require every slot in 0..@size() { @knows(chain, slot) }
   claim identical(@entries(), old @entries())
-  claim result < @size() and every entry in @entries() { is_as_narrow(@entries()[result], entry) }
+  claim result < @size() and every entry in @entries() { is_as_close(@entries()[result], entry) }
 
   var next = final
   loop {
@@ -87,7 +86,7 @@ pub fn Tournament.play(edit self, chain: Chain<Parcel>) -> Size {
       or (final <= next < @winners.size and @winners[next] is none)
 
     if @winners[final] is some(champion) {
-      prove every slot, entry in @gaps { is_as_narrow(@gaps[champion], entry) } by {
+      prove every slot, entry in @gaps { is_as_close(@gaps[champion], entry) } by {
         champion_beats_all(@winners, @gaps, champion, @winners.size + slot)
       }
 
@@ -114,15 +113,15 @@ fn winner_of(winners: [u32?], id: Size) -> Size? {
 fn Tournament.merges_before(self, chain: Chain<Parcel>, slot: Size, other: Size) -> Bool {
   proved require @knows(chain, slot), @knows(chain, other)
   claim if result {
-    is_as_narrow(@gaps[slot], @gaps[other])
+    is_as_close(@gaps[slot], @gaps[other])
   } else {
-    is_as_narrow(@gaps[other], @gaps[slot])
+    is_as_close(@gaps[other], @gaps[slot])
   }
 
-  proof ranks_pick_narrower_gaps(@gaps[slot], @gaps[other])
-  proof ranks_pick_narrower_gaps(@gaps[other], @gaps[slot])
+  proof ranks_follow_closeness(@gaps[slot], @gaps[other])
+  proof ranks_follow_closeness(@gaps[other], @gaps[slot])
   (rank, other_rank) = (@ranks[slot], @ranks[other])
-  if rank == unpaired or other_rank == unpaired { return other_rank == unpaired }
+  if rank == no_rank or other_rank == no_rank { return other_rank == no_rank }
   if rank != other_rank { return rank < other_rank }
   if not gap.is_exact(rank)
       and gap_after(chain, slot) is some(ours)
@@ -136,7 +135,7 @@ fn Tournament.merges_before(self, chain: Chain<Parcel>, slot: Size, other: Size)
 
 fn gap_after(chain: Chain<Parcel>, slot: Size) -> Gap? {
   proved require chain.holds(slot)
-  claim is_gap_after(result, chain, slot)
+  claim result == gap_at(chain.items(), chain.position(slot))
 
   Gap(chain.get(slot), chain.get(try chain.next(slot)))
 }
@@ -145,23 +144,9 @@ fn gap_after(chain: Chain<Parcel>, slot: Size) -> Gap? {
 
 // The slot's entry is up to date.
 pub spec fn Tournament.knows(self, chain: Chain<Parcel>, slot: Int) -> Bool {
-  0 <= slot < @size() and is_gap_after(@entries()[slot], chain, slot)
-}
-
-pub spec fn is_gap_after(entry: Gap?, chain: Chain<Parcel>, slot: Int) -> Bool {
-  at = chain.position(slot)
-  at >= 0
-    and if entry is some(between) {
-      at < chain.size - 1 and between.separates(chain.items()[at], chain.items()[at + 1])
-    } else {
-      at == chain.size - 1
-    }
-}
-
-// Any gap is as narrow as none.
-pub spec fn is_as_narrow(entry: Gap?, other: Gap?) -> Bool {
-  theirs = other else return true
-  entry is some(ours) and ours.is_within(theirs)
+  0 <= slot < @size()
+    and chain.holds(slot)
+    and @entries()[slot] == gap_at(chain.items(), chain.position(slot))
 }
 
 spec fn entrant(winners: [u32?], id: Int) -> Int {
@@ -176,8 +161,8 @@ spec fn is_fair(winners: [u32?], gaps: [Gap?], id: Int) -> Bool {
   winner == -1
     or (0 <= one < gaps.size
       and 0 <= other < gaps.size
-      and ((winner == one and is_as_narrow(gaps[one], gaps[other]))
-        or (winner == other and is_as_narrow(gaps[other], gaps[one]))))
+      and ((winner == one and is_as_close(gaps[one], gaps[other]))
+        or (winner == other and is_as_close(gaps[other], gaps[one]))))
 }
 
 proof fn winner_has_played(winners: [u32?], gaps: [Gap?], id: Int) {
@@ -199,24 +184,10 @@ proof fn champion_beats_all(winners: [u32?], gaps: [Gap?], champion: Int, id: In
   decreases id
   claim champion < gaps.size
     and 0 <= entrant(winners, id) < gaps.size
-    and is_as_narrow(gaps[champion], gaps[entrant(winners, id)])
+    and is_as_close(gaps[champion], gaps[entrant(winners, id)])
 
   if id > final {
     champion_beats_all(winners, gaps, champion, id / 2)
-    if gaps[champion] is some(a)
-        and gaps[entrant(winners, id / 2)] is some(b)
-        and gaps[entrant(winners, id)] is some(c) {
-      gap.width_is_transitive(a, b, c)
-    }
+    closeness_is_transitive(gaps[champion], gaps[entrant(winners, id / 2)])
   }
-}
-
-proof fn ranks_pick_narrower_gaps(entry: Gap?, other: Gap?) {
-  claim if entry is some(ours)
-      and other is some(theirs)
-      and (ours.rank() < theirs.rank() or gap.is_exact(ours.rank())) {
-    ours.is_within(theirs)
-  }
-
-  if entry is some(ours) and other is some(theirs) { gap.lower_rank_merges_first(ours, theirs) }
 }
