@@ -1,7 +1,7 @@
 // A doubly linked list in slots that never grow. An item stays in its slot, so it takes no time to
 // remove one from the middle.
 
-import ./circle { End }
+import ./end { End }
 
 // All zeros is a valid link, so a large chain's memory isn't touched until it's used.
 type Link<T: Plain> {

@@ -1,7 +1,7 @@
 // A double-ended queue in a ring buffer that never grows. Unlike a Deque, it can close a hole in
 // its middle, and it lends out its slots to be searched by vector instructions.
 
-pub type End = front | back
+import ./end { End }
 
 pub type Circle<T: Plain> { slots: List<T>, first: Size, pub readonly size: Size }
   claim @first < @slots.size and @size <= @slots.size

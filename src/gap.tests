@@ -5,7 +5,7 @@ fn gap(volume: parcel.Litres, from: parcel.Salinity, to: parcel.Salinity) -> Gap
 // Fresh water, beside a parcel that has this much salt in all.
 fn trace_gap(volume: parcel.Litres, salt: parcel.Salinity) -> Gap {
   var water = Parcel(volume - 1, 0, 0.0)
-  water.merge(Parcel(1, salt, 0.0))
+  water.mix(Parcel(1, salt, 0.0))
   Gap(Parcel(max_litres, 0, 0.0), water)
 }
 

@@ -2,7 +2,7 @@
 // logarithm of their number.
 
 import ./chain { Chain, slots_are_filled }
-import ./circle { End }
+import ./end { End }
 import ./gap { gap_at }
 import ./parcel { Parcel }
 import ./row { Row, is_closest, is_merged }
@@ -75,7 +75,7 @@ pub LongRow is Row {
     next = @chain.next(slot) else panic("a pair has two parcels")
     spec position = @chain.position(slot)
     var merged = @chain.get(slot)
-    merged.merge_keeping_extremes(@chain.get(next))
+    merged.merge(@chain.get(next))
     @chain.remove(next)
     @chain.set(slot, merged)
     prove is_merged(old @chain.items(), position, @chain.items())

@@ -1,5 +1,5 @@
 // A parcel is a well-mixed body of water. Every move of water or salt in the program is one of the
-// operations here, a split or a merge.
+// operations here, a split, a mix or a merge.
 
 must not panic
 
@@ -92,7 +92,8 @@ fn share(salt: Milligrams, part: Litres, whole: Litres) -> Milligrams {
   if part == whole { salt } else { Int(i128(salt) * part / whole) }
 }
 
-pub fn Parcel.merge(edit self, other: Parcel) {
+// Stirs two waters together, as at a junction. Their worst and best salinities are averaged too.
+pub fn Parcel.mix(edit self, other: Parcel) {
   require @volume + other.volume <= max_litres
 
   claim @volume == old @volume + other.volume
@@ -117,7 +118,7 @@ pub fn Parcel.merge(edit self, other: Parcel) {
 
 // A full ring's merge. These waters haven't really mixed, so any part of the result may be as salty
 // as the worse of them, or as fresh as the better.
-pub fn Parcel.merge_keeping_extremes(edit self, other: Parcel) {
+pub fn Parcel.merge(edit self, other: Parcel) {
   require @volume > 0, other.volume > 0, @volume + other.volume <= max_litres
 
   claim @volume == old @volume + other.volume
@@ -128,7 +129,7 @@ pub fn Parcel.merge_keeping_extremes(edit self, other: Parcel) {
   worse = if is_other_worse { other } else { self }
   is_other_better = i128(other.best_salt) * @volume < i128(@best_salt) * other.volume
   better = if is_other_better { other } else { self }
-  @merge(other)
+  @mix(other)
   @worst_salt = Int((i128(worse.worst_salt) * @volume + worse.volume - 1) / worse.volume)
   @best_salt = Int(i128(better.best_salt) * @volume / better.volume)
 }

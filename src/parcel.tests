@@ -6,27 +6,27 @@ test "a split leaves the odd milligram behind" {
   expect water.split_off(2).salt == 7 and water.salt == 0
 }
 
-test "a merge weighs each age by its volume" {
+test "mixing weighs each age by its volume" {
   var water = Parcel.empty()
-  water.merge(Parcel(3, 100, 40.0))
-  water.merge(Parcel(1, 500, 80.0))
+  water.mix(Parcel(3, 100, 40.0))
+  water.mix(Parcel(1, 500, 80.0))
   expect water == Parcel(4, 200, 50.0)
 }
 
 test "a ring's merge keeps the higher worst salinity, even if that's the fresher water's" {
   var water = Parcel(9, 100, 0.0)
-  water.merge_keeping_extremes(Parcel(1, 600, 0.0))
-  water.merge_keeping_extremes(Parcel(10, 250, 0.0))
+  water.merge(Parcel(1, 600, 0.0))
+  water.merge(Parcel(10, 250, 0.0))
   expect water.salt == 20 * 200 and water.worst_salt == 20 * 600
-  water.merge(Parcel(60, 200, 0.0))
+  water.mix(Parcel(60, 200, 0.0))
   expect water.salt == 80 * 200 and water.worst_salt == 80 * 300
 }
 
 test "a ring's merge keeps the lower best salinity, even if that's the saltier water's" {
   var water = Parcel { volume: 3, salt: 900, worst_salt: 900, best_salt: 302, entered: 0.0 }
-  water.merge_keeping_extremes(Parcel(1, 200, 0.0))
+  water.merge(Parcel(1, 200, 0.0))
   expect water.salt == 1100 and water.best_salt == 402
-  water.merge(Parcel(6, 200, 0.0))
+  water.mix(Parcel(6, 200, 0.0))
   expect water.salt == 2300 and water.best_salt == 1602
 }
 
@@ -35,6 +35,6 @@ test "the largest and saltiest parcel splits and merges again" {
   var water = copy whole
   part = water.split_off(max_litres - 1)
   expect water == Parcel(1, max_salinity, 0.0)
-  if each(true, false) { water.merge(part) } else { water.merge_keeping_extremes(part) }
+  if each(true, false) { water.mix(part) } else { water.merge(part) }
   expect water == whole
 }

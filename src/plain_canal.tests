@@ -2,7 +2,7 @@
 // real one, and it keeps the age of its water where that keeps a time of entry.
 
 import big
-import ./circle { End }
+import ./end { End }
 
 // The worst and the best are the salt that it would have at those salinities. The age is in
 // seconds.

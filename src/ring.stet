@@ -3,7 +3,7 @@
 
 part ring_terms
 
-import ./circle { End }
+import ./end { End }
 import ./long_row { LongRow }
 import ./parcel { Litres, Parcel, Salinity, max_litres }
 import ./row { Row, is_closest, is_merged, with_parcel }
@@ -92,7 +92,7 @@ pub fn Ring.drain(edit self, end: End, volume: Litres) -> Parcel {
     invariant drained.volume == volume or is_shortened(old @row.items(), end, @row.items())
 
     wanted = volume - drained.volume
-    drained.merge(match edit @row {
+    drained.mix(match edit @row {
       :short(row) => take_outermost(edit row, end, wanted)
       :long(row) => take_outermost<LongRow>(edit row, end, wanted)
     })

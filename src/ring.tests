@@ -49,7 +49,7 @@ test "a near tie that the ranks can't settle goes to the closer pair" {
   var ring = empty_ring(2, each(false, true))
   for volume in [1_000_000_000, 0, 1_000_000_001] {
     var water = Parcel(max(volume, 1), 0, 0.0)
-    if volume > 0 { water.merge(Parcel(1, 1, 0.0)) }
+    if volume > 0 { water.mix(Parcel(1, 1, 0.0)) }
     ring.pour(:back, water)
   }
 
@@ -81,7 +81,7 @@ fn expect_same_change(edit rng: random.Rng, edit ring: Ring, edit plain: PlainCa
   } else {
     age = F64(rng.below(1_000_000))
     var water = Parcel(rng.below(scale.litres), rng.below(scale.salinities), -age)
-    water.merge(Parcel(1, rng.below(3), -age))
+    water.mix(Parcel(1, rng.below(3), -age))
     ring.pour(end, water)
     salt = water.salt
     plain.pour(end, Water { volume: water.volume, salt, worst: salt, best: salt, age })

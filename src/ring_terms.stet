@@ -2,6 +2,8 @@
 
 part of ring
 
+import ./end { End }
+
 spec fn AnyRow.items(self) -> [Parcel] {
   match self {
     :short(row) => row.items()

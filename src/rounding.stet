@@ -65,9 +65,10 @@ fn Rounding.lead_tree_to(edit self, start: Size, canal: Size) {
 }
 
 fn Rounding.ends(self, canal: Size) -> (Size, Size) {
-  (@merged(@network.canals[canal].from), @merged(@network.canals[canal].to))
+  (@tree_node(@network.canals[canal].from), @tree_node(@network.canals[canal].to))
 }
 
-fn Rounding.merged(self, node: Size) -> Size {
+// In the trees, all open waters are one node, which is numbered after the network's own.
+fn Rounding.tree_node(self, node: Size) -> Size {
   if @network.is_open(node) { @network.nodes.size } else { node }
 }

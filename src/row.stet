@@ -1,6 +1,6 @@
 // What a ring needs of whatever stores its parcels.
 
-import ./circle { End }
+import ./end { End }
 import ./gap { gap_at, is_as_close }
 import ./parcel { Parcel }
 

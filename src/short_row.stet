@@ -1,7 +1,8 @@
 // A row whose parcels lie side by side in memory. A merge searches them all, and shifts up to half
 // of them, which is the quickest way if they're few.
 
-import ./circle { Circle, End }
+import ./circle { Circle }
+import ./end { End }
 import ./gap { Gap, closeness_is_transitive, gap_at, is_as_close, rank_of, ranks_follow_closeness }
 import ./parcel { Parcel }
 import ./row { Row, is_closest, is_merged }
@@ -52,7 +53,7 @@ pub ShortRow is Row {
   fn merge_closest(edit self) {
     position = closest_pair(@row, @ranks)
     var merged = @row.get(position)
-    merged.merge_keeping_extremes(@row.get(position + 1))
+    merged.merge(@row.get(position + 1))
     @row.remove(position + 1)
     @ranks.remove(position)
     replace_parcel(edit @row, edit @ranks, position, merged)

@@ -27,7 +27,7 @@ test "the wait counts from each start, and not from the last salty water" {
 
 test "one milligram decides, however much water there is" {
   var switch = Switch(), water = Parcel(parcel.max_litres - 1, 400, 0.0)
-  water.merge(Parcel(1, 401, 0.0))
+  water.mix(Parcel(1, 401, 0.0))
   switch.judge(rule_with(0), water, 0)
   expect switch.is_on()
 }
@@ -35,7 +35,7 @@ test "one milligram decides, however much water there is" {
 // Judges water of one salinity, and then twice a full ring's merge of two others.
 fn doubt_after(first: Int, fresh: Int, salty: Int, wait: Int = 0) -> Int? {
   var switch = Switch(), merged = Parcel(1, fresh, 0.0)
-  merged.merge_keeping_extremes(Parcel(1, salty, 0.0))
+  merged.merge(Parcel(1, salty, 0.0))
   switch.judge(rule_with(wait), Parcel(1, first, 0.0), 0)
   for now in [60, 120] { switch.judge(rule_with(wait), merged, now) }
   switch.doubtful_from
@@ -73,7 +73,7 @@ test "resuming a rule that isn't suspended leaves it on" {
 
 test "a suspended rule doubts nothing" {
   var switch = Switch(), merged = Parcel(1, 0, 0.0)
-  merged.merge_keeping_extremes(Parcel(1, 900, 0.0))
+  merged.merge(Parcel(1, 900, 0.0))
   switch.set_suspended(true)
   switch.judge(rule_with(0), merged, 0)
   switch.set_suspended(false)

@@ -1,5 +1,5 @@
 import random
-import ./circle { End }
+import ./end { End }
 
 // With so few volumes and salinities, most pairs tie with another.
 test "a tournament picks the pair that a search from the front does" (seed: u32, extra_slots: u8) {

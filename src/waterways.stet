@@ -3,7 +3,7 @@
 part waterways_terms
 
 import ./balance { carried_to, drawn_at, is_balanced }
-import ./circle { End }
+import ./end { End }
 import ./network { Canal, Network }
 import ./parcel { Parcel, Salinity, max_litres }
 import ./ring { Capacity, Ring }
@@ -136,7 +136,7 @@ fn starting_mixes(network: Network) -> List<Parcel> {
   for canal in network.canals {
     for node in [canal.from, canal.to] {
       if canal.drive is :pumped and has_free_canal[node] { continue }
-      mixes[node].merge(Parcel(1, canal.salinity, 0.0))
+      mixes[node].mix(Parcel(1, canal.salinity, 0.0))
     }
   }
 
@@ -344,11 +344,7 @@ fn drain_canals(
       == old (salt_in(rings) + salt_at(places) + let_out.milligrams)
 
     water = rings[stream.canal].drain(stream.outlet, stream.rate * seconds)
-    if edit places[stream.target] is :junction(pool) {
-      pool.merge(water)
-    } else {
-      let_out.add(water)
-    }
+    if edit places[stream.target] is :junction(pool) { pool.mix(water) } else { let_out.add(water) }
   }
 }
 
