@@ -1,10 +1,10 @@
 import random
 import ./plain_canal { PlainCanal, Water }
 
-// So that a small ring can try the kind of row that large ones have.
-fn empty_ring(capacity: Capacity, is_long: Bool) -> Ring {
-  if is_long {
-    Ring { row: :long(Box.of(LongRow(capacity + 1))), volume: 0 }
+// So that a small ring can try the kind of store that large ones have.
+fn empty_ring(capacity: Capacity, is_linked: Bool) -> Ring {
+  if is_linked {
+    Ring { store: :linked(Box.of(LinkedStore(capacity + 1))), volume: 0 }
   } else {
     Ring(capacity)
   }
@@ -100,7 +100,7 @@ test "a ring agrees with a plain list" (seed: u32, extra_slots: u8, scale: Scale
 }
 
 test "a large ring agrees with a plain list too" {
-  capacity = max_short_capacity + each(0, 1)
+  capacity = max_array_capacity + each(0, 1)
   scale = each(Scale.tied, :small, :usual, :near_tied)
   var rng = random.new(1), ring = Ring(capacity), plain = PlainCanal { capacity }
   while plain.waters.size < capacity { expect_same_change(edit rng, edit ring, edit plain, scale) }

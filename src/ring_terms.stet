@@ -4,34 +4,34 @@ part of ring
 
 import ./end { End }
 
-spec fn AnyRow.items(self) -> [Parcel] {
+spec fn AnyStore.items(self) -> [Parcel] {
   match self {
-    :short(row) => row.items()
-    :long(row) => row.items()
+    :array(store) => store.items()
+    :linked(store) => store.items()
   }
 }
 
-spec fn AnyRow.capacity(self) -> Int {
+spec fn AnyStore.capacity(self) -> Int {
   match self {
-    :short(row) => row.capacity()
-    :long(row) => row.capacity()
+    :array(store) => store.capacity()
+    :linked(store) => store.capacity()
   }
 }
 
-pub spec fn Ring.salt(self) -> Int { salt_in(@row.items()) }
+pub spec fn Ring.salt(self) -> Int { salt_in(@store.items()) }
 
 // The most parcels that it keeps.
-pub spec fn Ring.capacity(self) -> Int { @row.capacity() - 1 }
+pub spec fn Ring.capacity(self) -> Int { @store.capacity() - 1 }
 
 pub spec fn Ring.is_between(self, low: Int, high: Int) -> Bool {
-  all_between(@row.items(), low, high)
+  all_between(@store.items(), low, high)
 }
 
 // The new parcel has gone in at its end. Nothing else has changed, unless the ring was full, and
 // then only that the closest neighbors have merged.
 pub spec fn Ring.has_received(self, before: Ring, end: End, water: Parcel) -> Bool {
   opaque
-  is_settled(with_parcel(before.row.items(), end, water), @capacity(), @row.items())
+  is_settled(with_parcel(before.store.items(), end, water), @capacity(), @store.items())
 }
 
 spec fn is_settled(arrived: [Parcel], capacity: Int, after: [Parcel]) -> Bool {
@@ -44,19 +44,19 @@ spec fn is_settled(arrived: [Parcel], capacity: Int, after: [Parcel]) -> Bool {
 
 pub spec fn Ring.has_drained(self, before: Ring, end: End) -> Bool {
   opaque
-  is_drained(before.row.items(), end, @row.items())
+  is_drained(before.store.items(), end, @store.items())
 }
 
-spec fn water_in(row: [Parcel]) -> Int { row.sum(water => water.volume) }
+spec fn water_in(parcels: [Parcel]) -> Int { parcels.sum(water => water.volume) }
 
-spec fn salt_in(row: [Parcel]) -> Int { row.sum(water => water.salt) }
+spec fn salt_in(parcels: [Parcel]) -> Int { parcels.sum(water => water.salt) }
 
-spec fn worst_salt_in(row: [Parcel]) -> Int { row.sum(water => water.worst_salt) }
+spec fn worst_salt_in(parcels: [Parcel]) -> Int { parcels.sum(water => water.worst_salt) }
 
-spec fn best_salt_in(row: [Parcel]) -> Int { row.sum(water => water.best_salt) }
+spec fn best_salt_in(parcels: [Parcel]) -> Int { parcels.sum(water => water.best_salt) }
 
-spec fn all_between(row: [Parcel], low: Int, high: Int) -> Bool {
-  every water in row { water.is_between(low, high) }
+spec fn all_between(parcels: [Parcel], low: Int, high: Int) -> Bool {
+  every water in parcels { water.is_between(low, high) }
 }
 
 // Only water at one end has gone. The parcel that's now there may have lost a part, and those

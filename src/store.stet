@@ -4,7 +4,7 @@ import ./end { End }
 import ./gap { gap_at, is_as_close }
 import ./parcel { Parcel }
 
-pub trait Row {
+pub trait Store {
   // From front to back.
   spec items(self) -> [Parcel]
     claim every water in result { water.volume > 0 }
@@ -46,18 +46,18 @@ pub trait Row {
     claim @capacity() == old @capacity()
 }
 
-pub spec fn outermost_in(row: [Parcel], end: End) -> Int {
-  if end is :front { 0 } else { row.size - 1 }
+pub spec fn outermost_in(parcels: [Parcel], end: End) -> Int {
+  if end is :front { 0 } else { parcels.size - 1 }
 }
 
-pub spec fn with_parcel(row: [Parcel], end: End, water: Parcel) -> [Parcel] {
-  if end is :front { [water] + row } else { row + [water] }
+pub spec fn with_parcel(parcels: [Parcel], end: End, water: Parcel) -> [Parcel] {
+  if end is :front { [water] + parcels } else { parcels + [water] }
 }
 
 // No two neighbors are closer in salinity than the parcel at this position and the next.
-pub spec fn is_closest(row: [Parcel], at: Int) -> Bool {
-  0 <= at < row.size - 1
-    and every i in 0..row.size - 1 { is_as_close(gap_at(row, at), gap_at(row, i)) }
+pub spec fn is_closest(parcels: [Parcel], at: Int) -> Bool {
+  0 <= at < parcels.size - 1
+    and every i in 0..parcels.size - 1 { is_as_close(gap_at(parcels, at), gap_at(parcels, i)) }
 }
 
 // One parcel has all the water and salt of two neighbors, the higher of their worst salinities and

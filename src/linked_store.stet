@@ -1,17 +1,17 @@
-// A row whose parcels stay where they were put. The time that a merge takes grows only with the
+// A store whose parcels stay where they were put. The time that a merge takes grows only with the
 // logarithm of their number.
 
 import ./chain { Chain, slots_are_filled }
 import ./end { End }
 import ./gap { gap_at }
 import ./parcel { Parcel }
-import ./row { Row, is_closest, is_merged }
+import ./store { Store, is_closest, is_merged }
 import ./tournament { Tournament }
 
-pub type LongRow {
+pub type LinkedStore {
   chain: Chain<Parcel>,
 
-  // Many long rows never fill up, so nothing is entered in the tournament until the first merge.
+  // Many large rings never fill up, so nothing is entered in the tournament until the first merge.
   tournament: Tournament,
   has_merged: Bool = false,
 }
@@ -25,14 +25,14 @@ spec fn knows_all(tournament: Tournament, chain: Chain<Parcel>) -> Bool {
   }
 }
 
-pub fn LongRow.new(capacity: Size) -> LongRow {
+pub fn LinkedStore.new(capacity: Size) -> LinkedStore {
   require capacity >= 2
   claim result.capacity() == capacity and result.size() == 0
 
-  LongRow { chain: Chain(capacity, Parcel.empty()), tournament: Tournament(capacity) }
+  LinkedStore { chain: Chain(capacity, Parcel.empty()), tournament: Tournament(capacity) }
 }
 
-pub LongRow is Row {
+pub LinkedStore is Store {
   spec fn items(self) -> [Parcel] { @chain.items() }
 
   fn parcels(self) -> List<Parcel> {
@@ -84,7 +84,7 @@ pub LongRow is Row {
 }
 
 // An empty slot's entry is out of date, but a full chain has none.
-fn LongRow.closest_pair(edit self) -> Size {
+fn LinkedStore.closest_pair(edit self) -> Size {
   proved require @chain.size == @chain.capacity()
   claim identical(@chain, old @chain) and is_closest(@chain.items(), @chain.position(result))
   claim @has_merged
