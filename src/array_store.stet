@@ -14,13 +14,13 @@ pub type ArrayStore {
   ranks: Circle<Int>,
 }
   claim is_ranked(@waters.items(), @ranks.items())
-  claim @waters.capacity() == @ranks.capacity() + 1
+  claim @waters.slot_count() == @ranks.slot_count() + 1
 
-pub fn ArrayStore.new(capacity: Size) -> ArrayStore {
-  require capacity >= 2
-  claim result.capacity() == capacity and result.size() == 0
+pub fn ArrayStore.new(slot_count: Size) -> ArrayStore {
+  require slot_count >= 2
+  claim result.slot_count() == slot_count and result.size() == 0
 
-  ArrayStore { waters: Circle(capacity, Parcel.empty()), ranks: Circle(capacity - 1, 0) }
+  ArrayStore { waters: Circle(slot_count, Parcel.empty()), ranks: Circle(slot_count - 1, 0) }
 }
 
 pub ArrayStore is Store {
@@ -30,7 +30,7 @@ pub ArrayStore is Store {
 
   fn size(self) -> Size { @waters.size }
 
-  fn capacity(self) -> Size { @waters.capacity() }
+  fn slot_count(self) -> Size { @waters.slot_count() }
 
   fn outermost(self, end: End) -> Parcel { @waters.get(@waters.outermost(end)) }
 
@@ -75,7 +75,8 @@ fn replace_parcel(
 
   claim is_ranked(waters.items(), ranks.items())
   claim identical(waters.items(), (old waters.items()).with_item_at(position, water))
-  claim waters.capacity() == old waters.capacity() and ranks.capacity() == old ranks.capacity()
+  claim waters.slot_count() == old waters.slot_count()
+    and ranks.slot_count() == old ranks.slot_count()
 
   waters.set(position, water)
   if position > 0 { ranks.set(position - 1, rank_after(waters, position - 1)) }
@@ -96,7 +97,7 @@ fn gap_after(waters: Circle<Parcel>, position: Size) -> Gap {
 
 // Returns the position of the pair that merges first, or of equal pairs, the one nearest the front.
 fn closest_pair(waters: Circle<Parcel>, ranks: Circle<Int>) -> Size {
-  proved require is_ranked(waters.items(), ranks.items()), ranks.size == ranks.capacity()
+  proved require is_ranked(waters.items(), ranks.items()), ranks.size == ranks.slot_count()
   claim result < ranks.size and is_closest(waters.items(), result)
 
   lowest = lowest_of(ranks.by_slot())

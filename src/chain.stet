@@ -44,10 +44,10 @@ pub type Chain<T: Plain> {
   }
 
 // Every slot starts with `blank`, which is never read.
-pub fn Chain.new<T: Plain>(capacity: Size, blank: T) -> Chain<T> {
-  claim result.capacity() == capacity and result.size == 0
+pub fn Chain.new<T: Plain>(slot_count: Size, blank: T) -> Chain<T> {
+  claim result.slot_count() == slot_count and result.size == 0
 
-  Chain { links: List.filled(capacity, Link { item: blank }) }
+  Chain { links: List.filled(slot_count, Link { item: blank }) }
 }
 
 // From front to back.
@@ -63,14 +63,14 @@ pub spec fn Chain.items(self) -> [T] {
 pub spec fn Chain.position(self, slot: Int) -> Int {
   opaque
 
-  claim -1 <= result < @size and (result < 0 or 0 <= slot < @capacity())
+  claim -1 <= result < @size and (result < 0 or 0 <= slot < @slot_count())
 
   max(@positions.get(slot) else -1, -1)
 }
 
 pub spec fn Chain.holds(self, slot: Int) -> Bool { @position(slot) >= 0 }
 
-pub fn Chain.capacity(self) -> Size { @links.size }
+pub fn Chain.slot_count(self) -> Size { @links.size }
 
 pub fn Chain.get(self, slot: Size) -> T {
   proved require @holds(slot)
@@ -82,8 +82,8 @@ pub fn Chain.get(self, slot: Size) -> T {
 pub fn Chain.set(edit self, slot: Size, item: T) {
   proved require @holds(slot)
   claim identical(@items(), (old @items()).with_item_at(@position(slot), item))
-  claim every other in 0..@capacity() { @position(other) == (old self).position(other) }
-  claim @capacity() == old @capacity()
+  claim every other in 0..@slot_count() { @position(other) == (old self).position(other) }
+  claim @slot_count() == old @slot_count()
 
   @links[slot].item = item
   @in_order = proof_only(@in_order.with_item_at(@positions[slot], item))
@@ -120,19 +120,19 @@ pub fn Chain.is_nearer_front(self, slot: Size, other: Size) -> Bool {
 
 // Returns the item's slot.
 pub fn Chain.push(edit self, end: End, item: T) -> Size {
-  require @size < @capacity()
+  require @size < @slot_count()
   claim identical(
     @items(),
     if end is :front { [item] + old @items() } else { old @items() + [item] },
   )
   claim not (old self).holds(result)
   claim @position(result) == if end is :front { 0 } else { old @size }
-  claim every other in 0..@capacity() {
+  claim every other in 0..@slot_count() {
     was = (old self).position(other)
     other == result or @position(other) == if end is :front and was >= 0 { was + 1 } else { was }
   }
 
-  claim @capacity() == old @capacity()
+  claim @slot_count() == old @slot_count()
 
   slot = if @size < @used { @spare } else { @used }
   if @size < @used {
@@ -172,12 +172,12 @@ pub fn Chain.remove(edit self, slot: Size) {
   proved require @holds(slot)
   claim identical(@items(), (old @items()).without(old @position(slot)))
   claim not @holds(slot)
-  claim every other in 0..@capacity() {
+  claim every other in 0..@slot_count() {
     was = (old self).position(other)
     other == slot or @position(other) == if was > old @position(slot) { was - 1 } else { was }
   }
 
-  claim @capacity() == old @capacity()
+  claim @slot_count() == old @slot_count()
 
   Link { previous, next, .. } = @links[slot]
   if slot == @front { @front = next } else { @links[previous].next = next }
@@ -200,7 +200,7 @@ pub spec fn Chain.slot_at(self, position: Int) -> Int {
 }
 
 pub proof fn slots_are_filled<T: Plain>(chain: Chain<T>) {
-  require chain.size == chain.capacity()
+  require chain.size == chain.slot_count()
   claim every slot in 0..chain.size { chain.holds(slot) }
   claim every position in 0..chain.size { chain.position(chain.slot_at(position)) == position }
 

@@ -4,7 +4,7 @@ test "a chain agrees with a list" (extra_slots: u8, steps: List<Step>) {
   var chain = Chain(1 + Int(extra_slots) % 6, u8(0)), plain = List<u8>(), slots = List<Size>()
   for step in steps {
     match step {
-      :push(end, item) if plain.size < chain.capacity() => {
+      :push(end, item) if plain.size < chain.slot_count() => {
         at = if end is :front { 0 } else { plain.size }
         slots.insert(at, chain.push(end, item))
         plain.insert(at, item)

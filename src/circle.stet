@@ -7,11 +7,11 @@ pub type Circle<T: Plain> { slots: List<T>, first: Size, pub readonly size: Size
   claim @first < @slots.size and @size <= @slots.size
 
 // Every slot starts with `blank`, which is never read.
-pub fn Circle.new<T: Plain>(capacity: Size, blank: T) -> Circle<T> {
-  require capacity > 0
-  claim result.capacity() == capacity and result.size == 0
+pub fn Circle.new<T: Plain>(slot_count: Size, blank: T) -> Circle<T> {
+  require slot_count > 0
+  claim result.slot_count() == slot_count and result.size == 0
 
-  Circle { slots: List.filled(capacity, blank), first: 0, size: 0 }
+  Circle { slots: List.filled(slot_count, blank), first: 0, size: 0 }
 }
 
 // From front to back.
@@ -21,7 +21,7 @@ pub spec fn Circle.items(self) -> [T] {
   range_list(0, @size).map(position => @slots[@slot(position)])
 }
 
-pub fn Circle.capacity(self) -> Size { @slots.size }
+pub fn Circle.slot_count(self) -> Size { @slots.size }
 
 pub fn Circle.get(self, position: Size) -> T {
   require position < @size
@@ -33,18 +33,18 @@ pub fn Circle.get(self, position: Size) -> T {
 pub fn Circle.set(edit self, position: Size, item: T) {
   require position < @size
   claim identical(@items(), (old @items()).with_item_at(position, item))
-  claim @capacity() == old @capacity()
+  claim @slot_count() == old @slot_count()
 
   @slots[@slot(position)] = item
 }
 
 pub fn Circle.push(edit self, end: End, item: T) {
-  require @size < @capacity()
+  require @size < @slot_count()
   claim identical(
     @items(),
     if end is :front { [item] + old @items() } else { old @items() + [item] },
   )
-  claim @capacity() == old @capacity()
+  claim @slot_count() == old @slot_count()
 
   if end is :front { @first = @slot(@slots.size - 1) }
   @slots[@slot(if end is :front { 0 } else { @size })] = item
@@ -55,7 +55,7 @@ pub fn Circle.push(edit self, end: End, item: T) {
 pub fn Circle.remove(edit self, position: Size) {
   require position < @size
   claim identical(@items(), (old @items()).without(position))
-  claim @capacity() == old @capacity()
+  claim @slot_count() == old @slot_count()
 
   spec before = @items()
   if position < @size / 2 {
@@ -91,7 +91,7 @@ pub fn Circle.outermost(self, end: End) -> Size {
 
 // The items of a full circle, in the order that they have in memory.
 pub fn Circle.by_slot(self) -> [T] {
-  require @size == @capacity()
+  require @size == @slot_count()
   claim result.size == @size
   claim every position in 0..@size { identical(result[@slot(position)], @items()[position]) }
 
@@ -99,15 +99,15 @@ pub fn Circle.by_slot(self) -> [T] {
 }
 
 pub fn Circle.slot(self, position: Size) -> Size {
-  require position < @capacity()
+  require position < @slot_count()
 
   unwrapped = @first + position
   if unwrapped < @slots.size { unwrapped } else { unwrapped - @slots.size }
 }
 
 pub fn Circle.position_of(self, slot: Size) -> Size {
-  require slot < @capacity()
-  claim result < @capacity() and @slot(result) == slot
+  require slot < @slot_count()
+  claim result < @slot_count() and @slot(result) == slot
 
   if slot >= @first { slot - @first } else { slot + @slots.size - @first }
 }

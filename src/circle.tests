@@ -4,7 +4,7 @@ test "a circle agrees with a list" (extra_slots: u8, steps: List<Step>) {
   var circle = Circle(1 + Int(extra_slots) % 6, u8(0)), plain = List<u8>()
   for step in steps {
     match step {
-      :push(end, item) if plain.size < circle.capacity() => {
+      :push(end, item) if plain.size < circle.slot_count() => {
         circle.push(end, item)
         plain.insert(if end is :front { 0 } else { plain.size }, item)
       }

@@ -16,20 +16,20 @@ pub type LinkedStore {
   has_merged: Bool = false,
 }
   claim every water in @chain.items() { water.volume > 0 }
-  claim @tournament.size() == @chain.capacity()
+  claim @tournament.size() == @chain.slot_count()
   claim not @has_merged or knows_all(@tournament, @chain)
 
 spec fn knows_all(tournament: Tournament, chain: Chain<Parcel>) -> Bool {
-  every slot in 0..chain.capacity() {
+  every slot in 0..chain.slot_count() {
     if chain.holds(slot) { tournament.knows(chain, slot) }
   }
 }
 
-pub fn LinkedStore.new(capacity: Size) -> LinkedStore {
-  require capacity >= 2
-  claim result.capacity() == capacity and result.size() == 0
+pub fn LinkedStore.new(slot_count: Size) -> LinkedStore {
+  require slot_count >= 2
+  claim result.slot_count() == slot_count and result.size() == 0
 
-  LinkedStore { chain: Chain(capacity, Parcel.empty()), tournament: Tournament(capacity) }
+  LinkedStore { chain: Chain(slot_count, Parcel.empty()), tournament: Tournament(slot_count) }
 }
 
 pub LinkedStore is Store {
@@ -48,7 +48,7 @@ pub LinkedStore is Store {
 
   fn size(self) -> Size { @chain.size }
 
-  fn capacity(self) -> Size { @chain.capacity() }
+  fn slot_count(self) -> Size { @chain.slot_count() }
 
   fn outermost(self, end: End) -> Parcel { @chain.get(@chain.outermost(end)) }
 
@@ -85,7 +85,7 @@ pub LinkedStore is Store {
 
 // An empty slot's entry is out of date, but a full chain has none.
 fn LinkedStore.closest_pair(edit self) -> Size {
-  proved require @chain.size == @chain.capacity()
+  proved require @chain.size == @chain.slot_count()
   claim identical(@chain, old @chain) and is_closest(@chain.items(), @chain.position(result))
   claim @has_merged
 
@@ -104,23 +104,23 @@ fn LinkedStore.closest_pair(edit self) -> Size {
 }
 
 fn enter_all(edit tournament: Tournament, chain: Chain<Parcel>) {
-  proved require tournament.size() == chain.capacity()
-  proved require every slot in 0..chain.capacity() { chain.holds(slot) }
-  claim tournament.size() == chain.capacity() and knows_all(tournament, chain)
+  proved require tournament.size() == chain.slot_count()
+  proved require every slot in 0..chain.slot_count() { chain.holds(slot) }
+  claim tournament.size() == chain.slot_count() and knows_all(tournament, chain)
 
-  for slot in 0..chain.capacity() { tournament.enter(chain, slot) }
+  for slot in 0..chain.slot_count() { tournament.enter(chain, slot) }
 }
 
 // Enters the gaps before and after a slot's parcel, which are the only ones out of date.
 fn enter_both_sides(edit tournament: Tournament, chain: Chain<Parcel>, slot: Size) {
-  proved require chain.holds(slot), tournament.size() == chain.capacity()
-  proved require every other in 0..chain.capacity() {
+  proved require chain.holds(slot), tournament.size() == chain.slot_count()
+  proved require every other in 0..chain.slot_count() {
     if chain.holds(other) and other != slot and chain.position(other) != chain.position(slot) - 1 {
       tournament.knows(chain, other)
     }
   }
 
-  claim tournament.size() == chain.capacity() and knows_all(tournament, chain)
+  claim tournament.size() == chain.slot_count() and knows_all(tournament, chain)
 
   tournament.enter(chain, slot)
   if chain.previous(slot) is some(previous) { tournament.enter(chain, previous) }

@@ -23,7 +23,7 @@ pub type Ring {
   store: AnyStore,
   pub readonly volume: Litres,
 }
-  claim 2 <= @store.capacity() and @store.items().size < @store.capacity()
+  claim 2 <= @store.slot_count() and @store.items().size < @store.slot_count()
   claim @volume == water_in(@store.items())
 
 pub fn Ring.new(capacity: Capacity) -> Ring {
@@ -55,7 +55,7 @@ pub fn Ring.pour(edit self, end: End, water: Parcel) {
   claim @volume == old @volume + water.volume
   claim salt_in(@store.items()) == salt_in(old @store.items()) + water.salt
   claim @has_received(old self, end, water)
-  claim @store.capacity() == old @store.capacity()
+  claim @store.slot_count() == old @store.slot_count()
 
   // No water becomes saltier or fresher than all that it came from.
   claim every low: Salinity, high: Salinity {
@@ -79,7 +79,7 @@ pub fn Ring.drain(edit self, end: End, volume: Litres) -> Parcel {
   claim worst_salt_in(@store.items()) + result.worst_salt == worst_salt_in(old @store.items())
   claim best_salt_in(@store.items()) + result.best_salt == best_salt_in(old @store.items())
   claim @has_drained(old self, end)
-  claim @store.capacity() == old @store.capacity()
+  claim @store.slot_count() == old @store.slot_count()
   claim every low: Salinity, high: Salinity {
     if (old self).is_between(low, high) { @is_between(low, high) and result.is_between(low, high) }
   }
@@ -103,11 +103,15 @@ pub fn Ring.drain(edit self, end: End, volume: Litres) -> Parcel {
 }
 
 fn add_parcel<R: Store>(edit store: R, end: End, water: Parcel) {
-  proved require store.size() < store.capacity()
-  claim store.size() < store.capacity() and store.capacity() == old store.capacity()
+  proved require store.size() < store.slot_count()
+  claim store.size() < store.slot_count() and store.slot_count() == old store.slot_count()
   claim water_in(store.items()) == water_in(old store.items()) + water.volume
   claim salt_in(store.items()) == salt_in(old store.items()) + water.salt
-  claim is_settled(with_parcel(old store.items(), end, water), store.capacity() - 1, store.items())
+  claim is_settled(
+    with_parcel(old store.items(), end, water),
+    store.slot_count() - 1,
+    store.items(),
+  )
   claim every low: Salinity, high: Salinity {
     if all_between(old store.items(), low, high) and water.is_between(low, high) {
       all_between(store.items(), low, high)
@@ -115,7 +119,7 @@ fn add_parcel<R: Store>(edit store: R, end: End, water: Parcel) {
   }
 
   store.push(end, water)
-  if store.size() == store.capacity() {
+  if store.size() == store.slot_count() {
     spec arrived = store.items()
     store.merge_closest()
     proof merging_conserves(arrived, store.items())
@@ -132,7 +136,7 @@ fn take_outermost<R: Store>(edit store: R, end: End, wanted: Litres) -> Parcel {
   claim best_salt_in(store.items()) + result.best_salt == best_salt_in(old store.items())
   claim is_drained(old store.items(), end, store.items())
   claim result.volume == wanted or is_shortened(old store.items(), end, store.items())
-  claim store.capacity() == old store.capacity()
+  claim store.slot_count() == old store.slot_count()
   claim every low: Salinity, high: Salinity {
     if all_between(old store.items(), low, high) {
       all_between(store.items(), low, high) and result.is_between(low, high)

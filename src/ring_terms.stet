@@ -11,17 +11,17 @@ spec fn AnyStore.items(self) -> [Parcel] {
   }
 }
 
-spec fn AnyStore.capacity(self) -> Int {
+spec fn AnyStore.slot_count(self) -> Int {
   match self {
-    :array(store) => store.capacity()
-    :linked(store) => store.capacity()
+    :array(store) => store.slot_count()
+    :linked(store) => store.slot_count()
   }
 }
 
 pub spec fn Ring.salt(self) -> Int { salt_in(@store.items()) }
 
 // The most parcels that it keeps.
-pub spec fn Ring.capacity(self) -> Int { @store.capacity() - 1 }
+pub spec fn Ring.capacity(self) -> Int { @store.slot_count() - 1 }
 
 pub spec fn Ring.is_between(self, low: Int, high: Int) -> Bool {
   all_between(@store.items(), low, high)

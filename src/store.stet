@@ -15,35 +15,36 @@ pub trait Store {
   size(self) -> Size
     claim result == @items().size
 
-  capacity(self) -> Size
+  // It's one more than its ring's capacity, to make room for a parcel that has just arrived.
+  slot_count(self) -> Size
 
   outermost(self, end: End) -> Parcel
     require @size() > 0
     claim identical(result, @items()[outermost_in(@items(), end)])
 
   push(edit self, end: End, water: Parcel)
-    require @size() < @capacity(), water.volume > 0
+    require @size() < @slot_count(), water.volume > 0
     claim identical(@items(), with_parcel(old @items(), end, water))
-    claim @capacity() == old @capacity()
+    claim @slot_count() == old @slot_count()
 
   remove_outermost(edit self, end: End)
     require @size() > 0
     claim identical(@items(), (old @items()).without(outermost_in(old @items(), end)))
-    claim @capacity() == old @capacity()
+    claim @slot_count() == old @slot_count()
 
   replace_outermost(edit self, end: End, water: Parcel)
     require @size() > 0, water.volume > 0
     claim identical(@items(), (old @items()).with_item_at(outermost_in(old @items(), end), water))
-    claim @capacity() == old @capacity()
+    claim @slot_count() == old @slot_count()
 
   // Of equally close pairs, the one with the least water merges, and then the one nearest the
   // front.
   merge_closest(edit self)
-    require @size() == @capacity() >= 2
+    require @size() == @slot_count() >= 2
     claim any at in 0..@size() {
       is_closest(old @items(), at) and is_merged(old @items(), at, @items())
     }
-    claim @capacity() == old @capacity()
+    claim @slot_count() == old @slot_count()
 }
 
 pub spec fn outermost_in(parcels: [Parcel], end: End) -> Int {

@@ -39,7 +39,7 @@ pub spec fn Tournament.entries(self) -> [Gap?] { @gaps }
 
 // Takes note that a slot's parcel, or the one after it, has changed.
 pub fn Tournament.enter(edit self, chain: Chain<Parcel>, slot: Size) {
-  proved require chain.holds(slot), chain.capacity() == @size()
+  proved require chain.holds(slot), chain.slot_count() == @size()
   claim @size() == old @size() and @knows(chain, slot)
   claim every other, entry in @entries() {
     other == slot or identical(entry, (old @entries())[other])
