@@ -3,13 +3,14 @@
 
 import ./end { End }
 
-// All zeros is a valid link, so a large chain's memory isn't touched until it's used.
+// Every default has to be 0, for the reason that `Chain.new` gives.
 type Link<T: Plain> {
   item: T,
   previous: u32 = 0,
   next: u32 = 0,
 
-  // Tickets rise from the front to the back.
+  // Tells which of two items is nearer the front, without walking the chain. An item that's pushed
+  // gets a ticket just below the front's or just above the back's, so they rise from front to back.
   ticket: Int = 0,
 }
 
@@ -43,7 +44,9 @@ pub type Chain<T: Plain> {
     position <= 0 or @positions.get(@links[slot].previous) == position - 1
   }
 
-// Every slot starts with `blank`, which is never read.
+// Every slot starts with `blank`, which is never read. If it's all zeros in memory, so is every
+// link, and then a large chain's memory isn't touched until it's used. Any other `blank` gives the
+// same results, but takes all the memory at once.
 pub fn Chain.new<T: Plain>(slot_count: Size, blank: T) -> Chain<T> {
   claim result.slot_count() == slot_count and result.size == 0
 

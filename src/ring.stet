@@ -48,7 +48,8 @@ pub fn Ring.parcels(self) -> List<Parcel> {
   }
 }
 
-// Adds a parcel at one end. If that fills the ring, the closest pair merges.
+// Adds a parcel at one end. If the ring was full already, the closest pair then merges, and the new
+// parcel may be one of that pair.
 pub fn Ring.pour(edit self, end: End, water: Parcel) {
   require 0 < water.volume <= max_litres - @volume
   claim never allocates

@@ -1,8 +1,6 @@
 #!/usr/bin/env python3
 # Runs the built program, $PROGRAM, on a water authority's whole network: a grid of about a thousand
-# canals, with tidal pumps that change every hour. It checks that half a year's accounts add up,
-# and that with rules that are often suspended, a month's as-run schedule gives the same results as
-# the rules did. It also checks that a small sluice is named long before its slow run ends.
+# canals, with tidal pumps that change every hour.
 import datetime
 import math
 import os
@@ -62,48 +60,63 @@ def run_program(*arguments, schedule=""):
     return run
 
 
-with open("network", "w") as out:
-    write_network(out)
-with open("schedule", "w") as out:
-    asked = write_schedule(out, DAYS)
+def check_half_year():
+    """Half a year's accounts add up, and its salinities stay in range."""
+    with open("network", "w") as out:
+        write_network(out)
+    with open("schedule", "w") as out:
+        asked = write_schedule(out, DAYS)
 
-run = run_program("network", "schedule")
+    run = run_program("network", "schedule")
 
-accounts = run.stderr.splitlines()[-2:]
-water, salt = ([int(n) for n in re.findall(r"\d+", line)] for line in accounts)
-for at_start, let_in, let_out, drawn, at_end in water, salt:
-    assert at_start + let_in - let_out - drawn == at_end, accounts
-assert water[3] == asked and water[4] == water[0], accounts
+    accounts = run.stderr.splitlines()[-2:]
+    water, salt = ([int(n) for n in re.findall(r"\d+", line)] for line in accounts)
+    for at_start, let_in, let_out, drawn, at_end in water, salt:
+        assert at_start + let_in - let_out - drawn == at_end, accounts
+    assert water[3] == asked and water[4] == water[0], accounts
 
-salinities = [float(row.split(",")[2]) for row in run.stdout.splitlines()[1:]]
-assert len(salinities) == SIDE * (DAYS * 24 + 1)
-assert 150 <= min(salinities) and 500 < max(salinities) <= 30000
+    salinities = [float(row.split(",")[2]) for row in run.stdout.splitlines()[1:]]
+    assert len(salinities) == SIDE * (DAYS * 24 + 1)
+    assert 150 <= min(salinities) and 500 < max(salinities) <= 30000
 
-with open("ruled", "w") as out:
-    write_network(out)
-    write_rules(out)
-with open("month", "w") as out:
-    write_schedule(out, 30, has_orders=True)
 
-ruled = run_program("ruled", "month")
-as_run = run_program("ruled", "month", "--as-run")
-replay = run_program("network", "-", schedule=as_run.stdout)
-summary = ruled.stderr.splitlines()
-assert sum(map(int, re.findall(r"starts (\d+)", ruled.stderr))) > 1000, summary
-assert ruled.stderr.count(", suspended ") == SIDE, summary
-assert as_run.stderr == ruled.stderr
-assert replay.stdout == ruled.stdout
-assert replay.stderr.splitlines() == summary[:SIDE] + summary[-2:]
+def check_as_run():
+    """With rules that are often suspended, a month's as-run schedule gives the same results as they did."""
+    with open("unruled", "w") as out:
+        write_network(out)
+    with open("ruled", "w") as out:
+        write_network(out)
+        write_rules(out)
+    with open("month", "w") as out:
+        write_schedule(out, 30, has_orders=True)
 
-with open("sluiced", "w") as out:
-    write_network(out)
-    print("pump sluice j11_11 sea 10 200", file=out)
-with open("sluicing", "w") as out:
-    print(f"{START.date()} pump sluice 6000", file=out)
-    write_schedule(out, DAYS)
+    ruled = run_program("ruled", "month")
+    as_run = run_program("ruled", "month", "--as-run")
+    replay = run_program("unruled", "-", schedule=as_run.stdout)
+    summary = ruled.stderr.splitlines()
+    assert sum(map(int, re.findall(r"starts (\d+)", ruled.stderr))) > 1000, summary
+    assert ruled.stderr.count(", suspended ") == SIDE, summary
+    assert as_run.stderr == ruled.stderr
+    assert replay.stdout == ruled.stdout
+    assert replay.stderr.splitlines() == summary[:SIDE] + summary[-2:]
 
-slow = subprocess.Popen([os.environ["PROGRAM"], "sluiced", "sluicing"], stdout=subprocess.DEVNULL, stderr=subprocess.PIPE, text=True)
-select.select([slow.stderr], [], [], 20)
-slow.kill()
-notice = slow.communicate()[1]
-assert notice == "parcels: at 2027-04-01T00:00:00Z, 'sluice' limits steps to 1 s, which slows the run\n", notice
+
+def check_sluice_notice():
+    """A small sluice is named long before its slow run ends."""
+    with open("sluiced", "w") as out:
+        write_network(out)
+        print("pump sluice j11_11 sea 10 200", file=out)
+    with open("sluicing", "w") as out:
+        print(f"{START.date()} pump sluice 6000", file=out)
+        write_schedule(out, DAYS)
+
+    slow = subprocess.Popen([os.environ["PROGRAM"], "sluiced", "sluicing"], stdout=subprocess.DEVNULL, stderr=subprocess.PIPE, text=True)
+    select.select([slow.stderr], [], [], 20)
+    slow.kill()
+    notice = slow.communicate()[1]
+    assert notice == "parcels: at 2027-04-01T00:00:00Z, 'sluice' limits steps to 1 s, which slows the run\n", notice
+
+
+check_half_year()
+check_as_run()
+check_sluice_notice()
