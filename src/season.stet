@@ -109,7 +109,7 @@ fn Season.stop_at<E>(edit self, time: Moment, write: fn([u8]) fails E, notify: f
 // or else a later call takes it whole.
 fn Season.run_toward<E>(edit self, time: Moment, write: fn([u8]) fails E, notify: fn(Str)) {
   if @timeline.is_running_before(time) {
-    @carry_out_orders()
+    if not @orders.is_empty() { @carry_out_orders() }
     until = @timeline.seconds_at(time)
     while @simulation.now < until {
       invariant not (@seconds_into_step() > 0 and @simulation.has_new_rates)
