@@ -5,7 +5,10 @@ import ./ring { Capacity }
 import ./samples { network_of, one_canal }
 import ./schedule { time_text }
 import ./season { Seconds, Settings }
-import ./season_run { Run, two_hourly }
+import ./season_run { Run }
+
+// README.md's canal. At 1,000 L/s, water takes 20 days to pass through it.
+const long_canal = "water river 150\njunction end\ncanal cut river end 1728000 150\nintake farm end"
 
 const beside_shut_lock = """
   water lake 100
@@ -20,13 +23,13 @@ fn verdict_of(
   lines: Str,
   capacity: Capacity = 64,
   longest_step: Seconds = 300,
+  row_interval: Seconds = 7200,
 ) -> Text {
-  settings = Settings { ..two_hourly, capacity, longest_step }
+  settings = Settings { capacity, longest_step, row_interval }
   Run.of(network_of(network_text), settings, lines).summary().lines()[0]
 }
 
-// README.md's example. The river swings with the tide as it slowly turns brackish, and its water
-// takes 20 days to reach the farm.
+// README.md's example. The river swings with the tide as it slowly turns brackish.
 fn verdict_on_tidal_river(days: Int, capacity: Capacity, salty_first_hours: Int = 0) -> Text {
   start = time.parse("2027-04-01T00:00:00Z") else panic("that's a time")
   var lines = "2027-04-01 intake farm 1000\n"
@@ -37,8 +40,7 @@ fn verdict_on_tidal_river(days: Int, capacity: Capacity, salty_first_hours: Int 
   }
 
   lines += "{time_text(start + 24h * days)} end"
-  network = "water river 150\njunction end\ncanal cut river end 1728000 150\nintake farm end"
-  verdict_of(network, lines, capacity)
+  verdict_of(long_canal, lines, capacity)
 }
 
 test "the summary gives the first of two short pulses, and the time that both lasted" {
@@ -137,6 +139,21 @@ test "merging can bring a warning forward" {
     .starts_with("farm: first over 500 mg/L at 2027-04-01T00:10:00Z")
 }
 
+// The water that arrives then came in 20 days earlier, just after the intake had started again.
+test "merging blurs ages in water of one salinity, and the summary gives no sign" {
+  network = network_of(long_canal)
+  lines = """
+    2027-04-01 intake farm 1000
+    2027-05-01 intake farm 0
+    2027-07-01 intake farm 1000
+    2027-07-21T05:00:00Z end
+    """
+  (capacity, hours) = each((64, "1228.5"), (100_000, "480.0"))
+  run = Run.of(network, Settings { capacity, longest_step: 300, row_interval: 3600 }, lines)
+  expect run.output.lines().last() == "2027-07-21T05:00:00Z,farm,150.0,150.0,{hours}"
+  expect run.summary().lines()[0] == "farm: never over 500 mg/L, peak 150.0 mg/L"
+}
+
 test "many junctions can hide a pulse that's longer than a step, and a shorter step shows it" {
   var network = "water j0 150\n"
   for k in 1..=40 {
@@ -154,6 +171,12 @@ test "many junctions can hide a pulse that's longer than a step, and a shorter s
     == "farm: never over 500 mg/L, peak 453.7 mg/L"
   expect verdict_of(network, lines, longest_step: 60)
     == "farm: first over 500 mg/L at 2027-04-02T12:00:00Z, 0.3 hours in all, peak 799.1 mg/L"
+
+  // Rows cut steps short too.
+  expect verdict_of(network, lines, row_interval: 3600)
+    == "farm: never over 500 mg/L, peak 453.7 mg/L"
+  expect verdict_of(network, lines, row_interval: 360)
+    == "farm: first over 500 mg/L at 2027-04-02T12:06:00Z, 0.1 hours in all, peak 504.1 mg/L"
 }
 
 // The sea's share is 1 part in 61, which would make 639 mg/L.
@@ -170,4 +193,19 @@ test "whole litres a second can hide a small seep, or nearly double it" {
     == "farm: never over 500 mg/L, peak 150.0 mg/L"
   expect verdict_of(network, "2027-04-01 intake farm 31\n2027-04-02 end")
     .ends_with("peak 1112.9 mg/L")
+}
+
+// The sea's share is just half a litre a second, which would make 647.5 mg/L.
+test "the order of a network's lines can decide whether a small intake is warned" {
+  (sea, lake) = ("water sea 30000\n", "water lake 150\n")
+  rest = """
+    junction end
+    canal seep sea end 1000 30000 59
+    canal ditch lake end 1000 150 1
+    intake farm end
+    """
+  april = "2027-04-01 intake farm 30\n2027-05-01 end"
+  expect verdict_of(sea + lake + rest, april) == "farm: never over 500 mg/L, peak 150.0 mg/L"
+  expect verdict_of(lake + sea + rest, april)
+    == "farm: first over 500 mg/L at 2027-04-01T00:00:00Z, 720.0 hours in all, peak 1145.0 mg/L"
 }
