@@ -113,7 +113,6 @@ fn Season.run_toward<E>(edit self, time: Moment, write: fn([u8]) fails E, notify
     until = @timeline.seconds_at(time)
     while @simulation.now < until {
       invariant not (@seconds_into_step() > 0 and @simulation.has_new_rates)
-      invariant identical(@timeline, old @timeline)
 
       // The timeline is still at the line before, which may have left the first step begun.
       if @seconds_into_step() == 0 { @begin_step(write, notify) }

@@ -188,6 +188,8 @@ proof fn champion_beats_all(winners: [u32?], gaps: [Gap?], champion: Int, id: In
 
   if id > final {
     champion_beats_all(winners, gaps, champion, id / 2)
+
+    // The champion is as close as the winner of this entrant's next match, and so as the entrant.
     closeness_is_transitive(gaps[champion], gaps[entrant(winners, id / 2)])
   }
 }
